@@ -1,0 +1,45 @@
+// Small records for tests, whose studies all begin in the winter of 2024.
+import ./attempts { Entry, Grade, Outcome }
+import ./program { Area, AreaId, Module, ModuleId, Program, StatedCredits }
+import ./record { Leave, Record, unsaved }
+import ./semester { Semester, winter }
+
+// The calendar's semesters from the start, of which the odd ones are winters.
+pub fn term(number: Int) -> Semester { winter(2024) + Semester(number - 1) }
+
+// The areas get the ids 1, 2 and so on.
+pub fn with_areas(sizes: [StatedCredits], modules: [Module]) -> Record {
+  areas = List.filled_by(sizes.size, at => Area {
+    id: AreaId(at + 1),
+    name: "Area {at + 1}",
+    credits: sizes[at],
+  })
+
+  Record { program: Program { name: "B.Sc. Testing", areas, modules }, start: term(1) }
+}
+
+pub fn elective(id: Int, credits: StatedCredits, areas: [Int]) -> Module {
+  Module { id: ModuleId(id), name: "Module {id}", credits, areas: areas.map(it => AreaId(it)) }
+}
+
+pub fn compulsory(id: Int, credits: StatedCredits, area: Int) -> Module {
+  Module { ..elective(id, credits, [area]), is_compulsory: true }
+}
+
+pub fn log(edit record: Record, module: Int, number: Int, outcome: Outcome, grade: Grade? = none) {
+  record.save_entry(Entry {
+    id: unsaved,
+    module: ModuleId(module),
+    semester: term(number),
+    outcome,
+    grade,
+  })
+}
+
+pub fn pass(edit record: Record, module: Int, grade: Grade?) {
+  log(edit record, module, 1, :passed, grade: grade)
+}
+
+pub fn take_leave(edit record: Record, number: Int, is_approved: Bool = true) {
+  record.save_leave(Leave { semester: term(number), is_approved })
+}

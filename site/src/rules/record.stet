@@ -1,0 +1,155 @@
+// All that the student has entered, and the changes that she can make to it.
+import json { Json }
+import unicode
+import ./attempts { Entry }
+import ./program { Area, AreaId, Checkpoint, Module, ModuleId, Program }
+import ./semester { Semester }
+
+// A form gives this id to something new, and saving gives it one of its own.
+pub const unsaved = 0
+
+pub data Leave { key semester: Semester, is_approved: Bool }
+
+pub data Record {
+  program: Program,
+  start: Semester,
+  entries: List<Entry> = [],
+  leaves: List<Leave> = [],
+  is_example: Bool = false,
+}
+
+pub Record is Json
+
+pub table Refusal | message: Str {
+  no_name         | "Give it a name."
+  name_taken      | "That name is already in use."
+  no_area         | "Choose at least one area where it can count."
+  several_areas   | "A compulsory module belongs to exactly one area."
+  area_in_use     | "Some modules can count only in this area. Move or delete them first."
+  gone            | "That has been deleted in the meantime."
+  before_start    | "That would put a result or a leave before your first semester."
+  passed_twice    | "This module has already been passed."
+  after_pass      | "That would put an entry for this module after the semester in which it was passed."
+  no_tries_left   | "This module has no attempt left. If you were granted another, raise its limit under Rules."
+}
+
+pub fn Record.entries_for(self, module: ModuleId) -> List<Entry> {
+  @entries.filter(it => it.module == module)
+}
+
+pub fn Record.leave_in(self, semester: Semester) -> Leave? {
+  @leaves.first_where(it => it.semester == semester)
+}
+
+pub fn Record.save_entry(edit self, entry: Entry) fails Refusal {
+  claim if fails { identical(self, old self) }
+
+  module = @program.module(entry.module) else fail Refusal.gone
+  if entry.semester < @start { fail Refusal.before_start }
+  id = id_for(entry.id, @entries.map(it => it.id))
+  saved = Entry { ..entry, id, grade: if entry.outcome == :passed { entry.grade } else { none } }
+
+  before = @entries_for(module.id)
+  var after = copy before
+  put(edit after, saved, it => it.id == id)
+  check_history(before, after, @program.tries_for(module))
+  put(edit @entries, saved, it => it.id == id)
+}
+
+fn check_history(before: [Entry], after: [Entry], tries: program.Tries?) fails Refusal {
+  match attempts.conflict(after) {
+    some(:passed_twice) => fail Refusal.passed_twice
+    some(:after_pass) => fail Refusal.after_pass
+    none => {}
+  }
+
+  // A history that's already over a lowered limit can still be corrected, but can't grow.
+  limit = tries else return
+  if attempts.standing(after, tries).used > max(limit, attempts.standing(before, tries).used) {
+    fail Refusal.no_tries_left
+  }
+}
+
+pub fn Record.remove_entry(edit self, id: Int) { @entries.retain(it => it.id != id) }
+
+pub fn Record.save_leave(edit self, leave: Leave) fails Refusal {
+  if leave.semester < @start { fail Refusal.before_start }
+  put(edit @leaves, leave, it => it.semester == leave.semester)
+}
+
+pub fn Record.remove_leave(edit self, semester: Semester) {
+  @leaves.retain(it => it.semester != semester)
+}
+
+pub fn Record.set_start(edit self, start: Semester) fails Refusal {
+  if @entries.any(it => it.semester < start) or @leaves.any(it => it.semester < start) {
+    fail Refusal.before_start
+  }
+
+  @start = start
+}
+
+pub fn Record.save_area(edit self, area: Area) fails Refusal {
+  others = @program.areas.filter(it => it.id != area.id)
+  name = checked_name(area.name, others.map(it => it.name))
+  id = AreaId(id_for(Int(area.id), @program.areas.map(it => Int(it.id))))
+  put(edit @program.areas, Area { ..area, id, name }, it => it.id == id)
+}
+
+pub fn Record.remove_area(edit self, id: AreaId) fails Refusal {
+  if @program.modules.any(it => it.areas.all(area => area == id)) { fail Refusal.area_in_use }
+  @program.areas.retain(it => it.id != id)
+  for edit module in @program.modules {
+    module.areas.retain(area => area != id)
+    if module.pinned == id { module.pinned = none }
+  }
+}
+
+pub fn Record.save_module(edit self, module: Module) fails Refusal {
+  others = @program.modules.filter(it => it.id != module.id)
+  name = checked_name(module.name, others.map(it => it.name))
+  areas = @program.areas.map(it => it.id).filter(area => module.areas.has(area))
+  if areas.is_empty() { fail Refusal.no_area }
+  if module.is_compulsory and areas.size > 1 { fail Refusal.several_areas }
+
+  id = ModuleId(id_for(Int(module.id), @program.modules.map(it => Int(it.id))))
+  pinned = areas.first_where(area => areas.size > 1 and module.pinned == area)
+  pass_by = if module.is_compulsory { module.pass_by } else { none }
+  put(
+    edit @program.modules,
+    Module { ..module, id, name, areas, pinned, pass_by },
+    it => it.id == id,
+  )
+}
+
+pub fn Record.remove_module(edit self, id: ModuleId) {
+  @program.modules.retain(it => it.id != id)
+  @entries.retain(it => it.module != id)
+}
+
+pub fn Record.pin(edit self, id: ModuleId, area: AreaId?) fails Refusal {
+  module = @program.module(id) else fail Refusal.gone
+  @save_module(Module { ..module, pinned: area })
+}
+
+pub fn Record.save_checkpoint(edit self, checkpoint: Checkpoint) {
+  put(edit @program.checkpoints, checkpoint, it => it.semester == checkpoint.semester)
+  @program.checkpoints.sort_by(it => it.semester)
+}
+
+fn put<T: Copy + Owned>(edit items: List<T>, item: T, is_replaced: fn(T) -> Bool) {
+  if items.find_where(is_replaced) is some(at) { items[at] = item } else { items.push(item) }
+}
+
+fn id_for(id: Int, taken: [Int]) -> Int fails Refusal {
+  if id == unsaved { return (taken.max() else 0) + 1 }
+  if not taken.has(id) { fail Refusal.gone }
+  id
+}
+
+fn checked_name(typed: Str, taken: [Text]) -> Text fails Refusal {
+  name = unicode.trim(typed)
+  if name.is_empty() { fail Refusal.no_name }
+  if taken.any(other => unicode.lower(other) == unicode.lower(name)) { fail Refusal.name_taken }
+  name
+}

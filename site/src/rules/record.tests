@@ -1,0 +1,64 @@
+import ./fixtures { compulsory, elective, log, take_leave, term, with_areas }
+
+fn small() -> Record {
+  with_areas([12, 6], [compulsory(1, 6, 1), elective(2, 6, [1, 2])])
+}
+
+test "a fourth attempt is refused, however many withdrawals came between" {
+  var record = small()
+  for number in 1..=3 {
+    log(edit record, 1, number, :excused)
+    log(edit record, 1, number, :failed)
+  }
+
+  expect log(edit record, 1, 4, :passed, grade: 2.0) fails Refusal.no_tries_left
+  record.program.modules[0].tries = 4
+  log(edit record, 1, 4, :passed, grade: 2.0)
+  expect record.entries.size == 7
+}
+
+test "a history that's over a lowered limit can still be corrected" {
+  var record = small()
+  log(edit record, 1, 1, :failed)
+  log(edit record, 1, 2, :passed, grade: 3.0)
+  record.program.exams.tries = 1
+  record.save_entry(Entry { ..record.entries[1], grade: 2.7 })
+  expect record.entries.size == 2 and record.entries[1].grade == 2.7
+}
+
+test "an earlier failure can be logged after the pass, but not a later one" {
+  var record = small()
+  log(edit record, 1, 2, :passed, grade: 2.0)
+  log(edit record, 1, 1, :failed, grade: 2.0)
+  expect record.entries[1].grade is none
+  expect log(edit record, 1, 3, :failed) fails Refusal.after_pass
+  expect log(edit record, 1, 2, :passed) fails Refusal.passed_twice
+}
+
+test "nothing comes before the first semester" {
+  var record = small()
+  expect log(edit record, 1, 0, :failed) fails Refusal.before_start
+  take_leave(edit record, 2)
+  expect record.set_start(term(3)) fails Refusal.before_start
+}
+
+test "a module needs a name of its own, and an area" {
+  var record = small()
+  new = elective(unsaved, 6, [2])
+  expect record.save_module(Module { ..new, name: " " }) fails Refusal.no_name
+  expect record.save_module(Module { ..new, name: "MODULE 1 " }) fails Refusal.name_taken
+  expect record.save_module(elective(unsaved, 6, [9])) fails Refusal.no_area
+  expect record.save_module(elective(9, 6, [1])) fails Refusal.gone
+  record.save_module(new)
+  expect record.program.modules.map(it => Int(it.id)) == [1, 2, 3]
+}
+
+test "deleting leaves nothing that points at what has gone" {
+  var record = small()
+  record.pin(ModuleId(2), AreaId(2))
+  log(edit record, 1, 1, :failed)
+  expect record.remove_area(AreaId(1)) fails Refusal.area_in_use
+  record.remove_area(AreaId(2))
+  record.remove_module(ModuleId(1))
+  expect record.program.modules == [elective(2, 6, [1])] and record.entries.is_empty()
+}
