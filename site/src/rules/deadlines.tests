@@ -1,0 +1,80 @@
+import ./fixtures { compulsory, log, take_leave, term, with_areas }
+
+// The one module was failed in the first semester, a winter.
+fn failed_once(offered: Offered) -> Record {
+  var record = with_areas([6], [Module { ..compulsory(1, 6, 1), offered }])
+  log(edit record, 1, 1, :failed)
+  record
+}
+
+fn seen_in(record: Record, now: Int) -> Outlook {
+  outlook(record, record.program.modules[0], term(now))
+}
+
+fn due(record: Record) -> Semester? { seen_in(record, 2).deadline?.semester }
+
+test "a repeat is due when the exam is next offered" {
+  expect due(failed_once(:always)) == term(2)
+  record = failed_once(:winter)
+  expect due(record) == term(3)
+  expect [1, 2, 3, 4].map(now => seen_in(record, now).urgency)
+    == [:next_time, :next_time, :next_time, :overdue]
+}
+
+test "leave moves a repeat only once it's approved, and only if the rules say so" {
+  var record = failed_once(:winter)
+  take_leave(edit record, 3, is_approved: false)
+  expect due(record) == term(3)
+  take_leave(edit record, 3)
+  expect due(record) == term(5)
+  record.program.leave.pauses_repeats = false
+  expect due(record) == term(3) and seen_in(record, 2).next_sitting == term(3)
+}
+
+test "a period for repeating becomes urgent at its last sitting" {
+  var record = failed_once(:always)
+  record.program.exams.repeat = :within
+  expect due(record) == term(3)
+  expect seen_in(record, 2).urgency == :relaxed and seen_in(record, 3).urgency == :next_time
+  take_leave(edit record, 2)
+  expect due(record) == term(4)
+}
+
+test "a period with no sitting in it isn't quietly lengthened" {
+  var record = failed_once(:winter)
+  record.program.exams.repeat = :within
+  record.program.exams.repeat_within = 1
+  expect due(record) == term(2) and seen_in(record, 2).urgency == :no_sitting
+}
+
+test "an excused withdrawal carries a repeat forward, unless it came too late" {
+  var record = failed_once(:always)
+  log(edit record, 1, 3, :excused)
+  expect due(record) == term(2)
+  log(edit record, 1, 2, :excused)
+  expect due(record) == term(4)
+}
+
+test "a failed elective can be dropped, unless the rules bind her to it" {
+  var record = failed_once(:always)
+  record.program.modules[0].is_compulsory = false
+  expect due(record) is none
+  record.program.exams.repeats_electives = true
+  expect due(record) == term(2)
+}
+
+test "only the earliest semesters of leave count, up to the limit" {
+  var record = with_areas([6], [Module { ..compulsory(1, 6, 1), pass_by: 3 }])
+  for number in [9, 3, 2] { take_leave(edit record, number) }
+  expect due(record) == term(5)
+  record.program.leave.limit = 1
+  expect due(record) == term(4)
+  record.program.leave.pauses_study = false
+  expect due(record) == term(3) and seen_in(record, 1).urgency == :next_time
+}
+
+test "the earliest of several deadlines is the one that's shown" {
+  var record = failed_once(:winter)
+  record.program.max_semesters = 2
+  expect seen_in(record, 2).deadline == Deadline { semester: term(2), reason: :end_of_studies }
+}
