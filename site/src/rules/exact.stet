@@ -19,7 +19,7 @@ pub Rounding is Json
 
 // A grade in hundredths, as a fraction. A mean of several areas' means multiplies their
 // denominators, which soon outgrow an Int.
-pub type Exact { above: Integer, below: Integer }
+pub type Exact { pub readonly above: Integer, pub readonly below: Integer }
   claim @above.value() >= 0 and @below.value() > 0
 
 pub fn ratio(above: Int, below: Int) -> Exact {
