@@ -69,7 +69,7 @@ fn module_progress(record: Record, module: Module, seats: [Seat], now: Semester)
     none
   }
 
-  seat = seats.first_where(it => it.earned.module == module.id)
+  seat = copy seats.first_where(it => it.earned.module == module.id)
   ModuleProgress { module, entries, standing, outlook, seat }
 }
 
@@ -100,6 +100,21 @@ pub fn Progress.rounded_grade(self) -> Int? {
 
 pub fn Progress.show_grade(self, hundredths: Int) -> Text {
   @record.program.grades.final_rounding.places.show(hundredths)
+}
+
+// The modules that have a seat in an area, and then the compulsory ones that it's waiting for.
+pub fn Progress.modules_in(self, area: AreaProgress) -> List<ModuleProgress> {
+  @modules.filter(it => it.seat?.area == area.position) + @awaited_in(area)
+}
+
+pub fn Progress.free_room(self, area: AreaProgress) -> Credits {
+  area.needed - area.tally.credits - @awaited_in(area).sum(it => it.module.credits)
+}
+
+fn Progress.awaited_in(self, area: AreaProgress) -> List<ModuleProgress> {
+  @modules.filter(
+    it => it.seat is none and it.module.is_compulsory and it.module.areas.has(area.area.id)
+  )
 }
 
 pub fn ModuleProgress.passed_in(self) -> Semester? {

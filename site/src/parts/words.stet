@@ -1,0 +1,21 @@
+// Wording that several screens share.
+import ../rules/attempts { Entry, Standing }
+import ../rules/program { Credits, show_credits }
+
+pub fn credits(amount: Credits) -> Text { "{show_credits(amount)} CP" }
+
+// The style sheet has six colors for areas.
+pub fn hue(area_position: Int) -> Int { area_position % 6 + 1 }
+
+pub fn outcome(entry: Entry) -> Text {
+  if entry.grade is some(grade) { "Passed with {grade}" } else { entry.outcome.label }
+}
+
+pub fn tries_left(standing: Standing) -> Text {
+  match standing.left {
+    none => "No limit on attempts"
+    some(0) => "No attempts left"
+    some(1) => "Last attempt"
+    some(left) => "{left} attempts left"
+  }
+}

@@ -1,0 +1,37 @@
+import test_tabs { BrowserTab, css }
+import ../visits { open_example }
+
+with test_tabs
+
+fn names_in(tab: BrowserTab, area: Str) -> List<Text> {
+  tab.texts(css("[aria-label='{area}'] strong"))
+}
+
+test "each module is listed once, in the area where it counts" {
+  tab = open_example("Modules")
+  expect tab.count(css(".module")) == 23
+  expect tab.texts(css(".filled"))
+    == ["51 of 66 CP", "24 of 30 CP", "18 of 45 CP", "15 of 24 CP", "0 of 15 CP"]
+  expect tab.texts(css(".free"))
+    == ["27 CP still to fill with electives", "9 CP still to fill with electives"]
+}
+
+test "an excused withdrawal leaves every try" {
+  tab = open_example("Modules")
+  expect tab.texts(css("[data-module='Computer Networks'] small")) == ["6 CP · 3 attempts left"]
+  expect tab.count(css("[data-module='Computer Networks'] .unused")) == 3
+  expect tab.count(css("[data-module='Theory of Computation'] .unused")) == 1
+}
+
+test "her own choice of area holds even if it costs credits, and can be undone" {
+  tab = open_example("Modules")
+  tab.type("Area for Game Theory", "Keep in Mathematics")
+  expect names_in(tab, "Mathematics")
+    == ["Linear Algebra", "Analysis", "Game Theory", "Probability"]
+  tab.type("Area for Cryptography", "Keep in Mathematics")
+  expect tab.has_text(css("[data-module='Game Theory']"), "0 of 6 CP count")
+  tab.click("Undo")
+  expect names_in(tab, "Specialization").has("Cryptography")
+  tab.click("Redo")
+  expect names_in(tab, "Mathematics").has("Cryptography")
+}

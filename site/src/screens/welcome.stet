@@ -1,0 +1,57 @@
+// The first screen, for someone who has no record yet.
+import icons { Icon }
+import unicode
+import ../parts/semester_options { SemesterOptions }
+import ../rules/example
+import ../rules/program { Program }
+import ../rules/record { Record }
+import ../state
+
+pub view Welcome() {
+  <main class="welcome">
+    <div class="pitch stack">
+      <p class="eyebrow"><Icon name={icons.graduation_cap}/>"Degree Progress Record"</p>
+      <h1>"Know where your degree stands."</h1>
+      <p class="lead">
+        "Enter your Prüfungsordnung once, then log each result. See where your credits count, which exams can't wait, and which final grades are still within reach."
+      </p>
+      <div class="row">
+        <button class="primary" on.click={state.replace_record(example.at(state.today))}>
+          "Explore an example"
+        </button>
+      </div>
+      <p class="muted">"There's no account. Your record stays in this browser."</p>
+    </div>
+    <NewRecord/>
+  </main>
+}
+
+view NewRecord() {
+  var name = ""
+  var start = state.today
+
+  fn begin() {
+    typed = unicode.trim(@name)
+    state.replace_record(Record {
+      program: Program { name: if typed.is_empty() { "My degree" } else { typed } },
+      start: @start,
+    })
+  }
+
+  <form class="card" on.submit={begin()}>
+    <h2>"Start your own record"</h2>
+    if state.is_unreadable {
+      <p class="alert warning" role="alert">
+        "The record that's saved in this browser can't be read."
+      </p>
+    }
+    <label>"Degree program" <input placeholder="B.Sc. Psychology" value={edit @name}/></label>
+    <label>
+      "First semester"
+      <select value={edit @start}>
+        <SemesterOptions first={state.today - 40} last={state.today}/>
+      </select>
+    </label>
+    <button>"Enter my program's rules"</button>
+  </form>
+}

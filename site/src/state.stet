@@ -1,0 +1,65 @@
+// The record as it's saved in the browser. Every change goes through here, and can be undone.
+import json { Json }
+import locale
+import storage
+import time
+import extra/undo
+import ./rules/progress
+import ./rules/record { Record, Refusal }
+import ./rules/semester { Semester }
+
+data Saved { record: Record? = none }
+Saved is Json
+
+var history = undo.History<Saved>.new(max_steps: 100)
+pub var today = present_semester()
+
+// Undoing across another tab's change would erase that tab's work.
+live saved = storage.slot("degree", Saved {}, on.outside_change: @history.clear())
+
+pub live current = derive(@saved.value.record, @today)
+pub live can_undo = @history.can_undo()
+pub live can_redo = @history.can_redo()
+pub live is_unreadable = @saved.is_unreadable
+
+task follow_calendar {
+  loop {
+    await sleep(1h)
+    @today = present_semester()
+  }
+}
+
+fn present_semester() -> Semester {
+  now = Clock.now()
+  semester.containing(locale.local_date(now) else time.date(now))
+}
+
+fn derive(record: Record?, now: Semester) -> progress.Progress? { progress.of(try record, now) }
+
+// Returns the reason if the change is refused.
+pub fn change(make_change: pure fn(edit Record) fails Refusal) -> Refusal? {
+  before = copy @saved.value
+  @saved.change(it => {
+    if edit it.record is some(record) { make_change(edit record) }
+  }) catch refusal {
+    return refusal
+  }
+
+  if before != @saved.value { @history.record(before) }
+  none
+}
+
+pub fn replace_record(record: Record?) {
+  @history.record(@saved.value)
+  @saved.set(Saved { record })
+}
+
+pub fn undo_change() {
+  var value = copy @saved.value
+  if @history.undo(edit value) { @saved.set(value) }
+}
+
+pub fn redo_change() {
+  var value = copy @saved.value
+  if @history.redo(edit value) { @saved.set(value) }
+}

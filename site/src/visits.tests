@@ -1,0 +1,21 @@
+// Ways for page tests to open the page.
+import json
+import test_tabs { BrowserTab, css, open_blank_tab, open_tab }
+import ./rules/record { Record }
+
+pub fn open_example(screen: Str) -> BrowserTab {
+  tab = open_tab("/")
+  tab.click("Explore an example")
+  go_to(tab, screen)
+  tab
+}
+
+pub fn open_record(record: Record, screen: Str) -> BrowserTab {
+  tab = open_blank_tab()
+  tab.store(:local, "degree", json.fill(`{"record": ?}`, record))
+  tab.visit("/")
+  go_to(tab, screen)
+  tab
+}
+
+pub fn go_to(tab: BrowserTab, screen: Str) { tab.click(css("nav a", text: screen)) }
