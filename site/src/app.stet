@@ -3,13 +3,16 @@ import icons { Icon }
 import widgets/dialog
 import widgets/toasts
 import widgets/tooltips
+import ./forms/entry_form
 import ./rules/progress { Progress }
 import ./screens/modules { Modules }
+import ./screens/log { SemesterLog }
 import ./screens/welcome { Welcome }
 import ./state
 
 table Screen | title: Str {
   modules    | "Modules"
+  log        | "Log"
 }
 
 // The screen is in the query string, so that any host of plain files can serve each address.
@@ -28,9 +31,12 @@ view Page(screen: Screen = :modules) at "/" {
 view Frame(progress: Progress, screen: Screen) {
   <div class="shell">
     <header>
-      <a class="brand" href="/"><Icon name={icons.graduation_cap}/>"Degree Progress"</a>
+      <a class="brand" aria-label="Degree Progress" href="/">
+        <Icon name={icons.graduation_cap}/><span class="wide-only">"Degree Progress"</span>
+      </a>
       <nav>
         <ScreenLink to={:modules} shown={screen}><Icon name={icons.layout_grid}/></ScreenLink>
+        <ScreenLink to={:log} shown={screen}><Icon name={icons.history}/></ScreenLink>
       </nav>
       <div class="row tools">
         <button
@@ -51,6 +57,13 @@ view Frame(progress: Progress, screen: Screen) {
         >
           <Icon name={icons.redo_2}/>
         </button>
+        <button
+          class="primary log-exam"
+          disabled={progress.modules.is_empty()}
+          on.click={entry_form.add(progress.now)}
+        >
+          <Icon name={icons.plus}/>"Log exam"
+        </button>
       </div>
     </header>
     <main class="flow">
@@ -62,9 +75,11 @@ view Frame(progress: Progress, screen: Screen) {
       }
       match screen {
         :modules => <Modules progress={progress}/>
+        :log => <SemesterLog progress={progress}/>
       }
     </main>
   </div>
+  <entry_form.EntryDialog progress={progress}/>
 }
 
 view ScreenLink(to: Screen, shown: Screen, children: view()) {

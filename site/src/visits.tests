@@ -19,3 +19,11 @@ pub fn open_record(record: Record, screen: Str) -> BrowserTab {
 }
 
 pub fn go_to(tab: BrowserTab, screen: Str) { tab.click(css("nav a", text: screen)) }
+
+pub fn log_exam(tab: BrowserTab, module: Str, outcome: Str, grade: Str = "") {
+  tab.click(css("button.log-exam"))
+  tab.type(css("dialog select[required]"), module)
+  tab.type("What happened", outcome)
+  if not grade.is_empty() { tab.type("Grade", grade) }
+  tab.click("Save")
+}

@@ -1,5 +1,7 @@
 // One module in a list, with its attempts and where it stands.
+import icons { Icon }
 import widgets/toasts
+import ../forms/entry_form
 import ../rules/placement { Seat }
 import ../rules/program { AreaId, Module, show_credits }
 import ../rules/progress { ModuleProgress, Progress }
@@ -20,6 +22,15 @@ pub view ModuleRow(progress: Progress, item: ModuleProgress) {
       <span class="grade">
         if seat.earned.grade is some(grade) { "{grade}" } else { "Pass" }
       </span>
+    } else {
+      <button
+        class="ghost icon"
+        aria-label="Log {item.module.name}"
+        data-tip="Log an exam"
+        on.click={entry_form.add(progress.now, module: item.module.id)}
+      >
+        <Icon name={icons.plus}/>
+      </button>
     }
   </li>
 }

@@ -1,0 +1,131 @@
+// The dialog for logging a result or a withdrawal, which any screen can open.
+import widgets/toasts
+import ../parts/semester_options { SemesterOptions }
+import ../parts/words
+import ../rules/attempts { Entry, Grade, Outcome }
+import ../rules/program { ModuleId }
+import ../rules/progress { Progress }
+import ../rules/record { Refusal, unsaved }
+import ../rules/semester { Semester }
+import ../state
+import ./form_dialog { FormDialog }
+
+const usual_grades: List<Grade> = [1.0, 1.3, 1.7, 2.0, 2.3, 2.7, 3.0, 3.3, 3.7, 4.0]
+
+var opened: Entry? = none
+
+pub fn add(semester: Semester, module: ModuleId = ModuleId(unsaved)) {
+  @opened = Entry { id: unsaved, module, semester, outcome: :passed }
+}
+
+pub fn correct(entry: Entry) { @opened = entry }
+
+pub view EntryDialog(progress: Progress) {
+  if @opened is some(entry) {
+    <EntryForm key={entry.id} progress={progress} entry={entry}/>
+  }
+}
+
+view EntryForm(progress: Progress, entry: Entry) {
+  var module: ModuleId? = progress.record.program.module(entry.module)?.id
+  var semester = entry.semester
+  var outcome = entry.outcome
+  var grade = entry.grade
+  var is_recognized = entry.id != unsaved and entry.outcome == :passed and entry.grade is none
+  var note = entry.note
+  var refusal: Refusal? = none
+
+  live chosen = progress.modules.first_where(it => it.module.id == @module)
+  live could_have_grade = @outcome == :passed and (@chosen?.module.is_graded else true)
+
+  fn save() {
+    id = @module else return
+    given: Grade? = if @could_have_grade and not @is_recognized { @grade } else { none }
+    saved = Entry {
+      id: entry.id,
+      module: id,
+      semester: @semester,
+      outcome: @outcome,
+      grade: given,
+      note: @note.trim(),
+    }
+
+    @refusal = state.change(it => it.save_entry(saved))
+    if @refusal is not none { return }
+    toasts.show("{@chosen?.module.name else ""}: {words.outcome(saved)}")
+    @opened = none
+  }
+
+  fn delete() {
+    id = entry.id
+    _ = state.change(it => it.remove_entry(id))
+    @opened = none
+  }
+
+  <FormDialog
+    title={if entry.id == unsaved { "Log an exam" } else { "Correct an entry" }}
+    refusal={@refusal}
+    can_delete={entry.id != unsaved}
+    on.save={save()}
+    on.delete={delete()}
+    on.close={@opened = none}
+  >
+    <div class="fields">
+      <label>
+        "Module"
+        <select required value={edit @module}>
+          <option value="">"Choose a module"</option>
+          for item in progress.modules key item.module.id {
+            <option value="{item.module.id}">
+              {item.module.name} if item.seat is not none { " (passed)" }
+            </option>
+          }
+        </select>
+        if @chosen is some(item) and item.seat is none {
+          <small>{words.tries_left(item.standing)}</small>
+        }
+      </label>
+      <label>
+        "Semester"
+        <select value={edit @semester}>
+          <SemesterOptions first={progress.record.start} last={progress.now}/>
+        </select>
+      </label>
+    </div>
+    <label>
+      "What happened"
+      <select value={edit @outcome}>
+        for choice in Outcome.all { <option value={choice.name}>{choice.label}</option> }
+      </select>
+      if @outcome != :passed {
+        <small>
+          if attempts.uses_attempt(@outcome) {
+            "This uses an attempt."
+          } else {
+            "This doesn't use an attempt."
+          }
+        </small>
+      }
+    </label>
+    if @could_have_grade {
+      if not @is_recognized { <GradeField grade={edit @grade}/> }
+      <label>
+        <input type="checkbox" checked={edit @is_recognized}/>"Recognized without a grade"
+      </label>
+    }
+    <label>"Note" <input placeholder="Optional" value={edit @note}/></label>
+  </FormDialog>
+}
+
+view GradeField(edit grade: Grade?) {
+  <label>
+    "Grade" <input required inputmode="decimal" placeholder="1.0 to 4.0" value={edit @grade}/>
+  </label>
+  <div class="usual-grades" role="group" aria-label="Usual grades">
+    for usual in usual_grades {
+      <button type="button" class="small" aria-pressed={@grade == usual} on.click={@grade = usual}>
+        "{usual}"
+      </button>
+    }
+  </div>
+}

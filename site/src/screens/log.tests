@@ -1,0 +1,61 @@
+import test_tabs { BrowserTab, css }
+import ../visits { go_to, log_exam, open_example }
+
+with test_tabs
+
+fn theory(tab: BrowserTab) -> List<Text> {
+  go_to(tab, "Modules")
+  tab.texts(css("[data-module='Theory of Computation'] small"))
+}
+
+test "leave isn't numbered as a semester of study, and attempts are numbered" {
+  tab = open_example("Log")
+  expect tab.texts(css(".when p"))
+    == ["Semester 5", "Semester 4", "Semester 3", "Semester 2", "Semester 1"]
+  expect tab.texts(css(".failed small"))
+    == ["Failed · attempt 2", "Failed · attempt 1", "Failed · attempt 1", "Failed · attempt 1"]
+  expect tab.texts(css(".excused small")) == ["Excused withdrawal · no attempt used"]
+}
+
+test "withdrawing from a last attempt keeps it, and carries the repeat forward" {
+  tab = open_example("Log")
+  log_exam(tab, "Theory of Computation", "Excused withdrawal")
+  expect theory(tab) == ["9 CP · Last attempt · Due Summer 2027"]
+}
+
+test "leave moves the repeat once it's approved" {
+  tab = open_example("Log")
+  tab.click("Add leave")
+  tab.type("Semester", "Winter 2026/27")
+  tab.click("Save")
+  expect tab.texts(css(".leave small")) == ["Moves no deadline", "Pauses all deadlines"]
+  expect theory(tab) == ["9 CP · Last attempt · Due Winter 2026/27"]
+  go_to(tab, "Log")
+  tab.click("Edit the leave in Winter 2026/27")
+  tab.click("The university has approved it")
+  tab.click("Save")
+  expect theory(tab) == ["9 CP · Last attempt · Due Summer 2027"]
+}
+
+test "a pass needs a passing grade" {
+  tab = open_example("Log")
+  log_exam(tab, "Compilers", "Passed", grade: each("", "5.0", "0.7", "good"))
+  expect tab.count(css("dialog")) == 1
+  tab.click("Cancel")
+  expect tab.count(css(".present .event")) == 0
+}
+
+test "an entry can be corrected and deleted, but not logged twice" {
+  tab = open_example("Log")
+  log_exam(tab, "Compilers", "Passed", grade: "2.3")
+  log_exam(tab, "Compilers (passed)", "Passed", grade: "2.3")
+  expect tab.is_visible("This module has already been passed.")
+  tab.click("Cancel")
+  tab.click(css(".present .event"))
+  tab.click(css(".usual-grades button", text: "1.7"))
+  tab.click("Save")
+  expect tab.texts(css(".present small")) == ["Passed with 1.7 · attempt 1"]
+  tab.click(css(".present .event"))
+  tab.click("Delete")
+  expect tab.count(css(".present .event")) == 0
+}
