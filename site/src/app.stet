@@ -7,12 +7,14 @@ import ./forms/entry_form
 import ./rules/progress { Progress }
 import ./screens/modules { Modules }
 import ./screens/log { SemesterLog }
+import ./screens/rules { Rules }
 import ./screens/welcome { Welcome }
 import ./state
 
 table Screen | title: Str {
   modules    | "Modules"
   log        | "Log"
+  rules      | "Rules"
 }
 
 // The screen is in the query string, so that any host of plain files can serve each address.
@@ -37,6 +39,7 @@ view Frame(progress: Progress, screen: Screen) {
       <nav>
         <ScreenLink to={:modules} shown={screen}><Icon name={icons.layout_grid}/></ScreenLink>
         <ScreenLink to={:log} shown={screen}><Icon name={icons.history}/></ScreenLink>
+        <ScreenLink to={:rules} shown={screen}><Icon name={icons.scale}/></ScreenLink>
       </nav>
       <div class="row tools">
         <button
@@ -76,6 +79,7 @@ view Frame(progress: Progress, screen: Screen) {
       match screen {
         :modules => <Modules progress={progress}/>
         :log => <SemesterLog progress={progress}/>
+        :rules => <Rules progress={progress}/>
       }
     </main>
   </div>

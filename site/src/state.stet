@@ -4,6 +4,7 @@ import locale
 import storage
 import time
 import extra/undo
+import ./rules/program { Program }
 import ./rules/progress
 import ./rules/record { Record, Refusal }
 import ./rules/semester { Semester }
@@ -47,6 +48,10 @@ pub fn change(make_change: pure fn(edit Record) fails Refusal) -> Refusal? {
 
   if before != @saved.value { @history.record(before) }
   none
+}
+
+pub fn change_rules(make_change: pure fn(edit Program)) {
+  _ = change(it => make_change(edit it.program))
 }
 
 pub fn replace_record(record: Record?) {

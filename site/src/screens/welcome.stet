@@ -1,5 +1,6 @@
 // The first screen, for someone who has no record yet.
 import icons { Icon }
+import router
 import unicode
 import ../parts/semester_options { SemesterOptions }
 import ../rules/example
@@ -36,6 +37,8 @@ view NewRecord() {
       program: Program { name: if typed.is_empty() { "My degree" } else { typed } },
       start: @start,
     })
+
+    router.push("/?screen=rules")
   }
 
   <form class="card" on.submit={begin()}>

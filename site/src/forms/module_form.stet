@@ -1,0 +1,99 @@
+import widgets/dialog
+import ../rules/program { AreaId, Module, Offered }
+import ../rules/record { Record, Refusal, unsaved }
+import ../state
+import ./form_dialog { FormDialog }
+
+pub view ModuleForm(record: Record, module: Module, on.close) {
+  var draft = module
+  var refusal: Refusal? = none
+
+  fn allow(area: AreaId, is_allowed: Bool) {
+    @draft.areas.retain(it => it != area)
+    if is_allowed { @draft.areas.push(area) }
+  }
+
+  fn save() {
+    entered = copy @draft
+    @refusal = state.change(it => it.save_module(entered))
+    if @refusal is none { on.close() }
+  }
+
+  action delete() {
+    skip if running
+
+    id = module.id
+    logged = record.entries_for(id).size
+    detail = "This also deletes {logged.with_noun("entry", "entries")} from your log."
+    if logged > 0
+        and not await dialog.confirm(
+          "Delete {module.name}?",
+          detail: detail,
+          accept: "Delete module",
+          is_destructive: true,
+        ) {
+      return
+    }
+
+    _ = state.change(it => it.remove_module(id))
+    await on.close()
+  }
+
+  <FormDialog
+    title="Module"
+    refusal={@refusal}
+    can_delete={Int(module.id) != unsaved}
+    on.save={save()}
+    on.delete={delete()}
+    on.close={on.close()}
+  >
+    <div class="fields">
+      <label>"Name" <input value={edit @draft.name}/></label>
+      <label>
+        "Credit points" <input required inputmode="decimal" value={edit @draft.credits}/>
+      </label>
+    </div>
+    <fieldset>
+      <legend>"Can count in"</legend>
+      <div class="row">
+        for area in record.program.areas {
+          <label>
+            <input
+              type="checkbox"
+              checked={@draft.areas.has(area.id)}
+              on.change={allow(area.id, checked)}
+            />
+            {area.name}
+          </label>
+        }
+      </div>
+    </fieldset>
+    <div class="fields">
+      <label>
+        <input type="checkbox" role="switch" checked={edit @draft.is_compulsory}/>"Compulsory"
+      </label>
+      <label><input type="checkbox" role="switch" checked={edit @draft.is_graded}/>"Graded"</label>
+      <label>
+        "Exam is offered"
+        <select value={edit @draft.offered}>
+          for choice in Offered.all { <option value={choice.name}>{choice.label}</option> }
+        </select>
+      </label>
+      <label>
+        "Attempts"
+        <input inputmode="numeric" placeholder="As for other exams" value={edit @draft.tries}/>
+      </label>
+      if @draft.is_graded {
+        <label>
+          "Weight in the grade" <input required inputmode="decimal" value={edit @draft.weight}/>
+        </label>
+      }
+      if @draft.is_compulsory {
+        <label>
+          "Pass by semester"
+          <input inputmode="numeric" placeholder="No deadline" value={edit @draft.pass_by}/>
+        </label>
+      }
+    </div>
+  </FormDialog>
+}

@@ -1,0 +1,47 @@
+import test_tabs { css, open_tab }
+import ../visits { go_to, log_exam, open_example }
+
+with test_tabs
+
+test "a new student enters an area and a module, and logs her first pass" {
+  tab = open_tab("/")
+  tab.click("Enter my program's rules")
+  expect tab.is_disabled("Add module")
+  tab.click("Add area")
+  tab.click("Save")
+  expect tab.is_visible("Give it a name.")
+  tab.type("Name", "Basics")
+  tab.click("Save")
+  tab.click("Add module")
+  tab.type("Name", "Statistics")
+  tab.type("Credit points", "7.5")
+  tab.click("Save")
+  expect tab.is_visible("Choose at least one area where it can count.")
+  tab.click("Basics")
+  tab.click("Save")
+  log_exam(tab, "Statistics", "Passed", grade: "1.7")
+  go_to(tab, "Modules")
+  expect tab.texts(css(".filled")) == ["7.5 of 30 CP"]
+}
+
+test "a form that's abandoned leaves nothing behind" {
+  tab = open_example("Rules")
+  tab.click("Edit Databases")
+  tab.type("Credit points", "12")
+  tab.press("escape")
+  tab.click("Edit Databases")
+  expect tab.value("Credit points") == "6.0"
+}
+
+test "deleting a module asks about its entries, and an area that's in use stays" {
+  tab = open_example("Rules")
+  tab.click("Edit Analysis")
+  tab.click("Delete")
+  expect tab.is_visible("This also deletes 2 entries from your log.")
+  tab.click("Delete module")
+  expect tab.count(css("tbody tr")) == 22
+  tab.click("Edit the area Thesis")
+  tab.click("Delete")
+  expect tab.has_text(css("dialog"), "Some modules can count only in this area.")
+  expect tab.has_text(css("main"), "180 CP in all")
+}
