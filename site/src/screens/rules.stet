@@ -3,6 +3,7 @@ import unicode
 import widgets/toasts
 import ../parts/catalog { AreaList, ModuleTable }
 import ../parts/semester_options { SemesterOptions }
+import ../parts/settings { Settings }
 import ../rules/progress { Progress }
 import ../rules/semester { Semester }
 import ../state
@@ -27,6 +28,7 @@ pub view Rules(progress: Progress) {
   </div>
   <AreaList program={record.program}/>
   <ModuleTable record={record}/>
+  <Settings program={record.program}/>
 }
 
 fn rename(typed: Str) {

@@ -1,0 +1,199 @@
+// The rules that hold for a whole program.
+import icons { Icon }
+import ../rules/exact { Method, Places, Rounding }
+import ../rules/program {
+  Averaging, Checkpoint, ExamRules, GradeRules, LeaveRules, Program, Repeat, Semesters,
+  StatedCredits,
+}
+import ../state { change_rules }
+import ./words
+
+pub view Settings(program: Program) {
+  <div class="settings">
+    <ExamSettings rules={program.exams}/>
+    <GradeSettings rules={program.grades}/>
+    <TimeSettings program={program}/>
+    <LeaveSettings rules={program.leave}/>
+  </div>
+}
+
+view ExamSettings(rules: ExamRules) {
+  <section class="card stack">
+    <h2>"Attempts and repeats"</h2>
+    <label>
+      "Attempts for each exam"
+      <input
+        inputmode="numeric"
+        placeholder="No limit"
+        value={rules.tries}
+        on.change={change_rules(it => it.exams.tries = value)}
+      />
+    </label>
+    <label>
+      "A failed exam is repeated"
+      <select value={rules.repeat} on.change={change_rules(it => it.exams.repeat = value)}>
+        for choice in Repeat.all { <option value={choice.name}>{choice.label}</option> }
+      </select>
+    </label>
+    if rules.repeat == :within {
+      <label>
+        "Semesters allowed for a repeat"
+        <input
+          inputmode="numeric"
+          value={rules.repeat_within}
+          on.change={change_rules(it => it.exams.repeat_within = value)}
+        />
+      </label>
+    }
+    if rules.repeat != :any_time {
+      <Switch
+        is_on={rules.repeats_electives}
+        on.change={change_rules(it => it.exams.repeats_electives = value)}
+      >
+        "A failed elective must be repeated too"
+      </Switch>
+    }
+  </section>
+}
+
+view GradeSettings(rules: GradeRules) {
+  fn round_areas(rounding: Rounding?) { change_rules(it => it.grades.area_rounding = rounding) }
+
+  <section class="card stack">
+    <h2>"Grades and rounding"</h2>
+    <label>
+      "The final grade averages"
+      <select value={rules.averaging} on.change={change_rules(it => it.grades.averaging = value)}>
+        for choice in Averaging.all { <option value={choice.name}>{choice.label}</option> }
+      </select>
+    </label>
+    <RoundingFields
+      subject="Final grade"
+      rounding={rules.final_rounding}
+      on.change={change_rules(it => it.grades.final_rounding = value)}
+    />
+    if rules.averaging != :modules {
+      <Switch
+        is_on={rules.area_rounding is not none}
+        on.change={round_areas(if value { Rounding {} } else { none })}
+      >
+        "Each area's grade is rounded first"
+      </Switch>
+      if rules.area_rounding is some(rounding) {
+        <RoundingFields subject="Area grade" rounding={rounding} on.change={round_areas(value)}/>
+      }
+    }
+  </section>
+}
+
+view RoundingFields(subject: Str, rounding: Rounding, on.change: Rounding) {
+  <div class="fields">
+    <label>
+      "{subject} keeps"
+      <select value={rounding.places} on.change={on.change(Rounding { ..rounding, places: value })}>
+        for choice in Places.all { <option value={choice.name}>{choice.label}</option> }
+      </select>
+    </label>
+    <label>
+      "{subject} rounding"
+      <select value={rounding.method} on.change={on.change(Rounding { ..rounding, method: value })}>
+        for choice in Method.all { <option value={choice.name}>{choice.label}</option> }
+      </select>
+    </label>
+  </div>
+}
+
+view TimeSettings(program: Program) {
+  <section class="card stack">
+    <h2>"Time limits"</h2>
+    <div class="fields">
+      <label>
+        "Standard semesters"
+        <input
+          inputmode="numeric"
+          value={program.standard_semesters}
+          on.change={change_rules(it => it.standard_semesters = value)}
+        />
+        <small>"Regelstudienzeit"</small>
+      </label>
+      <label>
+        "Most semesters allowed"
+        <input
+          inputmode="numeric"
+          placeholder="No limit"
+          value={program.max_semesters}
+          on.change={change_rules(it => it.max_semesters = value)}
+        />
+        <small>"Höchststudiendauer"</small>
+      </label>
+    </div>
+    <Checkpoints checkpoints={program.checkpoints}/>
+  </section>
+}
+
+view Checkpoints(checkpoints: [Checkpoint]) {
+  var credits: StatedCredits? = none
+  var semester: Semesters? = none
+
+  fn add() {
+    checkpoint = Checkpoint { semester: @semester else return, credits: @credits else return }
+    _ = state.change(it => it.save_checkpoint(checkpoint))
+    (@credits, @semester) = (none, none)
+  }
+
+  fn remove(number: Semesters) {
+    change_rules(it => it.checkpoints.retain(other => other.semester != number))
+  }
+
+  for checkpoint in checkpoints {
+    text = "{words.credits(checkpoint.credits)} by the end of semester {checkpoint.semester}"
+    <div class="row checkpoint">
+      <span>{text}</span>
+      <button
+        class="ghost icon small end"
+        aria-label="Remove {text}"
+        on.click={remove(checkpoint.semester)}
+      >
+        <Icon name={icons.x}/>
+      </button>
+    </div>
+  }
+  <form class="new-checkpoint" on.submit={add()}>
+    <label>"Credits due" <input required inputmode="decimal" value={edit @credits}/></label>
+    <label>"By semester" <input required inputmode="numeric" value={edit @semester}/></label>
+    <button aria-label="Add checkpoint">"Add"</button>
+  </form>
+}
+
+view LeaveSettings(rules: LeaveRules) {
+  <section class="card stack">
+    <h2>"Approved leave"</h2>
+    <Switch
+      is_on={rules.pauses_study}
+      on.change={change_rules(it => it.leave.pauses_study = value)}
+    >
+      "Moves deadlines that go by semester of study"
+    </Switch>
+    <Switch
+      is_on={rules.pauses_repeats}
+      on.change={change_rules(it => it.leave.pauses_repeats = value)}
+    >
+      "Moves deadlines for repeats"
+    </Switch>
+    <label>
+      "Most semesters of leave that count"
+      <input
+        inputmode="numeric"
+        placeholder="No limit"
+        value={rules.limit}
+        on.change={change_rules(it => it.leave.limit = value)}
+      />
+    </label>
+  </section>
+}
+
+view Switch(is_on: Bool, on.change: Bool, children: view()) {
+  <label>
+    <input type="checkbox" role="switch" checked={is_on} on.change={on.change(checked)}/>children()
+  </label>
+}
