@@ -1,0 +1,107 @@
+// What needs the student's attention, with the gravest first.
+import ./deadlines { Reason }
+import ./leave
+import ./program { Credits, ModuleId, Semesters, show_credits }
+import ./progress { ModuleProgress, Progress }
+import ./semester
+
+pub table Flag | label: Str                | is_grave: Bool {
+  exhausted    | "No attempts left"        | true
+  overdue      | "Deadline passed"         | true
+  no_sitting   | "No sitting left in time" | true
+  last_attempt | "Last attempt"            | true
+  next_time    | "Must take next time"     | false
+  credits_due  | "Credits due"             | false
+}
+
+// `flags` is never empty, and begins with the gravest.
+pub data Alert { title: Text, flags: List<Flag>, detail: Text, module: ModuleId? = none }
+
+const ask_the_office = "Talk to your examination office."
+
+pub fn of(progress: Progress) -> List<Alert> {
+  rules = progress.record.program
+  var alerts = progress.modules.filter_map(it => for_module(it))
+  for checkpoint in rules.checkpoints {
+    missing = checkpoint.credits - earned_by(progress, checkpoint.semester)
+    title = "{show_credits(checkpoint.credits)} CP by semester {checkpoint.semester}"
+    if for_credits(progress, title, missing, checkpoint.semester) is some(alert) {
+      alerts.push(alert)
+    }
+  }
+
+  if rules.max_semesters is some(last) {
+    missing = progress.needed() - progress.counted()
+    if for_credits(progress, "Finish by semester {last}", missing, last) is some(alert) {
+      alerts.push(alert)
+    }
+  }
+
+  alerts.sorted_by(it => Int(it.flags[0]))
+}
+
+pub fn flags_for(item: ModuleProgress) -> List<Flag> {
+  claim result.has(:last_attempt) == (item.standing.status == :open and item.standing.left == 1)
+  claim result.has(:next_time) == (item.outlook?.urgency == :next_time)
+
+  urgency = item.outlook?.urgency
+  var flags = List<Flag>()
+  if item.standing.status == :exhausted { flags.push(:exhausted) }
+  if urgency == :overdue { flags.push(:overdue) }
+  if urgency == :no_sitting { flags.push(:no_sitting) }
+  if item.standing.is_last_attempt() { flags.push(:last_attempt) }
+  if urgency == :next_time { flags.push(:next_time) }
+  flags
+}
+
+fn for_module(item: ModuleProgress) -> Alert? {
+  flags = flags_for(item)
+  if flags.is_empty() { return none }
+  Alert { title: item.module.name, flags, detail: advice(item), module: item.module.id }
+}
+
+fn advice(item: ModuleProgress) -> Text {
+  outlook = item.outlook else {
+    if item.module.is_compulsory { return "The degree needs this module. {ask_the_office}" }
+    return "Another elective will have to take its place."
+  }
+
+  sitting = outlook.next_sitting.label()
+  deadline = outlook.deadline else return "It's next offered in {sitting}."
+  due = "{demand(deadline.reason)} {deadline.semester.label()}."
+  match outlook.urgency {
+    :overdue => "{due} Log the result if you sat it, and otherwise talk to your examination office."
+    :no_sitting =>
+      "{due} Its next regular sitting is in {sitting}, so ask about a resit or more time."
+    :next_time if outlook.next_sitting == deadline.semester => due
+    :next_time => "{due} Your only sitting before then is in {sitting}."
+    :relaxed => "{due} It's next offered in {sitting}."
+  }
+}
+
+table demand(reason: Reason) -> Str {
+  :repeat         => "Repeat due by the end of"
+  :pass_by        => "Pass due by the end of"
+  :end_of_studies => "Your time limit is the end of"
+}
+
+// A checkpoint counts every credit that was earned in time, even one that no area has room for.
+fn earned_by(progress: Progress, number: Semesters) -> Credits {
+  due = leave.study_semester(progress.record, number)
+  progress.modules
+    .filter(it => it.passed_in() is some(at) and at <= due)
+    .sum(it => it.module.credits)
+}
+
+// Missing credits are brought up from one semester before they're due.
+fn for_credits(progress: Progress, title: Str, missing: Credits, number: Semesters) -> Alert? {
+  due = leave.study_semester(progress.record, number)
+  if missing <= 0
+      or semester.count_running(progress.now, due, leave.approved(progress.record)) > 2 {
+    return none
+  }
+
+  detail = "{show_credits(missing)} CP missing, due by the end of {due.label()}."
+  if due >= progress.now { return Alert { title, flags: [:credits_due], detail } }
+  Alert { title, flags: [:overdue], detail: "{detail} {ask_the_office}" }
+}

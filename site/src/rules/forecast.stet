@@ -1,0 +1,78 @@
+// When the student is likely to graduate, beside when her program expects her to.
+import ./leave
+import ./pace { Pace, Point }
+import ./program { Credits }
+import ./progress { Progress }
+import ./semester { Semester }
+
+pub data Forecast {
+  past: List<Point>,  // These are running totals, up to the present semester.
+  ahead: List<Point>,
+  pace: Pace,
+  graduation: Semester?,
+  standard_end: Semester,
+  limit: Semester?,
+  needed_pace: Credits?,  // This much in each semester would finish in the standard period.
+}
+
+pub fn of(progress: Progress) -> Forecast {
+  record = progress.record
+  away = leave.approved(record)
+  gains = gains_of(progress)
+  standard_pace = Pace {
+    credits: progress.needed(),
+    semesters: record.program.standard_semesters,
+    is_assumed: true,
+  }
+
+  measured = pace.measure(gains, away) else standard_pace
+  is_over = progress.is_complete() or progress.is_blocked()
+  ahead: List<Point> = if is_over {
+    []
+  } else {
+    pace.project(gains, measured, away, progress.needed())
+  }
+
+  standard_end = leave.study_semester(record, record.program.standard_semesters)
+
+  Forecast {
+    past: pace.running_totals(gains),
+    graduation: graduation(progress, gains, ahead),
+    ahead,
+    pace: measured,
+    standard_end,
+    limit: record.program.max_semesters.map(number => leave.study_semester(record, number)),
+    needed_pace: if is_over { none } else { needed_pace(progress, gains, standard_end) },
+  }
+}
+
+// The credits that count today, by the semester in which they were earned.
+fn gains_of(progress: Progress) -> List<Point> {
+  var gains = List<Point>()
+  for at in progress.record.start..=progress.now {
+    passed = progress.modules.filter(it => it.passed_in() == at)
+    gains.push(Point {
+      semester: at,
+      credits: passed.filter_map(it => it.seat?.counted).sum(it => it),
+    })
+  }
+
+  gains
+}
+
+// No pace can bring the end before a compulsory exam is next offered.
+fn graduation(progress: Progress, gains: [Point], ahead: [Point]) -> Semester? {
+  if progress.is_complete() { return gains.last_where(it => it.credits > 0)?.semester }
+  by_pace = (try ahead.last()).semester
+  sittings = progress.modules
+    .filter(it => it.module.is_compulsory)
+    .filter_map(it => it.outlook?.next_sitting)
+  max(by_pace, sittings.max() else by_pace)
+}
+
+fn needed_pace(progress: Progress, gains: [Point], end: Semester) -> Credits? {
+  semesters = semester.count_running(progress.now, end, leave.approved(progress.record))
+  if semesters < 1 { return none }
+  earlier = gains.filter(it => it.semester < progress.now).sum(it => it.credits)
+  (progress.needed() - earlier).div(semesters, :up)
+}
