@@ -8,17 +8,19 @@ import ./rules/progress { Progress }
 import ./screens/modules { Modules }
 import ./screens/log { SemesterLog }
 import ./screens/rules { Rules }
+import ./screens/overview { Overview }
 import ./screens/welcome { Welcome }
 import ./state
 
 table Screen | title: Str {
+  overview   | "Overview"
   modules    | "Modules"
   log        | "Log"
   rules      | "Rules"
 }
 
 // The screen is in the query string, so that any host of plain files can serve each address.
-view Page(screen: Screen = :modules) at "/" {
+view Page(screen: Screen = :overview) at "/" {
   <title>"Degree Progress Record"</title>
   if state.current is some(progress) {
     <Frame progress={progress} screen={screen}/>
@@ -37,6 +39,7 @@ view Frame(progress: Progress, screen: Screen) {
         <Icon name={icons.graduation_cap}/><span class="wide-only">"Degree Progress"</span>
       </a>
       <nav>
+        <ScreenLink to={:overview} shown={screen}><Icon name={icons.gauge}/></ScreenLink>
         <ScreenLink to={:modules} shown={screen}><Icon name={icons.layout_grid}/></ScreenLink>
         <ScreenLink to={:log} shown={screen}><Icon name={icons.history}/></ScreenLink>
         <ScreenLink to={:rules} shown={screen}><Icon name={icons.scale}/></ScreenLink>
@@ -77,6 +80,7 @@ view Frame(progress: Progress, screen: Screen) {
         </p>
       }
       match screen {
+        :overview => <Overview progress={progress}/>
         :modules => <Modules progress={progress}/>
         :log => <SemesterLog progress={progress}/>
         :rules => <Rules progress={progress}/>

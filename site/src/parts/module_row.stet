@@ -2,17 +2,22 @@
 import icons { Icon }
 import widgets/toasts
 import ../forms/entry_form
+import ../rules/alerts
 import ../rules/placement { Seat }
 import ../rules/program { AreaId, Module, show_credits }
 import ../rules/progress { ModuleProgress, Progress }
 import ../state
+import ./flags { Flags }
 import ./words
 
 pub view ModuleRow(progress: Progress, item: ModuleProgress) {
+  live raised = alerts.flags_for(item)
+
   <li class="module" data-module={item.module.name}>
     <div class="about">
       <strong>{item.module.name}</strong>
       <small>{details(item).join(" · ")}</small>
+      if not @raised.is_empty() { <div class="flags"><Flags flags={@raised}/></div> }
       if item.seat is not none and item.module.areas.size > 1 {
         <AreaChoice progress={progress} module={item.module}/>
       }

@@ -1,6 +1,7 @@
 // Wording that several screens share.
 import ../rules/attempts { Entry, Standing }
 import ../rules/program { Credits, show_credits }
+import ../rules/progress { Progress }
 
 pub fn credits(amount: Credits) -> Text { "{show_credits(amount)} CP" }
 
@@ -17,5 +18,16 @@ pub fn tries_left(standing: Standing) -> Text {
     some(0) => "No attempts left"
     some(1) => "Last attempt"
     some(left) => "{left} attempts left"
+  }
+}
+
+pub fn reach(progress: Progress) -> Text {
+  if progress.is_complete() or progress.is_blocked() { return "" }
+  best = progress.show_grade(progress.reach.final_grade(1.0, Map()) else return "")
+  worst = progress.show_grade(progress.reach.final_grade(4.0, Map()) else return "")
+  if best == worst {
+    "Your final grade will be {best}"
+  } else {
+    "{best} to {worst} is still within reach"
   }
 }

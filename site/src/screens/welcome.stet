@@ -2,9 +2,11 @@
 import icons { Icon }
 import router
 import unicode
+import ../parts/mosaic { Mosaic }
 import ../parts/semester_options { SemesterOptions }
 import ../rules/example
 import ../rules/program { Program }
+import ../rules/progress
 import ../rules/record { Record }
 import ../state
 
@@ -24,6 +26,10 @@ pub view Welcome() {
       <p class="muted">"There's no account. Your record stays in this browser."</p>
     </div>
     <NewRecord/>
+    <div class="preview card stack">
+      <h2>"An example degree, block by block"</h2>
+      <Mosaic progress={progress.of(example.at(state.today), state.today)}/>
+    </div>
   </main>
 }
 

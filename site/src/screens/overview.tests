@@ -1,0 +1,58 @@
+import test_tabs { css, wait }
+import ../rules/fixtures { compulsory, pass, with_areas }
+import ../visits { log_exam, open_example, open_record }
+
+with test_tabs
+
+test "the example's figures are those worked out by hand" {
+  tab = open_example("Overview")
+
+  // The grade is (1.7 × 51 + 2.5 × 24 + 1.3 × 18 + 2.1 × 15) / 108, and the pace is 108 / 4.
+  expect tab.texts(css(".figures dd")) == [
+    "108 of 180",
+    "72 CP to go",
+    "1.8 gut",
+    "1.4 to 2.8 is still within reach",
+    "Winter 2027/28",
+    "Semester 7, after the standard period",
+  ]
+  expect tab.texts(css(".area-2 .block b")) == ["2.7", "3.0", "1.7", ""]
+  expect tab.attribute(css(".area-3 .room"), "style")?.contains("60%") == true
+}
+
+test "a last attempt is highlighted until it's passed" {
+  tab = open_example("Overview")
+  expect tab.texts(css(".notice h2"))
+    == ["Theory of Computation", "Probability", "120 CP by semester 6"]
+  expect tab.texts(css(".notice .badge"))
+    == ["Last attempt", "Must take next time", "Must take next time", "Credits due"]
+  expect tab.is_visible("12 CP missing, due by the end of Summer 2027.")
+  tab.click("Log Theory of Computation")
+  tab.type("Grade", "3.3")
+  tab.click("Save")
+  expect tab.texts(css(".notice p"))
+    == ["Repeat due by the end of Winter 2026/27.", "3 CP missing, due by the end of Summer 2027."]
+}
+
+test "after a last attempt is failed, no graduation or grade is promised" {
+  tab = open_example("Overview")
+  log_exam(tab, "Theory of Computation", each("Failed", "Unexcused absence"))
+  expect tab.texts(css(".grave .badge")) == ["No attempts left"]
+  expect tab.texts(css(".figures dd"))[3..]
+    == ["", "Not in sight", "A compulsory module has no attempts left"]
+}
+
+test "a page that's left open notices the new semester" {
+  tab = open_example("Overview")
+  wait(24h * 32)
+  expect tab.is_visible("Summer 2027 · semester 6")
+  expect tab.count(css(".badge", text: "Deadline passed")) == 2
+}
+
+test "a finished degree shows its final grade" {
+  var record = with_areas([6], [compulsory(1, 6, 1)])
+  pass(edit record, 1, 1.3)
+  tab = open_record(record, "Overview")
+  expect tab.texts(css(".figures dt")) == ["Credits", "Final grade", "Finished"]
+  expect tab.texts(css(".figure")) == ["6 of 6", "1.3 sehr gut", "Winter 2024/25"]
+}
