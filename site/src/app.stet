@@ -6,6 +6,7 @@ import widgets/tooltips
 import ./forms/entry_form
 import ./rules/progress { Progress }
 import ./screens/modules { Modules }
+import ./screens/grades { Grades }
 import ./screens/log { SemesterLog }
 import ./screens/rules { Rules }
 import ./screens/overview { Overview }
@@ -15,6 +16,7 @@ import ./state
 table Screen | title: Str {
   overview   | "Overview"
   modules    | "Modules"
+  grades     | "Grades"
   log        | "Log"
   rules      | "Rules"
 }
@@ -41,6 +43,7 @@ view Frame(progress: Progress, screen: Screen) {
       <nav>
         <ScreenLink to={:overview} shown={screen}><Icon name={icons.gauge}/></ScreenLink>
         <ScreenLink to={:modules} shown={screen}><Icon name={icons.layout_grid}/></ScreenLink>
+        <ScreenLink to={:grades} shown={screen}><Icon name={icons.target}/></ScreenLink>
         <ScreenLink to={:log} shown={screen}><Icon name={icons.history}/></ScreenLink>
         <ScreenLink to={:rules} shown={screen}><Icon name={icons.scale}/></ScreenLink>
       </nav>
@@ -82,6 +85,7 @@ view Frame(progress: Progress, screen: Screen) {
       match screen {
         :overview => <Overview progress={progress}/>
         :modules => <Modules progress={progress}/>
+        :grades => <Grades progress={progress}/>
         :log => <SemesterLog progress={progress}/>
         :rules => <Rules progress={progress}/>
       }

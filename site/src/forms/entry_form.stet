@@ -2,15 +2,13 @@
 import widgets/toasts
 import ../parts/semester_options { SemesterOptions }
 import ../parts/words
-import ../rules/attempts { Entry, Grade, Outcome }
+import ../rules/attempts { Entry, Grade, Outcome, usual_grades }
 import ../rules/program { ModuleId }
 import ../rules/progress { Progress }
 import ../rules/record { Refusal, unsaved }
 import ../rules/semester { Semester }
 import ../state
 import ./form_dialog { FormDialog }
-
-const usual_grades: List<Grade> = [1.0, 1.3, 1.7, 2.0, 2.3, 2.7, 3.0, 3.3, 3.7, 4.0]
 
 var opened: Entry? = none
 

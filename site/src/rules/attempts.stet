@@ -6,6 +6,8 @@ import ./semester { Semester }
 pub type Tenths = Decimal(1)
 pub type Grade = Tenths where 1 <= it <= 4, "A passing grade is from 1.0 to 4.0."
 
+pub const usual_grades: List<Grade> = [1.0, 1.3, 1.7, 2.0, 2.3, 2.7, 3.0, 3.3, 3.7, 4.0]
+
 pub table Outcome | label: Str {
   passed          | "Passed"
   failed          | "Failed"
