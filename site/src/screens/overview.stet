@@ -2,6 +2,7 @@
 import ../forms/entry_form
 import ../parts/flags { Flags }
 import ../parts/mosaic { Mosaic }
+import ../parts/path_chart { PathChart }
 import ../parts/words
 import ../rules/alerts
 import ../rules/forecast { Forecast }
@@ -25,6 +26,9 @@ pub view Overview(progress: Progress) {
     <Figures progress={progress} expected={@expected}/>
     <Attention progress={progress}/>
     <section><h2>"Where your credits count"</h2><Mosaic progress={progress}/></section>
+    <section>
+      <h2>"Your way to the finish"</h2><PathChart progress={progress} expected={@expected}/>
+    </section>
   }
 }
 

@@ -1,0 +1,64 @@
+// A column for each semester: the credits so far, and then those that her pace would bring.
+import ../rules/forecast { Forecast }
+import ../rules/leave
+import ../rules/program { Credits, show_credits }
+import ../rules/progress { Progress }
+import ../rules/semester { Semester }
+import ./words
+
+pub view PathChart(progress: Progress, expected: Forecast) {
+  live last = max(
+    max(progress.now, expected.graduation else progress.now),
+    max(expected.standard_end, expected.limit else progress.now),
+  )
+
+  <p class="pace">{describe_pace(expected)}</p>
+  <ol class="chart" tabindex="0" aria-label="Credits by semester">
+    for number in Int(progress.record.start)..=Int(@last) {
+      <Column progress={progress} expected={expected} at={Semester(number)}/>
+    }
+  </ol>
+}
+
+view Column(progress: Progress, expected: Forecast, at: Semester) {
+  earned = expected.past.first_where(it => it.semester == at)?.credits
+  projected = expected.ahead.first_where(it => it.semester == at)?.credits
+
+  <li
+    class.present={at == progress.now}
+    class.boundary={at == expected.standard_end or at == expected.limit}
+  >
+    <div class="plot">
+      if projected is some(credits) and projected != earned {
+        <div class="bar projected" style.height="{height(credits, progress)}%">
+          <b>{show_credits(credits)}</b>
+        </div>
+      }
+      if earned is some(credits) {
+        <div class="bar earned" style.height="{height(credits, progress)}%">
+          if projected is none or projected == earned { <b>{show_credits(credits)}</b> }
+        </div>
+      }
+    </div>
+    <abbr title={at.label()}>{at.short_label()}</abbr>
+    if at == progress.now { <small>"now"</small> }
+    if leave.approved(progress.record).has(at) { <small>"leave"</small> }
+    if at == expected.graduation { <small>"finish"</small> }
+    if at == expected.standard_end { <small>"standard"</small> }
+    if at == expected.limit { <small>"limit"</small> }
+  </li>
+}
+
+fn height(credits: Credits, progress: Progress) -> F64 {
+  F64(credits) * 100.0 / F64(progress.needed())
+}
+
+fn describe_pace(expected: Forecast) -> Text {
+  rate = words.credits(expected.pace.per_semester())
+  if expected.pace.is_assumed {
+    return "Until you've finished a semester, this assumes {rate} in each."
+  }
+
+  needed = expected.needed_pace else return "You've averaged {rate} a semester."
+  "You've averaged {rate} a semester. Finishing in the standard period takes {words.credits(needed)} a semester, starting with this one."
+}
