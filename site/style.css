@@ -10,6 +10,8 @@
 
 :root:has(:modal) { overflow: hidden }
 
+dialog:has(.fields) { width: 34rem }
+
 h1 { font-size: 2rem }
 h2 { font-size: 1.3rem; font-family: var(--font-heading) }
 

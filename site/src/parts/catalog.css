@@ -2,7 +2,8 @@
 
 .tile {
   display: grid;
-  align-content: start;
+  gap: 0.1rem;
+  place-content: start;
   padding: 0.8rem 1rem;
   border-radius: var(--radius);
   background: var(--tint);

@@ -1,6 +1,6 @@
 .mosaic { display: grid; grid-template-columns: minmax(0, 1fr); gap: 0.5rem; print-color-adjust: exact }
 .strip { display: grid; grid-template-columns: 10.5rem minmax(0, 1fr); gap: 0.2rem 0.75rem; align-items: center }
-.strip p { display: grid; overflow-wrap: anywhere }
+.strip p { display: grid; margin: 0; overflow-wrap: anywhere }
 .strip strong { color: var(--ink) }
 .blocks { display: flex; gap: 3px; height: 3.2rem }
 
@@ -37,7 +37,7 @@
 .key { width: 0.9rem; height: 0.9rem; margin-left: 0.5rem; border-radius: 3px }
 
 @media (max-width: 44rem) {
-  .strip { grid-template-columns: minmax(0, 1fr) }
+  .strip { grid-template-columns: minmax(0, 1fr); margin-bottom: 0.4rem }
   .strip p { display: flex; justify-content: space-between }
   .blocks { gap: 2px; height: 2.2rem }
   .block b { font-size: 0.8rem }

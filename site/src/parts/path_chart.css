@@ -14,3 +14,5 @@ abbr { text-decoration: none }
   background: repeating-linear-gradient(135deg, var(--selected) 0 4px, transparent 4px 8px);
   box-shadow: inset 0 0 0 1px var(--chart-1);
 }
+
+@media (max-width: 44rem) { .chart small { margin-top: 0.3rem; writing-mode: vertical-rl } }

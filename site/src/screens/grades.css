@@ -20,4 +20,4 @@
 
 .outcome { display: grid; max-width: none; padding: 1.5rem; border-radius: var(--radius); background: var(--selected); text-align: center }
 .outcome b { color: var(--primary-text); font: 600 4.5rem / 1.1 var(--font-heading) }
-.guess { grid-template-columns: 1fr 9.5rem; align-items: center }
+.guess { display: grid; grid-template-columns: 1fr 9.5rem; align-items: center }

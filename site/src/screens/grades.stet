@@ -33,7 +33,7 @@ view WithinReach(progress: Progress) {
     <section class="card stack">
       <h2>"What each final grade takes"</h2>
       <div class="ladder">
-        <p class="heads"><span>"Final grade"</span><span>"Enough in all that's open"</span></p>
+        <p class="heads"><span>"Final grade"</span><span>"You need from now on"</span></p>
         for rung in progress.ladder {
           <button
             class="plain rung"

@@ -28,7 +28,8 @@
 
 .event {
   display: grid;
-  align-content: start;
+  gap: 0.1rem;
+  place-content: start;
   padding: 0.65rem 0.9rem;
   border-radius: var(--radius);
   background: var(--secondary);

@@ -11,7 +11,7 @@
 
 .figures :is(dt, dd, small) { margin: 0; color: inherit }
 .figures .figure { color: white; font: 600 clamp(2rem, 3.4vw, 2.7rem) / 1.25 var(--font-heading) }
-.figure small { font-size: 1.2rem; font-weight: 400 }
+.figure small { display: inline; font-size: 1.2rem; font-weight: 400 }
 .attention { display: grid; gap: 0.6rem }
 .attention > p { max-width: none }
 
@@ -26,6 +26,8 @@
   background: var(--card);
 }
 
+.notice > * { margin: 0 }
+.notice > button { flex: none }
 .notice .row { --gap: 0.2rem 0.5rem }
 .notice h2 { font-size: 1.15rem }
 .grave { border-color: var(--destructive) }

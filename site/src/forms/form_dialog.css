@@ -1,0 +1,2 @@
+/* Delete stays well away from Save. */
+footer .danger { margin-inline-end: auto }
