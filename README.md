@@ -12,6 +12,8 @@ It's written in Stet, whose pages are experimental.
     stet prove          # proves the claims
 
 Choose **Explore an example**, or start your own record and fill in **Rules**. Then use **Log exam**.
+Every change can be undone, and the end of **Rules** saves or opens a backup.
+
 The rules are in site/src/rules, which has no vars or views, and progress.stet there joins them up.
 
 ## Open questions
@@ -60,6 +62,6 @@ up to 2,000 placements at once, and the Modules screen says so if it had to drop
 
 ## Stet's parts
 
-It uses the look, data_table, undo, dialog, toasts, tooltips and icons. It leaves out sortable, as a
+It uses the look, data_table, undo, dialog, toasts, tooltips, uploads and icons. It leaves out sortable, as a
 module has no order and may go only to certain areas; combobox, as the lists are short enough for a
 select or checkboxes; and tabs, as screens are links so that Back works.

@@ -8,6 +8,7 @@ import ./rules/program { Program }
 import ./rules/progress
 import ./rules/record { Record, Refusal }
 import ./rules/semester { Semester }
+import ./rules/soundness { is_sound }
 
 data Saved { record: Record? = none }
 Saved is Json
@@ -16,7 +17,8 @@ var history = undo.History<Saved>.new(max_steps: 100)
 pub var today = present_semester()
 
 // Undoing across another tab's change would erase that tab's work.
-live saved = storage.slot("degree", Saved {}, on.outside_change: @history.clear())
+live saved =
+  storage.slot("degree", Saved {}, from_text: read_saved, on.outside_change: @history.clear())
 
 pub live current = derive(@saved.value.record, @today)
 pub live can_undo = @history.can_undo()
@@ -33,6 +35,11 @@ task follow_calendar {
 fn present_semester() -> Semester {
   now = Clock.now()
   semester.containing(locale.local_date(now) else time.date(now))
+}
+
+fn read_saved(text: Str) -> Saved? {
+  found = try json.try_decode<Saved>(text)
+  if found.record is some(record) and not is_sound(record) { none } else { found }
 }
 
 fn derive(record: Record?, now: Semester) -> progress.Progress? { progress.of(try record, now) }

@@ -1,6 +1,7 @@
 // Where the student enters her program's examination regulations.
 import unicode
 import widgets/toasts
+import ../parts/backup { Backup }
 import ../parts/catalog { AreaList, ModuleTable }
 import ../parts/semester_options { SemesterOptions }
 import ../parts/settings { Settings }
@@ -29,6 +30,7 @@ pub view Rules(progress: Progress) {
   <AreaList program={record.program}/>
   <ModuleTable record={record}/>
   <Settings program={record.program}/>
+  <Backup record={record}/>
 }
 
 fn rename(typed: Str) {

@@ -2,6 +2,7 @@
 import icons { Icon }
 import router
 import unicode
+import ../parts/backup { OpenBackup }
 import ../parts/mosaic { Mosaic }
 import ../parts/semester_options { SemesterOptions }
 import ../rules/example
@@ -22,6 +23,12 @@ pub view Welcome() {
         <button class="primary" on.click={state.replace_record(example.at(state.today))}>
           "Explore an example"
         </button>
+        <OpenBackup/>
+        if state.can_undo or state.can_redo {
+          <button on.click={if state.can_redo { state.redo_change() } else { state.undo_change() }}>
+            "Bring back my record"
+          </button>
+        }
       </div>
       <p class="muted">"There's no account. Your record stays in this browser."</p>
     </div>
