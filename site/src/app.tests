@@ -24,3 +24,20 @@ test "every screen fits a phone" {
     expect not tab.overflows_horizontally(css("html"))
   }
 }
+
+test "two tabs can't both log a pass, and Undo can't erase the other tab's work" {
+  first = open_example("Modules")
+  first.click("Log Compilers")
+  first.type("Grade", "1.0")
+  visits.log_exam(open_tab("/"), "Compilers", "Passed", grade: "2.0")
+  first.click("Save")
+  expect first.is_visible("This module has already been passed.")
+  first.click("Cancel")
+  expect first.is_disabled("Undo")
+  expect first.texts(css("[data-module=Compilers] .grade")) == ["2.0"]
+}
+
+test "clicking and typing at random breaks nothing" {
+  set_time_limit(120s)
+  open_example(each("Overview", "Modules", "Log", "Rules")).run_random_steps(40)
+}
