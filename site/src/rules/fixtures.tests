@@ -1,5 +1,6 @@
 // Small records for tests, whose studies all begin in the winter of 2024.
 import ./attempts { Entry, Grade, Outcome }
+import ./placement { Earned }
 import ./program { Area, AreaId, Module, ModuleId, Program, StatedCredits }
 import ./record { Leave, Record, unsaved }
 import ./semester { Semester, winter }
@@ -42,4 +43,14 @@ pub fn pass(edit record: Record, module: Int, grade: Grade?) {
 
 pub fn take_leave(edit record: Record, number: Int, is_approved: Bool = true) {
   record.save_leave(Leave { semester: term(number), is_approved })
+}
+
+// Every choice of areas for these modules, as `placement.place` takes it.
+pub fn every_way(modules: [Earned]) -> List<List<Int>> {
+  var ways: List<List<Int>> = [[]]
+  for module in modules {
+    ways = ways.flat_map(way => List.filled_by(module.areas.size, choice => way + [choice]))
+  }
+
+  ways
 }

@@ -1,5 +1,10 @@
+import random
+import ./drawn
 import ./example
-import ./fixtures { compulsory, elective, pass, term, with_areas }
+import ./fixtures { compulsory, elective, every_way, pass, term, with_areas }
+import ./grading { Tally }
+import ./placement
+import ./program { Credits }
 import ./progress
 import ./record { Record }
 
@@ -54,4 +59,82 @@ test "with the electives unknown, each rung has the placement that's best for it
     "140 1.0", "150 1.3", "160 1.5", "170 1.7", "180 1.9", "190 2.2", "200 2.4", "210 2.5",
     "220 2.8", "230 3.0", "240 3.2", "250 3.4", "260 3.7", "270 3.9", "280 4.0",
   ]
+}
+
+fn drawn_guesses(record: Record, edit rng: random.Rng) -> Map<ModuleId, Grade> {
+  var guesses = Map<ModuleId, Grade>()
+  for module in record.program.modules {
+    if module.is_compulsory and rng.chance(0.5) { guesses[module.id] = drawn.grade(edit rng) }
+  }
+
+  guesses
+}
+
+// What the page shows once she has passed every module that has an attempt left.
+fn after_logging(record: Record, rest: Grade, guesses: Map<ModuleId, Grade>) -> progress.Progress {
+  var later = copy record
+  for item in progress.of(record, term(6)).modules {
+    if item.standing.status != :open { continue }
+    pass(edit later, Int(item.module.id), guesses.get(item.module.id) else rest)
+  }
+
+  progress.of(later, term(6))
+}
+
+fn settles(record: Record) -> Bool {
+  end = after_logging(record, 2.0, Map())
+  end.is_complete()
+    and end.modules.all(it => it.seat is none or it.seat?.counted == it.module.credits)
+}
+
+// The slow way to the figure for unknown electives, which tries each placement in turn.
+fn best_with_room_filled(record: Record, rest: Grade, guesses: Map<ModuleId, Grade>) -> Int? {
+  rules = record.program
+  earned = placement.earned(record)
+  rooms = rules.areas.map(it => rules.elective_credits(it))
+  placements = every_way(earned).map(it => placement.place(earned, it, rooms))
+  most = placements.map(seats => seats.sum(it => it.counted)).max()
+  open = rules.modules.filter(module => not earned.any(it => it.module == module.id))
+  var finals = List<Int>()
+  for seats in placements {
+    if seats.sum(it => it.counted) != most { continue }
+    var tallies = List.filled(rules.areas.size, Tally {})
+    for it in seats {
+      tallies[it.area].add(it.counted, it.earned.grade, it.earned.weight)
+    }
+
+    for at, area in rules.areas {
+      var weights = List<program.Weight>()
+      for module in open.filter(it => it.areas.has(area.id)) {
+        weight: program.Weight = if module.is_graded { module.weight } else { 0 }
+        if module.is_compulsory {
+          tallies[at].add(module.credits, guesses.get(module.id) else rest, weight)
+        } else {
+          weights.push(weight)
+        }
+      }
+
+      free = rules.needed_in(area) - tallies[at].credits
+      tallies[at].add(free, rest, if Set.of(weights).size == 1 { weights[0] } else { 1 })
+    }
+
+    if grading.overall(tallies, rules) is some(it) {
+      finals.push(it.rounded(rules.grades.final_rounding))
+    }
+  }
+
+  finals.min()
+}
+
+test "with the electives unknown, the figure is the best of all the fullest placements" (
+  seed: u32,
+) {
+  var rng = random.new(seed)
+  for _ in 0..10 {
+    record = drawn.record(edit rng)
+    if settles(record) { continue }
+    (rest, guesses) = (drawn.grade(edit rng), drawn_guesses(record, edit rng))
+    expect reach_of(record).final_grade(rest, guesses)
+      == best_with_room_filled(record, rest, guesses)
+  }
 }

@@ -1,5 +1,5 @@
 import ./attempts { Grade }
-import ./fixtures { elective, pass, with_areas }
+import ./fixtures { elective, every_way, pass, with_areas }
 import ./program { GradeRules, Program }
 import ./record { Record }
 
@@ -47,15 +47,6 @@ fn outcome_of(record: Record, choices: [Int]) -> (Credits, Exact?) {
   }
 
   (seats.sum(it => it.counted), grading.overall(tallies, record.program))
-}
-
-fn every_way(modules: [Earned]) -> List<List<Int>> {
-  var ways: List<List<Int>> = [[]]
-  for module in modules {
-    ways = ways.flat_map(way => List.filled_by(module.areas.size, choice => way + [choice]))
-  }
-
-  ways
 }
 
 test "no placement at all beats the one that's found" (
