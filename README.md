@@ -39,7 +39,9 @@ The brief is silent on these, and universities differ.
 - A checkpoint counts every credit earned in time, even one that no area has room for.
 - The pace is the counted credits of finished semesters, without leave. Graduation is never put
   before a compulsory exam's next sitting.
-- The grades within reach assume that she fills just the open credits, with one grade throughout.
+- The grades within reach assume that each area's free room is filled with the one grade. Each is
+  the best that this gives in any placement of her passed modules that counts the most credits and
+  keeps her own choices.
 
 ## What's proved
 

@@ -5,7 +5,7 @@ import ./exact { Exact }
 import ./grading { Tally }
 import ./placement { Seat }
 import ./program { Area, Credits, Module }
-import ./reach { Reach, Rung }
+import ./reach { Reach }
 import ./record { Record }
 import ./search
 import ./semester { Semester }
@@ -27,7 +27,6 @@ pub data Progress {
   areas: List<AreaProgress>,
   grade: Exact?,
   reach: Reach,
-  ladder: List<Rung>,
   is_exhaustive: Bool,
 }
 
@@ -46,18 +45,9 @@ pub fn of(record: Record, today: Semester) -> Progress {
   modules = rules.modules.map(it => module_progress(record, it, seats, now))
   areas = List.filled_by(rules.areas.size, at => area_progress(record, at, seats))
   open = modules.filter(it => it.standing.status != :passed).map(it => it.module)
-  reach = Reach(rules, open, found, layout)
+  reach = Reach(rules, open, found)
   grade = grading.overall(areas.map(it => it.tally), rules)
-  Progress {
-    record,
-    now,
-    modules,
-    areas,
-    grade,
-    ladder: reach.ladder(),
-    reach,
-    is_exhaustive: found.is_exhaustive,
-  }
+  Progress { record, now, modules, areas, grade, reach, is_exhaustive: found.is_exhaustive }
 }
 
 fn module_progress(record: Record, module: Module, seats: [Seat], now: Semester) -> ModuleProgress {

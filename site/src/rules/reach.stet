@@ -10,17 +10,9 @@ pub data Rung { key final: Int, needed: Grade }
 
 pub type Reach { program: Program, open: List<Module>, layouts: List<Layout> }
 
-// The placement that's best today needn't be best at the end, so this also keeps those that would
-// be after the best results and after the worst.
-pub fn Reach.new(program: Program, open: [Module], found: Found, today: Layout) -> Reach {
-  var reach = Reach { program, open, layouts: [today] }
-  extremes: List<Grade> = [1.0, 4.0]
-  for rest in extremes {
-    best = found.best_by(it => reach.completed(it, rest, Map()))
-    if not reach.layouts.has(best) { reach.layouts.push(best) }
-  }
-
-  reach
+// The placement that's best today needn't be best at the end, so this keeps all that were found.
+pub fn Reach.new(program: Program, open: [Module], found: Found) -> Reach {
+  Reach { program, open, layouts: found.layouts }
 }
 
 // The rounded final grade, if some compulsory modules get their `guesses` and all else gets `rest`.

@@ -5,20 +5,23 @@ import ../rules/attempts { Grade, Tenths, usual_grades }
 import ../rules/grading
 import ../rules/program { ModuleId }
 import ../rules/progress { Progress }
+import ../rules/reach { Rung }
 
 pub view Grades(progress: Progress) {
+  live ladder = progress.reach.ladder()
+
   <header><hgroup><h1>"Grades"</h1><p>{words.reach(progress)}</p></hgroup></header>
   if progress.is_blocked() {
     <p class="alert danger">
       "No final grade is within reach while a compulsory module has no attempts left."
     </p>
-  } else if not progress.is_complete() and not progress.ladder.is_empty() {
-    <WithinReach progress={progress}/>
+  } else if not progress.is_complete() and not @ladder.is_empty() {
+    <WithinReach progress={progress} ladder={@ladder}/>
   }
   <Calculation progress={progress}/>
 }
 
-view WithinReach(progress: Progress) {
+view WithinReach(progress: Progress, ladder: [Rung]) {
   var rest_in_tenths = 20
   var guesses = Map<ModuleId, Grade>()
 
@@ -34,7 +37,7 @@ view WithinReach(progress: Progress) {
       <h2>"What each final grade takes"</h2>
       <div class="ladder">
         <p class="heads"><span>"Final grade"</span><span>"You need from now on"</span></p>
-        for rung in progress.ladder {
+        for rung in ladder {
           <button
             class="plain rung"
             aria-pressed={@outcome.map(it => it / 10) == rung.final / 10}
