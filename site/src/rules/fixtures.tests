@@ -54,3 +54,11 @@ pub fn every_way(modules: [Earned]) -> List<List<Int>> {
 
   ways
 }
+
+// Her 1.0 is in the area that weighs double, but the open elective has nowhere else to go.
+pub fn bound_to_move() -> Record {
+  var record = with_areas([6, 6], [elective(1, 6, [1, 2]), elective(2, 6, [1])])
+  record.program.areas[0].weight = 2
+  pass(edit record, 1, 1.0)
+  record
+}

@@ -1,7 +1,7 @@
 import random
 import ./drawn
 import ./example
-import ./fixtures { compulsory, elective, every_way, pass, term, with_areas }
+import ./fixtures { bound_to_move, compulsory, elective, every_way, log, pass, term, with_areas }
 import ./grading { Tally }
 import ./placement
 import ./program { Credits }
@@ -59,6 +59,42 @@ test "with the electives unknown, each rung has the placement that's best for it
     "140 1.0", "150 1.3", "160 1.5", "170 1.7", "180 1.9", "190 2.2", "200 2.4", "210 2.5",
     "220 2.8", "230 3.0", "240 3.2", "250 3.4", "260 3.7", "270 3.9", "280 4.0",
   ]
+}
+
+test "the example's list has what each final grade really takes" {
+  expect rungs_of(example.at(term(6))) == [
+    "140 1.0", "150 1.2", "160 1.5", "170 1.7", "180 1.9", "190 2.2", "200 2.4", "210 2.5",
+    "220 2.8", "230 3.0", "240 3.2", "250 3.4", "260 3.7", "270 3.8", "280 4.0",
+  ]
+}
+
+test "the example ends with the grade that it promises" {
+  record = example.at(term(6))
+  cases: List<(Grade, Int)> = [(1.3, 160), (1.5, 160), (2.4, 200), (3.0, 230), (3.9, 280)]
+  for (rest, final) in cases {
+    expect reach_of(record).final_grade(rest, Map()) == final
+    expect after_logging(record, rest, Map()).rounded_grade() == final
+  }
+}
+
+fn range_of(record: Record) -> (Int?, Int?) {
+  (reach_of(record).final_grade(1.0, Map()), reach_of(record).final_grade(4.0, Map()))
+}
+
+test "the worst case allows for a passed module having to make way" {
+  expect progress.of(bound_to_move(), term(6)).rounded_grade() == 100
+  expect range_of(bound_to_move()) == (100, 300)
+}
+
+test "a spare elective leaves it open what she'll take, until it has no attempt left" {
+  var record = bound_to_move()
+  record.program.modules.push(elective(3, 6, [2]))
+  for number in 1..=3 {
+    expect range_of(record) == (100, 200)
+    log(edit record, 3, number, :failed)
+  }
+
+  expect range_of(record) == (100, 300)
 }
 
 fn drawn_guesses(record: Record, edit rng: random.Rng) -> Map<ModuleId, Grade> {

@@ -1,6 +1,6 @@
 import test_tabs { css }
-import ../rules/fixtures { compulsory, pass, with_areas }
-import ../visits { go_to, open_example, open_record }
+import ../rules/fixtures { bound_to_move, compulsory, pass, with_areas }
+import ../visits { go_to, log_exam, open_example, open_record }
 
 with test_tabs
 
@@ -31,4 +31,37 @@ test "the ladder and the trial agree with the grade worked out by hand" {
   expect tab.texts(css(".outcome b")) == ["1.9"]
   tab.click(css(".rung b", text: "2.1"))
   expect tab.texts(css(".outcome b")) == ["2.1"] and tab.value("Grade for the rest") == "39"
+}
+
+test "the example's trial shows the grade that she then gets" {
+  set_time_limit(120s)
+  tab = open_example("Grades")
+  expect tab.is_visible("1.4 to 2.8 is still within reach")
+  tab.type("Grade for the rest", "30")
+  expect tab.texts(css(".outcome b")) == ["2.3"]
+  tab.type("Bachelor's Thesis", "1.0")
+  expect tab.texts(css(".outcome b")) == ["2.0"]
+
+  log_exam(tab, "Bachelor's Thesis", "Passed", grade: "1.0")
+  rest = [
+    "Theory of Computation", "Computer Networks", "Probability", "Compilers", "Robotics",
+    "Bioinformatics", "IT Law",
+  ]
+  for module in rest {
+    expect tab.texts(css(".outcome b")) == ["2.0"]
+    log_exam(tab, module, "Passed", grade: "3.0")
+  }
+
+  expect tab.count(css(".outcome")) == 0 and tab.texts(css(".stats dd"))[1] == "2.0"
+}
+
+test "the range, the list and the trial all allow for a module that has to make way" {
+  tab = open_record(bound_to_move(), "Overview")
+  expect tab.is_visible("1.0 to 3.0 is still within reach")
+  go_to(tab, "Grades")
+  expect tab.is_visible("1.0 to 3.0 is still within reach")
+  expect tab.texts(css(".rung b")).last() == "3.0"
+    and tab.texts(css(".needed")).last() == "any pass"
+  tab.type("Grade for the rest", "40")
+  expect tab.texts(css(".outcome b")) == ["3.0"]
 }
