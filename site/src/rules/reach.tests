@@ -174,3 +174,37 @@ test "with the electives unknown, the figure is the best of all the fullest plac
       == best_with_room_filled(record, rest, guesses)
   }
 }
+
+test "if what's left is settled, logging the grades that she tried gives that figure" (seed: u32) {
+  var rng = random.new(seed)
+  for _ in 0..10 {
+    record = drawn.record(edit rng)
+    if not settles(record) { continue }
+    (rest, guesses) = (drawn.grade(edit rng), drawn_guesses(record, edit rng))
+    expect reach_of(record).final_grade(rest, guesses)
+      == after_logging(record, rest, guesses).rounded_grade()
+  }
+}
+
+// Each rung's grade is enough for it and the next weaker one isn't, and no trial leaves the range.
+fn expect_agreement(reach: Reach, guesses: Map<ModuleId, Grade>) {
+  ladder = reach.ladder()
+  (some(best), some(worst)) = (reach.final_grade(1.0, Map()), reach.final_grade(4.0, Map())) else {
+    expect ladder.is_empty()
+    return
+  }
+
+  expect ladder[0].final / 10 == best / 10 and ladder.last() == Rung { final: worst, needed: 4.0 }
+  for tenths in 10..=40 {
+    rest: Grade = Tenths.units(tenths)
+    expect reach.final_grade(rest, guesses) is some(tried) and best <= tried <= worst
+    final = reach.final_grade(rest, Map()) else panic("a range has a figure for every grade")
+    expect ladder.all(it => (final <= it.final) == (rest <= it.needed))
+  }
+}
+
+test "the list, the trial and the range never disagree" (seed: u32) {
+  var rng = random.new(seed)
+  record = drawn.record(edit rng)
+  expect_agreement(reach_of(record), drawn_guesses(record, edit rng))
+}
