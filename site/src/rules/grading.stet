@@ -14,6 +14,19 @@ pub fn Tally.add(edit self, credits: Credits, grade: Grade?, weight: Weight) {
   @points += credits.units * weight.units * given.units * 10
 }
 
+pub fn Tally.plus(self, other: Tally) -> Tally {
+  Tally {
+    credits: @credits + other.credits,
+    weight: @weight + other.weight,
+    points: @points + other.points,
+  }
+}
+
+// The tally that the same modules would have if all the graded ones had this grade.
+pub fn Tally.regraded(self, grade: Grade) -> Tally {
+  Tally { ..self, points: @weight * grade.units * 10 }
+}
+
 pub fn Tally.mean(self) -> Exact? {
   if @weight > 0 { exact.ratio(@points, @weight) } else { none }
 }

@@ -44,8 +44,9 @@ pub fn of(record: Record, today: Semester) -> Progress {
 
   modules = rules.modules.map(it => module_progress(record, it, seats, now))
   areas = List.filled_by(rules.areas.size, at => area_progress(record, at, seats))
-  open = modules.filter(it => it.standing.status != :passed).map(it => it.module)
-  reach = Reach(rules, open, found)
+  open = modules.filter(it => it.standing.status == :open).map(it => it.module)
+  exhausted = modules.filter(it => it.standing.status == :exhausted).map(it => it.module)
+  reach = Reach(record, open, exhausted, found)
   grade = grading.overall(areas.map(it => it.tally), rules)
   Progress { record, now, modules, areas, grade, reach, is_exhaustive: found.is_exhaustive }
 }

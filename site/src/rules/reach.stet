@@ -1,24 +1,55 @@
-// Which final grades are still possible, if the open credits are filled and nothing extra is taken.
-import ./attempts { Grade, Tenths }
+// Which final grades are still possible. What's left is *settled* if passing every module that has
+// an attempt left completes the degree with no credit left out. Then those are the modules to come,
+// and otherwise each area's free room is taken to be filled.
+import ./attempts { Entry, Grade, Tenths }
 import ./exact { Exact }
-import ./grading
-import ./program { Area, Module, ModuleId, Program }
+import ./grading { Tally }
+import ./placement { Earned }
+import ./program { Area, Credits, Module, ModuleId, Program, Weight }
+import ./record { Record, unsaved }
 import ./search { Found, Layout }
 
 // Getting `needed` in all that's open gives the final grade `final`, which is in hundredths.
 pub data Rung { key final: Int, needed: Grade }
 
-pub type Reach { program: Program, open: List<Module>, layouts: List<Layout> }
+const placeholder: Grade = 4.0
 
-// The placement that's best today needn't be best at the end, so this keeps all that were found.
-pub fn Reach.new(program: Program, open: [Module], found: Found) -> Reach {
-  Reach { program, open, layouts: found.layouts }
+// One way to fill the areas. Each has a tally of what's passed, and one of the electives to come.
+// Those are tallied at `placeholder`, and regraded for each figure.
+data Ending { passed: List<Tally>, to_come: List<Tally> }
+
+// The endings don't depend on the grades that are tried. So a better grade never gives a worse
+// figure, and the figures agree with each other.
+pub type Reach {
+  record: Record,
+  unpassed: List<Module>,
+  endings: List<Ending>,
+  pub readonly is_settled: Bool,
+}
+
+// `open` modules have an attempt left, and `found` has the placements of the passed ones. The one
+// that's best today needn't be best at the end, so they're all kept.
+pub fn Reach.new(record: Record, open: [Module], exhausted: [Module], found: Found) -> Reach {
+  rules = record.program
+  unpassed = open + exhausted
+  usable = rules.modules.sum(it => it.credits) - exhausted.sum(it => it.credits)
+  if usable == rules.total_credits() and not exhausted.any(it => it.is_compulsory) {
+    // As there's no credit to spare, none is left out if every area is filled.
+    endings = matched(found, open_placements(record, open, found))
+    if not endings.is_empty() { return Reach { record, unpassed, endings, is_settled: true } }
+  }
+
+  weights = rules.areas.map(it => elective_weight(it, unpassed))
+  endings = found.layouts.map(it => with_room_filled(it, weights))
+  Reach { record, unpassed, endings, is_settled: false }
 }
 
 // The rounded final grade, if some compulsory modules get their `guesses` and all else gets `rest`.
 pub fn Reach.final_grade(self, rest: Grade, guesses: Map<ModuleId, Grade>) -> Int? {
-  grades = @layouts.filter_map(it => @completed(it, rest, guesses))
-  grades.map(it => it.rounded(@program.grades.final_rounding)).min()
+  rules = @record.program
+  compulsory = rules.areas.map(it => @compulsory_to_come(it, rest, guesses))
+  grades = @endings.filter_map(it => it.grade(rest, compulsory, rules))
+  grades.map(it => it.rounded(rules.grades.final_rounding)).min()
 }
 
 // A rung for each tenth that the final grade can still be in, from the best to the worst. Each has
@@ -34,28 +65,80 @@ pub fn Reach.ladder(self) -> List<Rung> {
   rungs.values()
 }
 
-fn Reach.completed(self, layout: Layout, rest: Grade, guesses: Map<ModuleId, Grade>) -> Exact? {
-  var tallies = copy layout.tallies
-  for at, area in @program.areas {
-    for module in @open {
-      if not module.is_compulsory or not module.areas.has(area.id) { continue }
-      grade: Grade? = if module.is_graded { guesses.get(module.id) else rest } else { none }
-      tallies[at].add(module.credits, grade, module.weight)
-    }
-
-    tallies[at].add(layout.left[at], rest, @elective_weight(area))
+fn Reach.compulsory_to_come(self, area: Area, rest: Grade, guesses: Map<ModuleId, Grade>) -> Tally {
+  var tally = Tally {}
+  for module in @unpassed {
+    if not module.is_compulsory or not module.areas.has(area.id) { continue }
+    grade: Grade? = if module.is_graded { guesses.get(module.id) else rest } else { none }
+    tally.add(module.credits, grade, module.weight)
   }
 
-  grading.overall(tallies, @program)
+  tally
+}
+
+fn Ending.grade(self, rest: Grade, compulsory: [Tally], rules: Program) -> Exact? {
+  tallies = List.filled_by(
+    rules.areas.size,
+    at => @passed[at].plus(compulsory[at]).plus(@to_come[at].regraded(rest)),
+  )
+  grading.overall(tallies, rules)
+}
+
+// All that she'd have earned after passing these modules with this grade.
+fn earned_after(record: Record, modules: [Module], grade: Grade) -> List<Earned> {
+  passes = modules.map(it => Entry {
+    id: unsaved,
+    module: it.id,
+    semester: record.start,
+    outcome: :passed,
+    grade,
+  })
+
+  placement.earned(Record { ..record, entries: record.entries + passes })
+}
+
+// Places the open electives by themselves, in the most room that the passed ones can leave.
+fn open_placements(record: Record, open: [Module], passed: Found) -> Found {
+  electives = open.filter(it => not it.is_compulsory)
+  rooms = List.filled_by(
+    record.program.areas.size,
+    at => passed.layouts.map(it => it.left[at]).max() else panic("there's always a layout"),
+  )
+  search.fullest(earned_after(Record { ..record, entries: [] }, electives, placeholder), rooms)
+}
+
+// Pairs each placement of the passed modules with those of the open ones that fill just its room.
+fn matched(passed: Found, open: Found) -> List<Ending> {
+  var by_credits = Map<List<Credits>, List<Layout>>()
+  for layout in open.layouts {
+    by_credits.get_or_insert(layout.tallies.map(it => it.credits), []).push(layout)
+  }
+
+  var endings = List<Ending>()
+  for layout in passed.layouts {
+    fitting = by_credits.get(layout.left) else continue
+    for other in fitting {
+      endings.push(Ending { passed: layout.tallies, to_come: other.tallies })
+    }
+  }
+
+  endings
+}
+
+fn with_room_filled(layout: Layout, weights: [Weight]) -> Ending {
+  var to_come = List.filled(weights.size, Tally {})
+  for at, edit tally in to_come { tally.add(layout.left[at], placeholder, weights[at]) }
+
+  Ending { passed: layout.tallies, to_come }
 }
 
 // Nobody knows which electives she'll choose. If all of an area's open ones weigh the same, as when
 // they're all ungraded, its free room is taken to be like them.
-fn Reach.elective_weight(self, area: Area) -> program.Weight {
-  var shared: program.Weight? = none
-  for module in @open {
+fn elective_weight(area: Area, unpassed: [Module]) -> Weight {
+  var shared: Weight? = none
+  for module in unpassed {
     if module.is_compulsory or not module.areas.has(area.id) { continue }
-    weight: program.Weight = if module.is_graded { module.weight } else { 0 }
+    weight: Weight = if module.is_graded { module.weight } else { 0 }
     if shared is some(other) and other != weight { return 1 }
     shared = weight
   }

@@ -111,7 +111,7 @@ fn after_logging(record: Record, rest: Grade, guesses: Map<ModuleId, Grade>) -> 
   var later = copy record
   for item in progress.of(record, term(6)).modules {
     if item.standing.status != :open { continue }
-    pass(edit later, Int(item.module.id), guesses.get(item.module.id) else rest)
+    log(edit later, Int(item.module.id), 6, :passed, grade: guesses.get(item.module.id) else rest)
   }
 
   progress.of(later, term(6))
@@ -168,6 +168,7 @@ test "with the electives unknown, the figure is the best of all the fullest plac
   var rng = random.new(seed)
   for _ in 0..10 {
     record = drawn.record(edit rng)
+    expect reach_of(record).is_settled == settles(record)
     if settles(record) { continue }
     (rest, guesses) = (drawn.grade(edit rng), drawn_guesses(record, edit rng))
     expect reach_of(record).final_grade(rest, guesses)

@@ -52,7 +52,11 @@ view WithinReach(progress: Progress, ladder: [Rung]) {
         }
       </div>
       <p class="muted">
-        "This assumes that you fill exactly the credits that are open. An extra elective could still push out a weaker one."
+        if progress.reach.is_settled {
+          "What's left is settled: your open modules fill the open credits exactly. These are the final grades for passing them all."
+        } else {
+          "What's left isn't settled, so this assumes that each area's free room is filled with the one grade. The electives that you take can make your final grade better or worse."
+        }
       </p>
     </section>
     <section class="card stack">

@@ -1,5 +1,5 @@
 import test_tabs { css }
-import ../rules/fixtures { bound_to_move, compulsory, pass, with_areas }
+import ../rules/fixtures { bound_to_move, compulsory, elective, pass, with_areas }
 import ../visits { go_to, log_exam, open_example, open_record }
 
 with test_tabs
@@ -64,4 +64,16 @@ test "the range, the list and the trial all allow for a module that has to make 
     and tab.texts(css(".needed")).last() == "any pass"
   tab.type("Grade for the rest", "40")
   expect tab.texts(css(".outcome b")) == ["3.0"]
+}
+
+test "the note says whether what's left is settled" {
+  var record = bound_to_move()
+  record.program.modules.push(elective(3, 6, [2]))
+  record.program.exams.tries = 1
+  tab = open_record(record, "Grades")
+  expect tab.has_text(css(".ladder + p"), "What's left isn't settled")
+  expect tab.is_visible("1.0 to 2.0 is still within reach")
+  log_exam(tab, "Module 3", "Failed")
+  expect tab.has_text(css(".ladder + p"), "What's left is settled")
+  expect tab.is_visible("1.0 to 3.0 is still within reach")
 }
