@@ -64,8 +64,13 @@ The brief is silent on these, and universities differ.
 ## What's only tested
 
 All the rest, including the grades within reach, the forecast and what the page shows. The search
-for the best placement is compared with trying every one, on small generated programs. It follows
-up to 2,000 placements at once, and the Modules screen says so if it had to drop any.
+for the best placement is compared with trying every one, on small generated programs. So are
+the grades within reach, and where what's left is settled, they're compared with logging the passes.
+The list, Try it out and the range are checked against each other.
+
+The search follows up to 2,000 placements at once, and Modules and Grades say so if it had to drop
+any. Grades also says so if there are too many ways to place the modules to come, or will be once
+they're logged. Its figures then still agree with each other, but may not be what she gets.
 
 ## Stet's parts
 

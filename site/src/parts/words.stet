@@ -3,6 +3,8 @@ import ../rules/attempts { Entry, Standing }
 import ../rules/program { Credits, show_credits }
 import ../rules/progress { Progress }
 
+pub const too_many_placements = "There are too many possible placements to try them all, so a better one may exist. Choosing the area for a few modules yourself narrows the search."
+
 pub fn credits(amount: Credits) -> Text { "{show_credits(amount)} CP" }
 
 // The style sheet has six colors for areas.

@@ -57,7 +57,9 @@ fn add_module(edit made: Record, id: Int, credits: Credits, home: Int, edit rng:
   }
 }
 
-fn weight(edit rng: random.Rng) -> Factor { Factor(if rng.chance(0.5) { 1 } else { rng.below(4) }) }
+fn weight(edit rng: random.Rng) -> Factor {
+  Factor(if rng.chance(0.5) { 1 } else { rng.below(4) })
+}
 
 fn rounding(edit rng: random.Rng) -> Rounding {
   Rounding { places: Places.all[rng.below(2)], method: Method.all[rng.below(3)] }

@@ -1,5 +1,5 @@
 // Small records for tests, whose studies all begin in the winter of 2024.
-import ./attempts { Entry, Grade, Outcome }
+import ./attempts { Entry, Grade, Outcome, usual_grades }
 import ./placement { Earned }
 import ./program { Area, AreaId, Module, ModuleId, Program, StatedCredits }
 import ./record { Leave, Record, unsaved }
@@ -60,5 +60,15 @@ pub fn bound_to_move() -> Record {
   var record = with_areas([6, 6], [elective(1, 6, [1, 2]), elective(2, 6, [1])])
   record.program.areas[0].weight = 2
   pass(edit record, 1, 1.0)
+  record
+}
+
+// She has passed 14 electives that may each count in either of two areas. With two more of them
+// open, what's left is settled.
+pub fn many_electives(open: Int) -> Record {
+  var record = with_areas([48, 48], List.filled_by(14 + open, at => elective(at + 1, 6, [1, 2])))
+  record.program.areas[0].weight = 2
+  for id in 1..=14 { pass(edit record, id, usual_grades[id * 7 % 10]) }
+
   record
 }

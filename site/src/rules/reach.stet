@@ -23,7 +23,9 @@ data Ending { passed: List<Tally>, to_come: List<Tally> }
 pub type Reach {
   record: Record,
   unpassed: List<Module>,
+  open_electives: List<Module>,
   endings: List<Ending>,
+  has_every_ending: Bool,
   pub readonly is_settled: Bool,
 }
 
@@ -32,16 +34,23 @@ pub type Reach {
 pub fn Reach.new(record: Record, open: [Module], exhausted: [Module], found: Found) -> Reach {
   rules = record.program
   unpassed = open + exhausted
+  open_electives = open.filter(it => not it.is_compulsory)
   usable = rules.modules.sum(it => it.credits) - exhausted.sum(it => it.credits)
+
+  // With no credit to spare, none is left out if every area is filled.
+  var endings = List<Ending>(), has_every_pair = true
   if usable == rules.total_credits() and not exhausted.any(it => it.is_compulsory) {
-    // As there's no credit to spare, none is left out if every area is filled.
-    endings = matched(found, open_placements(record, open, found))
-    if not endings.is_empty() { return Reach { record, unpassed, endings, is_settled: true } }
+    (endings, has_every_pair) = matched(found, open_placements(record, open_electives, found))
   }
 
-  weights = rules.areas.map(it => elective_weight(it, unpassed))
-  endings = found.layouts.map(it => with_room_filled(it, weights))
-  Reach { record, unpassed, endings, is_settled: false }
+  is_settled = not endings.is_empty()
+  if not is_settled {
+    weights = rules.areas.map(it => elective_weight(it, unpassed))
+    endings = found.layouts.map(it => with_room_filled(it, weights))
+  }
+
+  has_every_ending = found.is_exhaustive and has_every_pair
+  Reach { record, unpassed, open_electives, endings, has_every_ending, is_settled }
 }
 
 // The rounded final grade, if some compulsory modules get their `guesses` and all else gets `rest`.
@@ -63,6 +72,21 @@ pub fn Reach.ladder(self) -> List<Rung> {
   }
 
   rungs.values()
+}
+
+// Whether every placement was tried. A settled figure is a promise, so the search that follows her
+// logging those passes has to try them all too, or it could miss the best. That depends on the
+// rest's grade, but not on a guess, as a compulsory module adds the same to every placement.
+pub fn Reach.is_exhaustive(self) -> Bool {
+  if not @has_every_ending { return false }
+  if not @is_settled or @open_electives.is_empty() { return true }
+  rooms = @record.program.areas.map(it => @record.program.elective_credits(it))
+  for tenths in 10..=40 {
+    earned = earned_after(@record, @open_electives, Tenths.units(tenths))
+    if not search.fullest(earned, rooms).is_exhaustive { return false }
+  }
+
+  true
 }
 
 fn Reach.compulsory_to_come(self, area: Area, rest: Grade, guesses: Map<ModuleId, Grade>) -> Tally {
@@ -98,8 +122,7 @@ fn earned_after(record: Record, modules: [Module], grade: Grade) -> List<Earned>
 }
 
 // Places the open electives by themselves, in the most room that the passed ones can leave.
-fn open_placements(record: Record, open: [Module], passed: Found) -> Found {
-  electives = open.filter(it => not it.is_compulsory)
+fn open_placements(record: Record, electives: [Module], passed: Found) -> Found {
   rooms = List.filled_by(
     record.program.areas.size,
     at => passed.layouts.map(it => it.left[at]).max() else panic("there's always a layout"),
@@ -107,22 +130,30 @@ fn open_placements(record: Record, open: [Module], passed: Found) -> Found {
   search.fullest(earned_after(Record { ..record, entries: [] }, electives, placeholder), rooms)
 }
 
-// Pairs each placement of the passed modules with those of the open ones that fill just its room.
-fn matched(passed: Found, open: Found) -> List<Ending> {
+// Pairs each placement of the passed modules with those of the open ones that fill just its room,
+// and says whether that's all of them. Of more than the search would follow, it keeps an even
+// spread.
+fn matched(passed: Found, open: Found) -> (List<Ending>, Bool) {
   var by_credits = Map<List<Credits>, List<Layout>>()
   for layout in open.layouts {
     by_credits.get_or_insert(layout.tallies.map(it => it.credits), []).push(layout)
   }
 
-  var endings = List<Ending>()
+  pairs: Int = passed.layouts.sum(it => by_credits.get(it.left)?.size else 0)
+  stride = pairs.ceil_div(search.usual_width)
+  var endings = List<Ending>(), seen = 0
   for layout in passed.layouts {
     fitting = by_credits.get(layout.left) else continue
     for other in fitting {
-      endings.push(Ending { passed: layout.tallies, to_come: other.tallies })
+      if seen % stride == 0 {
+        endings.push(Ending { passed: layout.tallies, to_come: other.tallies })
+      }
+
+      seen += 1
     }
   }
 
-  endings
+  (endings, open.is_exhaustive and endings.size == pairs)
 }
 
 fn with_room_filled(layout: Layout, weights: [Weight]) -> Ending {

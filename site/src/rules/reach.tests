@@ -1,7 +1,9 @@
 import random
 import ./drawn
 import ./example
-import ./fixtures { bound_to_move, compulsory, elective, every_way, log, pass, term, with_areas }
+import ./fixtures {
+  bound_to_move, compulsory, elective, every_way, log, many_electives, pass, term, with_areas,
+}
 import ./grading { Tally }
 import ./placement
 import ./program { Credits }
@@ -208,4 +210,31 @@ test "the list, the trial and the range never disagree" (seed: u32) {
   var rng = random.new(seed)
   record = drawn.record(edit rng)
   expect_agreement(reach_of(record), drawn_guesses(record, edit rng))
+}
+
+test "14 passed electives that each have two areas get exact figures" {
+  var record = many_electives(0)
+  record.program.areas[1].credits = 60
+  expect reach_of(record).is_exhaustive() and not reach_of(record).is_settled
+  expect reach_of(record).final_grade(2.5, Map()) == best_with_room_filled(record, 2.5, Map())
+}
+
+test "it's not exhaustive if the search after logging couldn't try every placement" {
+  record = many_electives(2)
+  expect progress.of(record, term(6)).is_exhaustive and reach_of(record).has_every_ending
+  expect not after_logging(record, 2.1, Map()).is_exhaustive
+  expect reach_of(record).is_settled and not reach_of(record).is_exhaustive()
+}
+
+test "with too many endings to keep, it says so and the figures still agree" {
+  set_time_limit(120s)
+  var record = many_electives(6)
+  for edit area in record.program.areas { area.credits = 60 }
+
+  for at in 14..20 { record.program.modules[at].weight = program.Factor(at - 13) }
+
+  reach = reach_of(record)
+  expect reach.is_settled and reach.endings.size <= search.usual_width
+  expect not reach.has_every_ending and not reach.is_exhaustive()
+  expect_agreement(reach, Map())
 }

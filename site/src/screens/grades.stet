@@ -9,8 +9,12 @@ import ../rules/reach { Rung }
 
 pub view Grades(progress: Progress) {
   live ladder = progress.reach.ladder()
+  live is_exhaustive = progress.reach.is_exhaustive()
 
   <header><hgroup><h1>"Grades"</h1><p>{words.reach(progress)}</p></hgroup></header>
+  if not @is_exhaustive {
+    <p class="alert">"{words.too_many_placements} Until then, the grades here may be off."</p>
+  }
   if progress.is_blocked() {
     <p class="alert danger">
       "No final grade is within reach while a compulsory module has no attempts left."

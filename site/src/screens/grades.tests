@@ -1,5 +1,5 @@
-import test_tabs { css }
-import ../rules/fixtures { bound_to_move, compulsory, elective, pass, with_areas }
+import test_tabs { BrowserTab, css }
+import ../rules/fixtures { bound_to_move, compulsory, elective, many_electives, pass, with_areas }
 import ../visits { go_to, log_exam, open_example, open_record }
 
 with test_tabs
@@ -36,7 +36,7 @@ test "the ladder and the trial agree with the grade worked out by hand" {
 test "the example's trial shows the grade that she then gets" {
   set_time_limit(120s)
   tab = open_example("Grades")
-  expect tab.is_visible("1.4 to 2.8 is still within reach")
+  expect tab.is_visible("1.4 to 2.8 is still within reach") and not says_too_many(tab)
   tab.type("Grade for the rest", "30")
   expect tab.texts(css(".outcome b")) == ["2.3"]
   tab.type("Bachelor's Thesis", "1.0")
@@ -76,4 +76,22 @@ test "the note says whether what's left is settled" {
   log_exam(tab, "Module 3", "Failed")
   expect tab.has_text(css(".ladder + p"), "What's left is settled")
   expect tab.is_visible("1.0 to 3.0 is still within reach")
+}
+
+fn says_too_many(tab: BrowserTab) -> Bool {
+  tab.has_text(css("main"), "There are too many possible placements to try them all")
+}
+
+test "Grades says so if there are too many placements, now or once she has logged the rest" {
+  set_time_limit(120s)
+  tab = open_record(many_electives(2), "Modules")
+  expect not says_too_many(tab)
+  go_to(tab, "Grades")
+  expect says_too_many(tab)
+
+  log_exam(tab, "Module 15", "Passed", grade: "2.1")
+  log_exam(tab, "Module 16", "Passed", grade: "2.1")
+  expect says_too_many(tab)
+  go_to(tab, "Modules")
+  expect says_too_many(tab)
 }

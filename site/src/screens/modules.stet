@@ -15,11 +15,7 @@ pub view Modules(progress: Progress) {
       </p>
     </hgroup>
   </header>
-  if not progress.is_exhaustive {
-    <p class="alert">
-      "There are too many possible placements to try them all, so a better one may exist. Choosing the area for a few modules yourself narrows the search."
-    </p>
-  }
+  if not progress.is_exhaustive { <p class="alert">{words.too_many_placements}</p> }
   if progress.areas.is_empty() {
     <p class="empty">"Your modules will show here once you've entered them under Rules."</p>
   }
