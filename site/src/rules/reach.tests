@@ -57,6 +57,7 @@ test "with the electives unknown, each rung has the placement that's best for it
   var record = example.at(term(6))
   for id in [16, 17, 21, 22] { record.remove_module(ModuleId(id)) }
 
+  expect not reach_of(record).is_settled
   expect rungs_of(record) == [
     "140 1.0", "150 1.3", "160 1.5", "170 1.7", "180 1.9", "190 2.2", "200 2.4", "210 2.5",
     "220 2.8", "230 3.0", "240 3.2", "250 3.4", "260 3.7", "270 3.9", "280 4.0",
@@ -72,6 +73,7 @@ test "the example's list has what each final grade really takes" {
 
 test "the example ends with the grade that it promises" {
   record = example.at(term(6))
+  expect reach_of(record).is_settled
   cases: List<(Grade, Int)> = [(1.3, 160), (1.5, 160), (2.4, 200), (3.0, 230), (3.9, 280)]
   for (rest, final) in cases {
     expect reach_of(record).final_grade(rest, Map()) == final
