@@ -40,8 +40,9 @@ The brief is silent on these, and universities differ.
 - The pace is the counted credits of finished semesters, without leave. Graduation is never put
   before a compulsory exam's next sitting.
 - **If what's left is settled, a grade within reach is the one that she'd get** by logging those
-  passes. It's settled if passing every open module that still has an attempt would complete the
-  degree with no credit left out. The note under the list on Grades says whether it is.
+  passes, unless Grades says that there are too many placements. It's settled if passing every open
+  module that still has an attempt would complete the degree with no credit left out. The note under
+  the list on Grades says whether it is.
 - Otherwise, each area's free room is taken to be filled with the one grade. The figure is the best
   that this gives in any placement of her passed modules that counts the most credits and keeps her
   own choices. **That's an estimate, and even the range's worse end is no guarantee.** Real
