@@ -28,6 +28,7 @@ pub table Refusal | message: Str {
   area_in_use     | "Some modules can count only in this area. Move or delete them first."
   gone            | "That has been deleted in the meantime."
   before_start    | "That would put a result or a leave before your first semester."
+  out_of_range    | "Semesters before Summer 1900 or after Summer 2200 can't be saved."
   passed_twice    | "This module has already been passed."
   after_pass      | "That would put an entry for this module after the semester in which it was passed."
   no_tries_left   | "This module has no attempt left. If you were granted another, raise its limit under Rules."
@@ -45,7 +46,7 @@ pub fn Record.save_entry(edit self, entry: Entry) fails Refusal {
   claim if fails { identical(self, old self) }
 
   module = @program.module(entry.module) else fail Refusal.gone
-  if entry.semester < @start { fail Refusal.before_start }
+  @check_semester(entry.semester)
   id = id_for(entry.id, @entries.map(it => it.id))
   saved = Entry { ..entry, id, grade: if entry.outcome == :passed { entry.grade } else { none } }
 
@@ -54,6 +55,11 @@ pub fn Record.save_entry(edit self, entry: Entry) fails Refusal {
   put(edit after, saved, it => it.id == id)
   check_history(before, after, @program.tries_for(module))
   put(edit @entries, saved, it => it.id == id)
+}
+
+fn Record.check_semester(self, semester: Semester) fails Refusal {
+  if semester < @start { fail Refusal.before_start }
+  if not semester.is_in_range() { fail Refusal.out_of_range }
 }
 
 fn check_history(before: [Entry], after: [Entry], tries: program.Tries?) fails Refusal {
@@ -73,7 +79,7 @@ fn check_history(before: [Entry], after: [Entry], tries: program.Tries?) fails R
 pub fn Record.remove_entry(edit self, id: Int) { @entries.retain(it => it.id != id) }
 
 pub fn Record.save_leave(edit self, leave: Leave) fails Refusal {
-  if leave.semester < @start { fail Refusal.before_start }
+  @check_semester(leave.semester)
   put(edit @leaves, leave, it => it.semester == leave.semester)
 }
 
@@ -82,6 +88,7 @@ pub fn Record.remove_leave(edit self, semester: Semester) {
 }
 
 pub fn Record.set_start(edit self, start: Semester) fails Refusal {
+  if not start.is_in_range() { fail Refusal.out_of_range }
   if @entries.any(it => it.semester < start) or @leaves.any(it => it.semester < start) {
     fail Refusal.before_start
   }

@@ -1,4 +1,6 @@
 import ./fixtures { compulsory, elective, log, take_leave, term, with_areas }
+import ./semester { summer, winter }
+import ./soundness
 
 fn small() -> Record {
   with_areas([12, 6], [compulsory(1, 6, 1), elective(2, 6, [1, 2])])
@@ -40,6 +42,22 @@ test "nothing comes before the first semester" {
   expect log(edit record, 1, 0, :failed) fails Refusal.before_start
   take_leave(edit record, 2)
   expect record.set_start(term(3)) fails Refusal.before_start
+}
+
+test "a semester that the next load would refuse isn't saved" {
+  var record = small()
+  late = Entry { id: unsaved, module: ModuleId(1), semester: winter(2200), outcome: :failed }
+  expect record.set_start(each(winter(1899), winter(2200))) fails Refusal.out_of_range
+  expect record.save_entry(late) fails Refusal.out_of_range
+  expect record.save_leave(Leave {
+    semester: winter(2200),
+    is_approved: true,
+  }) fails Refusal.out_of_range
+
+  record.set_start(summer(1900))
+  record.save_entry(Entry { ..late, semester: summer(2200) })
+  record.save_leave(Leave { semester: summer(2200), is_approved: true })
+  expect soundness.is_sound(record)
 }
 
 test "a module needs a name of its own, and an area" {

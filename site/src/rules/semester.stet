@@ -9,6 +9,9 @@ pub Semester is Json
 pub fn summer(year: Int) -> Semester { Semester(year * 2) }
 pub fn winter(year: Int) -> Semester { Semester(year * 2 + 1) }
 
+// A record may have only these semesters, since the page draws a row for each one that it spans.
+pub fn Semester.is_in_range(self) -> Bool { summer(1900) <= self <= summer(2200) }
+
 // Summer runs from April to September, and winter from October to March.
 pub fn containing(day: time.Date) -> Semester {
   if day.month < 4 { return winter(day.year - 1) }

@@ -3,14 +3,12 @@
 import ./attempts
 import ./program { Module }
 import ./record { Record, unsaved }
-import ./semester { summer }
 
 pub fn is_sound(record: Record) -> Bool {
   rules = record.program
   semesters =
     record.entries.map(it => it.semester) + record.leaves.map(it => it.semester) + [record.start]
-  record.start >= summer(1900)
-    and semesters.all(it => record.start <= it <= summer(2200))
+  semesters.all(it => it >= record.start and it.is_in_range())
     and are_keys(rules.areas.map(it => Int(it.id)))
     and are_keys(rules.modules.map(it => Int(it.id)))
     and are_keys(rules.checkpoints.map(it => Int(it.semester)))

@@ -1,5 +1,8 @@
 import test_tabs { css, open_tab }
-import ../visits { go_to, log_exam, open_example }
+import ../rules/fixtures { with_areas }
+import ../rules/record { Record }
+import ../rules/semester { summer }
+import ../visits { go_to, log_exam, open_example, open_record }
 
 with test_tabs
 
@@ -44,4 +47,14 @@ test "deleting a module asks about its entries, and an area that's in use stays"
   tab.click("Delete")
   expect tab.has_text(css("dialog"), "Some modules can count only in this area.")
   expect tab.has_text(css("main"), "180 CP in all")
+}
+
+test "going further and further back for the first semester can't lock her out" {
+  tab = open_record(Record { ..with_areas([6], []), start: summer(1905) }, "Rules")
+  tab.type("First semester", "Summer 1900")
+  tab.type("First semester", "Winter 1899/00")
+  expect tab.is_visible("Semesters before Summer 1900 or after Summer 2200 can't be saved.")
+  tab.reload()
+  expect tab.is_visible("Edit the area Area 1")
+  expect tab.value("First semester") == "{Int(summer(1900))}"
 }
