@@ -83,6 +83,12 @@ pub proof fn withdrawal_is_free(
 pub type Conflict = passed_twice | after_pass
 
 pub fn conflict(entries: [Entry]) -> Conflict? {
+  claim (result is none) == every at, pass in entries {
+    pass.outcome != :passed or every i, other in entries {
+      i == at or (other.outcome != :passed and other.semester <= pass.semester)
+    }
+  }
+
   pass = try entries.first_where(it => it.outcome == :passed)
   if entries.count(it => it.outcome == :passed) > 1 { return :passed_twice }
   if entries.any(it => it.semester > pass.semester) { :after_pass } else { none }

@@ -4,6 +4,7 @@ import unicode
 import ./attempts { Entry }
 import ./program { Area, AreaId, Checkpoint, Module, ModuleId, Program }
 import ./semester { Semester }
+import ./soundness { is_sound }
 
 // A form gives this id to something new, and saving gives it one of its own.
 pub const unsaved = 0
@@ -43,6 +44,7 @@ pub fn Record.leave_in(self, semester: Semester) -> Leave? {
 }
 
 pub fn Record.save_entry(edit self, entry: Entry) fails Refusal {
+  claim if is_sound(old self) { is_sound(self) }
   claim if fails { identical(self, old self) }
 
   module = @program.module(entry.module) else fail Refusal.gone
@@ -76,18 +78,30 @@ fn check_history(before: [Entry], after: [Entry], tries: program.Tries?) fails R
   }
 }
 
-pub fn Record.remove_entry(edit self, id: Int) { @entries.retain(it => it.id != id) }
+pub fn Record.remove_entry(edit self, id: Int) {
+  claim if is_sound(old self) { is_sound(self) }
+
+  @entries.retain(it => it.id != id)
+}
 
 pub fn Record.save_leave(edit self, leave: Leave) fails Refusal {
+  claim if is_sound(old self) { is_sound(self) }
+  claim if fails { identical(self, old self) }
+
   @check_semester(leave.semester)
   put(edit @leaves, leave, it => it.semester == leave.semester)
 }
 
 pub fn Record.remove_leave(edit self, semester: Semester) {
+  claim if is_sound(old self) { is_sound(self) }
+
   @leaves.retain(it => it.semester != semester)
 }
 
 pub fn Record.set_start(edit self, start: Semester) fails Refusal {
+  claim if is_sound(old self) { is_sound(self) }
+  claim if fails { identical(self, old self) }
+
   if not start.is_in_range() { fail Refusal.out_of_range }
   if @entries.any(it => it.semester < start) or @leaves.any(it => it.semester < start) {
     fail Refusal.before_start
@@ -97,6 +111,9 @@ pub fn Record.set_start(edit self, start: Semester) fails Refusal {
 }
 
 pub fn Record.save_area(edit self, area: Area) fails Refusal {
+  claim if is_sound(old self) { is_sound(self) }
+  claim if fails { identical(self, old self) }
+
   others = @program.areas.filter(it => it.id != area.id)
   name = checked_name(area.name, others.map(it => it.name))
   id = AreaId(id_for(Int(area.id), @program.areas.map(it => Int(it.id))))
@@ -104,6 +121,9 @@ pub fn Record.save_area(edit self, area: Area) fails Refusal {
 }
 
 pub fn Record.remove_area(edit self, id: AreaId) fails Refusal {
+  claim if is_sound(old self) { is_sound(self) }
+  claim if fails { identical(self, old self) }
+
   if @program.modules.any(it => it.areas.all(area => area == id)) { fail Refusal.area_in_use }
   @program.areas.retain(it => it.id != id)
   for edit module in @program.modules {
@@ -113,6 +133,9 @@ pub fn Record.remove_area(edit self, id: AreaId) fails Refusal {
 }
 
 pub fn Record.save_module(edit self, module: Module) fails Refusal {
+  claim if is_sound(old self) { is_sound(self) }
+  claim if fails { identical(self, old self) }
+
   others = @program.modules.filter(it => it.id != module.id)
   name = checked_name(module.name, others.map(it => it.name))
   areas = @program.areas.map(it => it.id).filter(area => module.areas.has(area))
@@ -130,16 +153,23 @@ pub fn Record.save_module(edit self, module: Module) fails Refusal {
 }
 
 pub fn Record.remove_module(edit self, id: ModuleId) {
+  claim if is_sound(old self) { is_sound(self) }
+
   @program.modules.retain(it => it.id != id)
   @entries.retain(it => it.module != id)
 }
 
 pub fn Record.pin(edit self, id: ModuleId, area: AreaId?) fails Refusal {
+  claim if is_sound(old self) { is_sound(self) }
+  claim if fails { identical(self, old self) }
+
   module = @program.module(id) else fail Refusal.gone
   @save_module(Module { ..module, pinned: area })
 }
 
 pub fn Record.save_checkpoint(edit self, checkpoint: Checkpoint) {
+  claim if is_sound(old self) { is_sound(self) }
+
   put(edit @program.checkpoints, checkpoint, it => it.semester == checkpoint.semester)
   @program.checkpoints.sort_by(it => it.semester)
 }
