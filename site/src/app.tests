@@ -1,3 +1,4 @@
+import clock { FakeClock }
 import test_tabs { css, open_tab }
 import ./visits { open_example }
 
@@ -13,6 +14,14 @@ test "leaving the example leads back to the first screen" {
   tab = open_example("Modules")
   tab.click("Start my own record")
   expect tab.is_visible("Start your own record")
+}
+
+test "a clock that's centuries ahead starts no record, as it couldn't be read back"
+    with Clock = FakeClock { ms: (24h * 365 * 240).ms() } {
+  tab = open_tab("/")
+  tab.click(each("Explore an example", "Enter my program's rules"))
+  expect tab.is_visible("This device's date seems to be wrong, so no record was started.")
+  expect tab.stored(:local, "degree") is none
 }
 
 test "every screen fits a phone" {

@@ -10,15 +10,18 @@ import ./rules/record { Record, Refusal }
 import ./rules/semester { Semester }
 import ./rules/soundness { is_sound }
 
-data Saved { record: Record? = none }
+// Whatever is saved or can be undone to is sound, so the next load won't refuse it. Every change
+// has to prove this, even one that's added later, and saved text is tested for it as it's read.
+type Saved { record: Record? = none }
+  claim if @record is some(record) { is_sound(record) }
+
 Saved is Json
 
 var history = undo.History<Saved>.new(max_steps: 100)
 pub var today = present_semester()
 
 // Undoing across another tab's change would erase that tab's work.
-live saved =
-  storage.slot("degree", Saved {}, from_text: read_saved, on.outside_change: @history.clear())
+live saved = storage.slot("degree", Saved {}, on.outside_change: @history.clear())
 
 pub live current = derive(@saved.value.record, @today)
 pub live can_undo = @history.can_undo()
@@ -35,11 +38,6 @@ task follow_calendar {
 fn present_semester() -> Semester {
   now = Clock.now()
   semester.containing(locale.local_date(now) else time.date(now))
-}
-
-fn read_saved(text: Str) -> Saved? {
-  found = try json.try_decode<Saved>(text)
-  if found.record is some(record) and not is_sound(record) { none } else { found }
 }
 
 fn derive(record: Record?, now: Semester) -> progress.Progress? { progress.of(try record, now) }
@@ -62,6 +60,8 @@ pub fn change_rules(make_change: pure fn(edit Program)) {
 }
 
 pub fn replace_record(record: Record?) {
+  proved require if record is some(given) { is_sound(given) }
+
   @history.record(@saved.value)
   @saved.set(Saved { record })
 }

@@ -2,6 +2,7 @@
 import icons { Icon }
 import router
 import unicode
+import widgets/toasts
 import ../parts/backup { OpenBackup }
 import ../parts/mosaic { Mosaic }
 import ../parts/semester_options { SemesterOptions }
@@ -9,6 +10,7 @@ import ../rules/example
 import ../rules/program { Program }
 import ../rules/progress
 import ../rules/record { Record }
+import ../rules/soundness { is_sound }
 import ../state
 
 pub view Welcome() {
@@ -20,7 +22,7 @@ pub view Welcome() {
         "Enter your Prüfungsordnung once, then log each result. See where your credits count, which exams can't wait, and which final grades are still within reach."
       </p>
       <div class="row">
-        <button class="primary" on.click={state.replace_record(example.at(state.today))}>
+        <button class="primary" on.click={_ = begin_with(example.at(state.today))}>
           "Explore an example"
         </button>
         <OpenBackup/>
@@ -40,18 +42,25 @@ pub view Welcome() {
   </main>
 }
 
+// A first record takes its semesters from the clock, which could say anything.
+fn begin_with(take record: Record) -> Bool {
+  if not is_sound(record) {
+    toasts.show("This device's date seems to be wrong, so no record was started.", kind: :error)
+    return false
+  }
+
+  state.replace_record(record)
+  true
+}
+
 view NewRecord() {
   var name = ""
   var start = state.today
 
   fn begin() {
     typed = unicode.trim(@name)
-    state.replace_record(Record {
-      program: Program { name: if typed.is_empty() { "My degree" } else { typed } },
-      start: @start,
-    })
-
-    router.push("/?screen=rules")
+    program = Program { name: if typed.is_empty() { "My degree" } else { typed } }
+    if begin_with(Record { program, start: @start }) { router.push("/?screen=rules") }
   }
 
   <form class="card" on.submit={begin()}>
