@@ -47,6 +47,21 @@ pub fn Record.save_entry(edit self, entry: Entry) fails Refusal {
   claim if is_sound(old self) { is_sound(self) }
   claim if fails { identical(self, old self) }
 
+  // What she entered is saved, and no other entry is lost.
+  claim if succeeds {
+    any kept in @entries {
+      kept.module == entry.module
+        and kept.semester == entry.semester
+        and kept.outcome == entry.outcome
+        and (entry.outcome != :passed or kept.grade == entry.grade)
+    }
+  }
+
+  claim every other in old @entries { other.id == entry.id or @entries.has(other) }
+
+  // An excused withdrawal can be logged even when there's no attempt left.
+  claim if entry.outcome == :excused { never fails :no_tries_left }
+
   module = @program.module(entry.module) else fail Refusal.gone
   @check_semester(entry.semester)
   id = id_for(entry.id, @entries.map(it => it.id))
@@ -80,6 +95,7 @@ fn check_history(before: [Entry], after: [Entry], tries: program.Tries?) fails R
 
 pub fn Record.remove_entry(edit self, id: Int) {
   claim if is_sound(old self) { is_sound(self) }
+  claim every entry in old @entries { @entries.has(entry) == (entry.id != id) }
 
   @entries.retain(it => it.id != id)
 }
@@ -87,6 +103,9 @@ pub fn Record.remove_entry(edit self, id: Int) {
 pub fn Record.save_leave(edit self, leave: Leave) fails Refusal {
   claim if is_sound(old self) { is_sound(self) }
   claim if fails { identical(self, old self) }
+  claim succeeds == (leave.semester >= @start and leave.semester.is_in_range())
+  claim if succeeds { @leaves.has(leave) }
+  claim every other in old @leaves { other.semester == leave.semester or @leaves.has(other) }
 
   @check_semester(leave.semester)
   put(edit @leaves, leave, it => it.semester == leave.semester)
@@ -94,6 +113,7 @@ pub fn Record.save_leave(edit self, leave: Leave) fails Refusal {
 
 pub fn Record.remove_leave(edit self, semester: Semester) {
   claim if is_sound(old self) { is_sound(self) }
+  claim every leave in old @leaves { @leaves.has(leave) == (leave.semester != semester) }
 
   @leaves.retain(it => it.semester != semester)
 }
@@ -154,6 +174,7 @@ pub fn Record.save_module(edit self, module: Module) fails Refusal {
 
 pub fn Record.remove_module(edit self, id: ModuleId) {
   claim if is_sound(old self) { is_sound(self) }
+  claim every entry in old @entries { @entries.has(entry) == (entry.module != id) }
 
   @program.modules.retain(it => it.id != id)
   @entries.retain(it => it.module != id)

@@ -1,6 +1,14 @@
+import json
+import random
+import ./attempts { Outcome }
+import ./example
 import ./fixtures { compulsory, elective, log, take_leave, term, with_areas }
 import ./semester { summer, winter }
 import ./soundness
+import ./drawn
+import ./progress
+import ./forecast
+import ./alerts
 
 fn small() -> Record {
   with_areas([12, 6], [compulsory(1, 6, 1), elective(2, 6, [1, 2])])
@@ -79,4 +87,67 @@ test "deleting leaves nothing that points at what has gone" {
   record.remove_area(AreaId(2))
   record.remove_module(ModuleId(1))
   expect record.program.modules == [elective(2, 6, [1])] and record.entries.is_empty()
+}
+
+type Change =
+  | save_entry
+  | remove_entry
+  | save_leave
+  | remove_leave
+  | set_start
+  | save_area
+  | remove_area
+  | save_module
+  | remove_module
+  | pin
+  | save_checkpoint
+
+// The ids and semesters are close to the example's, and some are just past them.
+fn make(edit record: Record, change: Change, text: Str, edit rng: random.Rng) fails Refusal {
+  (area, module, semester) = (AreaId(rng.below(7)), ModuleId(rng.below(25)), term(rng.below(9) - 1))
+  credits = program.Credits.units(1 + rng.below(300))
+  is_new = rng.chance(0.5)
+  match change {
+    :save_entry => record.save_entry(Entry {
+      id: if is_new { unsaved } else { rng.below(25) },
+      module,
+      semester,
+      outcome: Outcome.all[rng.below(4)],
+      grade: drawn.grade(edit rng),
+      note: text,
+    })
+    :remove_entry => record.remove_entry(rng.below(25))
+    :save_leave => record.save_leave(Leave { semester, is_approved: rng.chance(0.5) })
+    :remove_leave => record.remove_leave(semester)
+    :set_start => record.set_start(semester)
+    :save_area => record.save_area(Area { id: area, name: "{text}{rng.below(9)}", credits })
+    :remove_area => record.remove_area(area)
+    :save_module => record.save_module(Module {
+      id: if is_new { ModuleId(unsaved) } else { module },
+      name: "{text}{rng.below(9)}",
+      credits,
+      areas: [area, AreaId(rng.below(7))],
+      is_compulsory: rng.chance(0.3),
+      pinned: AreaId(rng.below(7)),
+    })
+    :remove_module => record.remove_module(module)
+    :pin => record.pin(module, area)
+    :save_checkpoint => record.save_checkpoint(Checkpoint { semester: 1 + rng.below(8), credits })
+  }
+}
+
+test "after any changes, the record reads back the same and has all its figures" (
+  seed: u32,
+  text: Text,
+) {
+  var rng = random.new(seed), record = example.at(term(6))
+  for _ in 0..60 {
+    make(edit record, Change.all[rng.below(Change.all.size)], text, edit rng) catch _ { continue }
+  }
+
+  expect record != example.at(term(6)) and soundness.is_sound(record)
+  expect json.try_decode<Record>(json.encode(record)) == record
+  shown = progress.of(record, term(6))
+  expect forecast.of(shown).past.last()?.credits == shown.counted()
+  expect alerts.of(shown).all(it => not it.flags.is_empty())
 }
