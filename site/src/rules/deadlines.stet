@@ -16,7 +16,62 @@ pub type Urgency =
 
 pub data Outlook { next_sitting: Semester, deadline: Deadline?, urgency: Urgency }
 
+// Whether the rules give her no more time, for this reason, once the semester `at` is over.
+spec fn is_up(record: Record, module: Module, reason: Reason, at: Semester) -> Bool {
+  match reason {
+    :repeat => is_repeat_up(record, module, record.entries.filter(it => it.module == module.id), at)
+    :pass_by => module.is_compulsory
+      and module.pass_by is some(number)
+      and leave.studied(record, Int(at)) >= number
+    :end_of_studies => module.is_compulsory
+      and record.program.max_semesters is some(number)
+      and leave.studied(record, Int(at)) >= number
+  }
+}
+
+// Her time since the latest attempt is over, and so is a sitting after each withdrawal since then.
+spec fn is_repeat_up(record: Record, module: Module, entries: [Entry], at: Semester) -> Bool {
+  (module.is_compulsory or record.program.exams.repeats_electives) and any attempt in entries {
+    attempt.outcome != :excused
+      and entries.all(it => it.outcome == :excused or it.semester <= attempt.semester)
+      and is_period_over(record, module, attempt.semester, at)
+      and entries.all(
+        it => not (attempt.semester < it.semester <= at)
+          or has_sitting(record, module, it.semester, at)
+      )
+  }
+}
+
+spec fn is_period_over(record: Record, module: Module, failed_in: Semester, at: Semester) -> Bool {
+  rules = record.program
+  match rules.exams.repeat {
+    :any_time => false
+    :next_offering => has_sitting(record, module, failed_in, at)
+    :within => leave.elapsed(record, rules.leave.pauses_repeats, Int(failed_in) + 1, Int(at))
+      >= rules.exams.repeat_within
+  }
+}
+
+// Whether the exam is offered after `since` and by `last`, in a semester that counts for repeats.
+spec fn has_sitting(record: Record, module: Module, since: Semester, last: Semester) -> Bool {
+  any at in since..=last {
+    at > since
+      and is_offered(at, module.offered)
+      and not leave.is_paused(record, record.program.leave.pauses_repeats, Int(at))
+  }
+}
+
 pub fn outlook(record: Record, module: Module, now: Semester) -> Outlook {
+  // The deadline is the first semester by whose end her time is up for any reason.
+  claim if result.deadline is some(due) { is_up(record, module, due.reason, due.semester) }
+  claim every reason: Reason {
+    every at: Semester {
+      if is_up(record, module, reason, at) { result.deadline is some(due) and due.semester <= at }
+    }
+  }
+
+  claim (result.urgency == :overdue) == (result.deadline is some(due) and due.semester < now)
+
   entries = record.entries_for(module.id)
   repeat = repeat_deadline(record, module, entries)
 
@@ -53,29 +108,89 @@ fn deadlines(record: Record, module: Module, repeat: Semester?) -> List<Deadline
 }
 
 fn repeat_deadline(record: Record, module: Module, entries: [Entry]) -> Semester? {
+  claim if result is some(due) { is_repeat_up(record, module, entries, due) }
+  claim every at: Semester {
+    if is_repeat_up(record, module, entries, at) { result is some(due) and due <= at }
+  }
+
   rules = record.program.exams
   if not module.is_compulsory and not rules.repeats_electives { return none }
   failed_in =
     try entries.filter(it => attempts.uses_attempt(it.outcome)).map(it => it.semester).max()
   paused = leave.pausing_repeats(record)
-  var due = match rules.repeat {
+  end = match rules.repeat {
     :any_time => return none
     :next_offering => first_sitting(failed_in + 1, module.offered, paused)
-    :within => semester.end_of_period(failed_in + 1, rules.repeat_within, paused)
+    :within => leave.end_of_repeat_period(record, failed_in + 1)
   }
 
-  // Someone who's excused from the last sitting in time gets the one after it.
-  for excused_in in entries.filter(it => it.outcome == :excused).map(it => it.semester).sorted() {
-    if failed_in < excused_in <= due {
-      due = max(due, first_sitting(excused_in + 1, module.offered, paused))
+  prove every at: Semester { is_period_over(record, module, failed_in, at) == (at >= end) }
+  excused =
+    entries.filter(it => it.outcome == :excused and it.semester > failed_in).map(it => it.semester)
+  due = carried_forward(end, excused, module.offered, paused)
+  prove every since: Semester {
+    every last: Semester {
+      has_sitting(record, module, since, last) == can_sit_after(since, last, module.offered, paused)
     }
+  }
+
+  prove every it in entries {
+    if it.semester > failed_in { excused.has(it.semester) }
+  }
+
+  prove every at in excused {
+    any it in entries { it.semester == at and at > failed_in }
   }
 
   due
 }
 
+// Someone who's excused from the last sitting in time gets the one after it.
+fn carried_forward(
+  end: Semester,
+  excused: [Semester],
+  offered: Offered,
+  away: [Semester],
+) -> Semester {
+  claim result >= end
+  claim every since in excused {
+    since > result or can_sit_after(since, result, offered, away)
+  }
+
+  claim every at in end..result {
+    any since in excused { since <= at and not can_sit_after(since, at, offered, away) }
+  }
+
+  in_order = excused.sorted()
+  var due = end
+  for done, since in in_order {
+    invariant due >= end
+    invariant every i in 0..done {
+      in_order[i] > due or can_sit_after(in_order[i], due, offered, away)
+    }
+
+    invariant every at in end..due {
+      any earlier in excused {
+        earlier <= at and not can_sit_after(earlier, at, offered, away)
+      }
+    }
+
+    if since <= due { due = max(due, first_sitting(since + 1, offered, away)) }
+  }
+
+  due
+}
+
+spec fn can_sit_after(since: Semester, last: Semester, offered: Offered, away: [Semester]) -> Bool {
+  any at in since..=last { at > since and can_sit(at, offered, away) }
+}
+
 spec fn can_sit(at: Semester, offered: Offered, away: [Semester]) -> Bool {
-  not away.has(at) and match offered {
+  not away.has(at) and is_offered(at, offered)
+}
+
+spec fn is_offered(at: Semester, offered: Offered) -> Bool {
+  match offered {
     :always => true
     :winter => Int(at) % 2 != 0
     :summer => Int(at) % 2 == 0

@@ -36,7 +36,7 @@ pub fn Semester.short_label(self) -> Text {
 fn two_digits(year: Int) -> Text { (year % 100).zero_pad(2) }
 
 // How many semesters from `first` to `last`, with both included, aren't paused.
-spec fn running(first: Int, last: Int, paused: [Semester]) -> Int {
+pub spec fn running(first: Int, last: Int, paused: [Semester]) -> Int {
   range_list(first, last + 1).count(n => not paused.any(pause => Int(pause) == n))
 }
 
@@ -58,6 +58,9 @@ pub fn end_of_period(first: Semester, length: Int, paused: [Semester]) -> Semest
 
   // The student gets exactly the semesters that she was promised.
   claim running(Int(first), Int(result), paused) == length
+  claim every at: Semester {
+    (at >= result) == (running(Int(first), Int(at), paused) >= length)
+  }
 
   // A pause never brings a deadline forward, and no deadline falls in one.
   claim Int(result) >= Int(first) + length - 1
@@ -70,5 +73,18 @@ pub fn end_of_period(first: Semester, length: Int, paused: [Semester]) -> Semest
     if not paused.has(last) { counted += 1 }
   }
 
+  prove every at: Semester {
+    (at >= last) == (running(Int(first), Int(at), paused) >= length)
+  } by {
+    runs_on(Int(first), Int(last), Int(at), paused)
+    runs_on(Int(first), Int(at), Int(last) - 1, paused)
+  }
+
   last
+}
+
+proof fn runs_on(first: Int, sooner: Int, later: Int, paused: [Semester]) {
+  claim if sooner <= later {
+    running(first, sooner, paused) <= running(first, later, paused)
+  }
 }
