@@ -43,6 +43,9 @@ pub fn of(progress: Progress) -> List<Alert> {
 pub fn flags_for(item: ModuleProgress) -> List<Flag> {
   claim result.has(:last_attempt) == (item.standing.status == :open and item.standing.left == 1)
   claim result.has(:next_time) == (item.outlook?.urgency == :next_time)
+  claim result.has(:no_sitting) == (item.outlook?.urgency == :no_sitting)
+  claim result.has(:overdue) == (item.outlook?.urgency == :overdue)
+  claim result.has(:exhausted) == (item.standing.status == :exhausted)
 
   urgency = item.outlook?.urgency
   var flags = List<Flag>()
@@ -87,6 +90,16 @@ table demand(reason: Reason) -> Str {
 
 // A checkpoint counts every credit that was earned in time, even one that no area has room for.
 fn earned_by(progress: Progress, number: Semesters) -> Credits {
+  claim result.units
+    == progress.modules.sum(
+      item => if item.passed_in() is some(at)
+          and leave.studied(progress.record, Int(at) - 1) < number {
+        item.module.credits.units
+      } else {
+        0
+      }
+    )
+
   due = leave.study_semester(progress.record, number)
   progress.modules
     .filter(it => it.passed_in() is some(at) and at <= due)
@@ -95,6 +108,15 @@ fn earned_by(progress: Progress, number: Semesters) -> Credits {
 
 // Missing credits are brought up from one semester before they're due.
 fn for_credits(progress: Progress, title: Str, missing: Credits, number: Semesters) -> Alert? {
+  // She's told that it's too late just if that many semesters of study lie behind her.
+  spec behind = leave.studied(progress.record, Int(progress.now) - 1)
+  claim (result is some(alert) and alert.flags.has(:overdue)) == (missing > 0 and behind >= number)
+
+  // She's warned in the last of them, at the latest.
+  claim if missing > 0 and leave.studied(progress.record, Int(progress.now)) >= number {
+    result is not none
+  }
+
   due = leave.study_semester(progress.record, number)
   if missing <= 0
       or semester.count_running(progress.now, due, leave.approved(progress.record)) > 2 {

@@ -61,6 +61,20 @@ spec fn has_sitting(record: Record, module: Module, since: Semester, last: Semes
   }
 }
 
+// A sitting that's still to come. She's away during leave, unless a repeat's clock runs on in it.
+spec fn is_chance(record: Record, module: Module, now: Semester, at: Semester) -> Bool {
+  has_sat = record.entries.any(it => it.module == module.id and it.semester >= now)
+  is_away = if any due: Semester { is_up(record, module, :repeat, due) } {
+    leave.is_paused(record, record.program.leave.pauses_repeats, Int(at))
+  } else {
+    record.leaves.any(it => it.is_approved and it.semester == at)
+  }
+
+  (if has_sat { at > now } else { at >= now and at >= record.start })
+    and is_offered(at, module.offered)
+    and not is_away
+}
+
 pub fn outlook(record: Record, module: Module, now: Semester) -> Outlook {
   // The deadline is the first semester by whose end her time is up for any reason.
   claim if result.deadline is some(due) { is_up(record, module, due.reason, due.semester) }
@@ -72,6 +86,20 @@ pub fn outlook(record: Record, module: Module, now: Semester) -> Outlook {
 
   claim (result.urgency == :overdue) == (result.deadline is some(due) and due.semester < now)
 
+  // The next sitting is her first chance, and she's left unwarned just if she has a second in time.
+  claim is_chance(record, module, now, result.next_sitting)
+  claim every at: Semester {
+    if is_chance(record, module, now, at) { at >= result.next_sitting }
+  }
+
+  claim if result.deadline is some(due) {
+    (result.urgency == :relaxed) == any at in result.next_sitting..=due.semester {
+      at > result.next_sitting and is_chance(record, module, now, at)
+    } and (result.urgency == :no_sitting) == (now <= due.semester < result.next_sitting)
+  } else {
+    result.urgency == :relaxed
+  }
+
   entries = record.entries_for(module.id)
   repeat = repeat_deadline(record, module, entries)
 
@@ -80,6 +108,10 @@ pub fn outlook(record: Record, module: Module, now: Semester) -> Outlook {
 
   // Nothing promises a second sitting in one semester, so none is counted on.
   from = if entries.any(it => it.semester >= now) { now + 1 } else { max(now, record.start) }
+
+  prove every at: Semester {
+    is_chance(record, module, now, at) == (at >= from and can_sit(at, module.offered, away))
+  }
 
   deadline = deadlines(record, module, repeat).min_by(it => it.semester)
   urgency: Urgency = match deadline {

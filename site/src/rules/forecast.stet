@@ -16,6 +16,15 @@ pub data Forecast {
 }
 
 pub fn of(progress: Progress) -> Forecast {
+  claim leave.is_study_semester(
+    progress.record, progress.record.program.standard_semesters, result.standard_end,
+  )
+  claim if progress.record.program.max_semesters is some(number) {
+    result.limit is some(last) and leave.is_study_semester(progress.record, number, last)
+  } else {
+    result.limit is none
+  }
+
   record = progress.record
   away = leave.approved(record)
   gains = gains_of(progress)

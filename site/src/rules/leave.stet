@@ -21,6 +21,10 @@ pub spec fn studied(record: Record, last: Int) -> Int {
   elapsed(record, record.program.leave.pauses_study, Int(record.start), last)
 }
 
+pub spec fn is_study_semester(record: Record, number: Int, at: Semester) -> Bool {
+  studied(record, Int(at) - 1) < number <= studied(record, Int(at))
+}
+
 pub fn approved(record: Record) -> List<Semester> {
   claim every semester: Semester {
     result.has(semester) == record.leaves.any(it => it.is_approved and it.semester == semester)
@@ -74,6 +78,8 @@ pub fn study_number(record: Record, at: Semester) -> Int {
 
 pub fn study_semester(record: Record, number: Semesters) -> Semester {
   claim every at: Semester { (at >= result) == (studied(record, Int(at)) >= number) }
+
+  claim is_study_semester(record, number, result)
 
   // Leave never takes time away from her.
   claim Int(result) >= Int(record.start) + number - 1
