@@ -22,6 +22,23 @@ pub Rounding is Json
 pub type Exact { pub readonly above: Integer, pub readonly below: Integer }
   claim @above.value() >= 0 and @below.value() > 0
 
+// A fraction for claims, whose numbers have no limit.
+pub spec data Fraction { above: Int, below: Int }
+
+pub spec fn Exact.equals(self, other: Fraction) -> Bool {
+  other.below > 0 and @above.value() * other.below == other.above * @below.value()
+}
+
+pub spec fn Fraction.rounded(self, rounding: Rounding) -> Int {
+  gap = rounding.places.step * @below
+  if gap <= 0 { return 0 }
+  rounding.places.step * match rounding.method {
+    :cut => @above.floor_div(gap)
+    :half_up => (2 * @above + gap).floor_div(2 * gap)
+    :half_down => (2 * @above + gap - 1).floor_div(2 * gap)
+  }
+}
+
 pub fn ratio(above: Int, below: Int) -> Exact {
   require above >= 0 and below > 0
   claim result.above.value() == above and result.below.value() == below
@@ -66,6 +83,8 @@ pub fn Exact.rounded(self, rounding: Rounding) -> Int {
     :half_up => -gap <= 2 * lost < gap
     :half_down => -gap < 2 * lost <= gap
   }
+
+  claim result == Fraction { above: @above.value(), below: @below.value() }.rounded(rounding)
 
   step = @below.mul_int(rounding.places.step)
   division = @above.div_rem_floor(step) else panic("a denominator is never zero")
