@@ -4,11 +4,14 @@ import ./deadlines { Outlook }
 import ./exact { Exact }
 import ./grading { Tally }
 import ./placement { Seat }
-import ./program { Area, Credits, Module }
+import ./program { Area, Credits, Module, Program }
 import ./reach { Reach }
 import ./record { Record }
 import ./search
 import ./semester { Semester }
+import ./soundness { is_sound }
+
+part proofs/progress
 
 pub data ModuleProgress {
   module: Module,
@@ -30,7 +33,90 @@ pub data Progress {
   is_exhaustive: Bool,
 }
 
+// A module has a seat just if it's passed. That's in one of its own areas, for at most its credits.
+spec fn is_seated_rightly(item: ModuleProgress, record: Record) -> Bool {
+  seat = item.seat else return not placement.is_passed(item.module, record)
+  placement.is_earned_for(seat.earned, item.module, record)
+    and placement.may_count_in(item.module, seat.area, record)
+    and 0 <= seat.counted <= item.module.credits
+    and (not item.module.is_compulsory or seat.counted == item.module.credits)
+}
+
+// Adds up something about the modules that have a seat.
+spec fn total(items: [ModuleProgress], amount: fn(Seat) -> Int) -> Int {
+  items.sum(it => if it.seat is some(seat) { amount(seat) } else { 0 })
+}
+
+spec fn credits_in(seat: Seat, area: Int) -> Int {
+  if seat.area == area { seat.counted.units } else { 0 }
+}
+
+spec fn elective_credits_in(seat: Seat, area: Int) -> Int {
+  if seat.earned.is_compulsory { 0 } else { credits_in(seat, area) }
+}
+
+spec fn weight_in(seat: Seat, area: Int) -> Int {
+  if seat.earned.grade is none { 0 } else { credits_in(seat, area) * seat.earned.weight.units }
+}
+
+spec fn points_in(seat: Seat, area: Int) -> Int {
+  if seat.earned.grade is some(grade) { weight_in(seat, area) * grade.units * 10 } else { 0 }
+}
+
+// An area's figures are those of the modules that are seated in it, and it's never overfilled.
+spec fn is_tallied_rightly(it: AreaProgress, items: [ModuleProgress], modules: [Module]) -> Bool {
+  it.tally.credits.units == total(items, seat => credits_in(seat, it.position))
+    and it.tally.weight == total(items, seat => weight_in(seat, it.position))
+    and it.tally.points == total(items, seat => points_in(seat, it.position))
+    and it.needed.units == max(it.area.credits.units, kept_in(it.area, modules))
+    and it.tally.credits <= it.needed
+    and total(items, seat => elective_credits_in(seat, it.position)) <= room_in(it.area, modules)
+}
+
+spec fn is_cut_needlessly(item: ModuleProgress, items: [ModuleProgress], rules: Program) -> Bool {
+  seat = item.seat else return false
+  area = rules.areas.get(seat.area) else return true
+  seat.counted < item.module.credits
+    and total(items, other => elective_credits_in(other, seat.area)) < room_in(area, rules.modules)
+}
+
+// What an area has left for electives once all its compulsory modules are passed.
+spec fn room_in(area: Area, modules: [Module]) -> Int {
+  max(area.credits.units - kept_in(area, modules), 0)
+}
+
+spec fn kept_in(area: Area, modules: [Module]) -> Int {
+  modules.sum(it => if it.is_compulsory and it.areas.has(area.id) { it.credits.units } else { 0 })
+}
+
 pub fn of(record: Record, today: Semester) -> Progress {
+  // Each module and each area is listed once.
+  claim result.record == record
+  claim result.modules.map(it => it.module) == record.program.modules
+  claim result.areas.map(it => it.area) == record.program.areas
+  claim every at, area in result.areas { area.position == at }
+
+  claim if is_sound(record) {
+    every item in result.modules {
+      is_seated_rightly(item, record)
+        and not is_cut_needlessly(item, result.modules, record.program)
+    }
+  }
+
+  claim if is_sound(record) {
+    every area in result.areas {
+      is_tallied_rightly(area, result.modules, record.program.modules)
+    }
+  }
+
+  // All the areas together count each module's credits once.
+  claim if is_sound(record) {
+    result.areas.sum(it => it.tally.credits.units)
+      == total(result.modules, seat => seat.counted.units)
+  }
+
+  claim grading.is_overall(result.grade, result.areas.map(it => it.tally), record.program)
+
   rules = record.program
 
   // A device whose clock is behind mustn't hide results.
@@ -44,6 +130,9 @@ pub fn of(record: Record, today: Semester) -> Progress {
 
   modules = rules.modules.map(it => module_progress(record, it, seats, now))
   areas = List.filled_by(rules.areas.size, at => area_progress(record, at, seats))
+  prove every at, area in rules.areas { rooms[at].units == room_in(area, rules.modules) }
+  proof if is_sound(record) { seats_add_up(record, seats, modules, areas) }
+
   open = modules.filter(it => it.standing.status == :open).map(it => it.module)
   exhausted = modules.filter(it => it.standing.status == :exhausted).map(it => it.module)
   reach = Reach(record, open, exhausted, found)
@@ -52,6 +141,9 @@ pub fn of(record: Record, today: Semester) -> Progress {
 }
 
 fn module_progress(record: Record, module: Module, seats: [Seat], now: Semester) -> ModuleProgress {
+  claim result.module == module
+  claim result.seat == seats.first_where(it => it.earned.module == module.id)
+
   entries = record.entries_for(module.id).sorted_by(it => (Int(it.semester), it.outcome == :passed))
   standing = attempts.standing(entries, record.program.tries_for(module))
   outlook: Outlook? = if standing.status == :open {
@@ -65,6 +157,8 @@ fn module_progress(record: Record, module: Module, seats: [Seat], now: Semester)
 }
 
 fn area_progress(record: Record, position: Int, seats: [Seat]) -> AreaProgress {
+  claim is_area_of(result, position, seats, record.program)
+
   var tally = Tally {}
   for seat in seats {
     if seat.area == position {

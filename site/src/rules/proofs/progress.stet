@@ -1,0 +1,144 @@
+part of progress
+
+spec fn is_area_of(it: AreaProgress, position: Int, seats: [Seat], rules: Program) -> Bool {
+  it.position == position
+    and rules.areas.get(position) == it.area
+    and it.needed.units == max(it.area.credits.units, kept_in(it.area, rules.modules))
+    and it.tally.credits.units == seats.sum(seat => credits_in(seat, position))
+    and it.tally.weight == seats.sum(seat => weight_in(seat, position))
+    and it.tally.points == seats.sum(seat => points_in(seat, position))
+}
+
+// Carries what placing says about the list of seats over to the modules and areas that she sees.
+proof fn seats_add_up(
+  record: Record,
+  seats: [Seat],
+  items: [ModuleProgress],
+  areas: [AreaProgress],
+) {
+  spec rules = record.program
+
+  require are_seated(items, seats) and items.map(it => it.module) == rules.modules
+  require every item in items { is_seated_rightly(item, record) }
+  require areas.size == rules.areas.size
+  require every at, area in areas { is_area_of(area, at, seats, rules) }
+  require every at, area in rules.areas {
+    placement.electives_in(seats, at) <= room_in(area, rules.modules)
+  }
+
+  require every seat in seats {
+    0 <= seat.area < areas.size
+      and (seat.counted == seat.earned.credits
+        or placement.electives_in(seats, seat.area)
+          == room_in(rules.areas[seat.area], rules.modules))
+  }
+
+  claim every area in areas { is_tallied_rightly(area, items, rules.modules) }
+  claim every item in items { not is_cut_needlessly(item, items, rules) }
+  claim areas.sum(it => it.tally.credits.units) == total(items, seat => seat.counted.units)
+
+  prove every at in 0..areas.size {
+    total(items, seat => elective_credits_in(seat, at)) == placement.electives_in(seats, at)
+  } by {
+    each_seat_once(items, seats, seat => elective_credits_in(seat, at))
+  }
+
+  prove every at, area in areas {
+    area.position == at and is_tallied_rightly(area, items, rules.modules)
+  } by {
+    each_seat_once(items, seats, seat => credits_in(seat, at))
+    each_seat_once(items, seats, seat => weight_in(seat, at))
+    each_seat_once(items, seats, seat => points_in(seat, at))
+    compulsory_fits(items, record, at)
+  }
+
+  each_seat_once(items, seats, seat => seat.counted.units)
+  each_credit_once(areas, seats)
+}
+
+// The seats and the modules that have one are paired off.
+spec fn are_seated(items: [ModuleProgress], seats: [Seat]) -> Bool {
+  every at, item in items {
+    item.seat == seats.first_where(it => it.earned.module == item.module.id)
+      and every i, other in items { i == at or other.module.id != item.module.id }
+  }
+    and every at, seat in seats {
+      items.any(it => it.module.id == seat.earned.module)
+        and every i, other in seats { i == at or other.earned.module != seat.earned.module }
+    }
+}
+
+// So a sum over the modules has each seat just once.
+proof fn each_seat_once(items: [ModuleProgress], seats: [Seat], amount: fn(Seat) -> Int) {
+  require are_seated(items, seats)
+  claim total(items, amount) == seats.sum(amount)
+
+  prove every item in items {
+    (if item.seat is some(own) { amount(own) } else { 0 })
+      == seats.sum(seat => if seat.earned.module == item.module.id { amount(seat) } else { 0 })
+  } by {
+    if seats.find_where(it => it.earned.module == item.module.id) is some(at) {
+      sum_differs_at(
+        seats,
+        at,
+        seat => if seat.earned.module == item.module.id { amount(seat) } else { 0 },
+        _ => 0,
+      )
+    }
+  }
+
+  prove every seat in seats {
+    amount(seat)
+      == items.sum(item => if seat.earned.module == item.module.id { amount(seat) } else { 0 })
+  } by {
+    if items.find_where(it => it.module.id == seat.earned.module) is some(at) {
+      sum_differs_at(
+        items,
+        at,
+        item => if seat.earned.module == item.module.id { amount(seat) } else { 0 },
+        _ => 0,
+      )
+    }
+  }
+
+  sum_by_rows_or_columns(
+    items,
+    seats,
+    (item, seat) => if seat.earned.module == item.module.id { amount(seat) } else { 0 },
+    item => if item.seat is some(own) { amount(own) } else { 0 },
+    amount,
+  )
+}
+
+proof fn each_credit_once(areas: [AreaProgress], seats: [Seat]) {
+  require every at, area in areas {
+    area.position == at and area.tally.credits.units == seats.sum(seat => credits_in(seat, at))
+  }
+
+  require every seat in seats { 0 <= seat.area < areas.size }
+  claim areas.sum(it => it.tally.credits.units) == seats.sum(seat => seat.counted.units)
+
+  prove every seat in seats {
+    seat.counted.units == areas.sum(area => credits_in(seat, area.position))
+  } by {
+    sum_differs_at(areas, seat.area, area => credits_in(seat, area.position), _ => 0)
+  }
+
+  sum_by_rows_or_columns(
+    areas,
+    seats,
+    (area, seat) => credits_in(seat, area.position),
+    it => it.tally.credits.units,
+    seat => seat.counted.units,
+  )
+}
+
+// Compulsory modules take no more of an area than was kept for them.
+proof fn compulsory_fits(items: [ModuleProgress], record: Record, at: Int) {
+  require 0 <= at < record.program.areas.size
+    and items.map(it => it.module) == record.program.modules
+  require every item in items { is_seated_rightly(item, record) }
+  claim total(items, seat => credits_in(seat, at))
+    <= total(items, seat => elective_credits_in(seat, at))
+      + kept_in(record.program.areas[at], record.program.modules)
+}
