@@ -25,6 +25,10 @@ pub type Exact { pub readonly above: Integer, pub readonly below: Integer }
 // A fraction for claims, whose numbers have no limit.
 pub spec data Fraction { above: Int, below: Int }
 
+pub spec fn Exact.fraction(self) -> Fraction {
+  Fraction { above: @above.value(), below: @below.value() }
+}
+
 pub spec fn Exact.equals(self, other: Fraction) -> Bool {
   other.below > 0 and @above.value() * other.below == other.above * @below.value()
 }
@@ -84,7 +88,7 @@ pub fn Exact.rounded(self, rounding: Rounding) -> Int {
     :half_down => -gap < 2 * lost <= gap
   }
 
-  claim result == Fraction { above: @above.value(), below: @below.value() }.rounded(rounding)
+  claim result == @fraction().rounded(rounding)
 
   step = @below.mul_int(rounding.places.step)
   division = @above.div_rem_floor(step) else panic("a denominator is never zero")
@@ -96,7 +100,34 @@ pub fn Exact.rounded(self, rounding: Rounding) -> Int {
     :half_down => past_half > 0
   }
 
+  proof rounds_by_remainder(@fraction(), rounding, steps, division.remainder.value())
   (if goes_up { steps + 1 } else { steps }) * rounding.places.step
+}
+
+proof fn rounds_by_remainder(grade: Fraction, rounding: Rounding, steps: Int, rest: Int) {
+  spec gap = rounding.places.step * grade.below
+
+  require grade.above == steps * gap + rest and 0 <= rest < gap
+
+  spec goes_up = if rounding.method == :half_up {
+    2 * rest >= gap
+  } else {
+    rounding.method == :half_down and 2 * rest > gap
+  }
+
+  claim grade.rounded(rounding) == (if goes_up { steps + 1 } else { steps }) * rounding.places.step
+
+  spec whole = if goes_up { steps + 1 } else { steps }
+  match rounding.method {
+    :cut => quotient_is(grade.above, gap, whole)
+    :half_up => quotient_is(2 * grade.above + gap, 2 * gap, whole)
+    :half_down => quotient_is(2 * grade.above + gap - 1, 2 * gap, whole)
+  }
+}
+
+proof fn quotient_is(above: Int, below: Int, quotient: Int) {
+  require 0 <= above - quotient * below < below
+  claim above.floor_div(below) == quotient
 }
 
 // Shows up to four decimals, and then "…" if there are more.

@@ -99,9 +99,7 @@ pub fn area_grade(tally: Tally, rules: GradeRules) -> Exact? {
     grade.above.value() == tally.points and grade.below.value() == tally.weight
   }
 
-  claim if result is some(grade) {
-    Fraction { above: grade.above.value(), below: grade.below.value() } == grade_of(tally, rules)
-  }
+  claim if result is some(grade) { grade.fraction() == grade_of(tally, rules) }
 
   mean = try tally.mean()
   rounding = area_rounding(rules) else return mean
@@ -125,8 +123,7 @@ pub fn overall(tallies: [Tally], program: Program) -> Exact? {
   var sum = exact.ratio(0, 1), total = 0
   for at, area in program.areas {
     invariant at <= tallies.size and total == shares(tallies, program, at)
-    invariant Fraction { above: sum.above.value(), below: sum.below.value() }
-      == weighted_sum(tallies, program, at)
+    invariant sum.fraction() == weighted_sum(tallies, program, at)
 
     grade = area_grade(tallies[at], program.grades) else continue
     share = influence(tallies[at], area, program.grades.averaging)
@@ -155,20 +152,11 @@ pub proof fn stays_between(
     it.credits >= 0 and is_between(it.points, it.weight, best, worst)
   }
 
-  claim 10 * best
-    <= Fraction { above: grade.above.value(), below: grade.below.value() }.rounded(
-      program.grades.final_rounding
-    )
-    <= 10 * worst
+  claim 10 * best <= grade.fraction().rounded(program.grades.final_rounding) <= 10 * worst
 
   sum_stays_between(tallies, program, program.areas.size, best, worst)
   prove is_between(grade.above.value(), grade.below.value(), best, worst)
-  rounding_stays_between(
-    Fraction { above: grade.above.value(), below: grade.below.value() },
-    program.grades.final_rounding,
-    best,
-    worst,
-  )
+  rounding_stays_between(grade.fraction(), program.grades.final_rounding, best, worst)
 }
 
 // If all modules are averaged together, it's one plain mean, and the areas add only their weights.

@@ -89,12 +89,38 @@ spec fn kept_in(area: Area, modules: [Module]) -> Int {
   modules.sum(it => if it.is_compulsory and it.areas.has(area.id) { it.credits.units } else { 0 })
 }
 
+// Its tries and its deadline are those of its own entries, under its own limit if it has one.
+spec fn stands_rightly(item: ModuleProgress, record: Record, now: Semester) -> Bool {
+  used = record.entries.count(it => it.module == item.module.id and it.outcome != :excused)
+  tries = if item.module.tries is none { record.program.exams.tries } else { item.module.tries }
+  is_passed = placement.is_passed(item.module, record)
+  item.standing.used == used
+    and (if tries is some(limit) {
+      item.standing.left == max(limit - used, 0)
+    } else {
+      item.standing.left is none
+    })
+    and (item.standing.status == :passed) == is_passed
+    and (item.standing.status == :exhausted) == (not is_passed and item.standing.left == 0)
+    and if item.outlook is some(outlook) {
+      item.standing.status == :open and outlook == deadlines.outlook(record, item.module, now)
+    } else {
+      item.standing.status != :open
+    }
+}
+
 pub fn of(record: Record, today: Semester) -> Progress {
   // Each module and each area is listed once.
   claim result.record == record
   claim result.modules.map(it => it.module) == record.program.modules
   claim result.areas.map(it => it.area) == record.program.areas
   claim every at, area in result.areas { area.position == at }
+
+  claim result.now >= today
+    and (result.now == today
+      or result.now == record.start
+      or record.entries.any(it => it.semester == result.now))
+  claim every item in result.modules { stands_rightly(item, record, result.now) }
 
   claim if is_sound(record) {
     every item in result.modules {
@@ -140,8 +166,32 @@ pub fn of(record: Record, today: Semester) -> Progress {
   Progress { record, now, modules, areas, grade, reach, is_exhaustive: found.is_exhaustive }
 }
 
+// Her grade is never better than the best that she has logged, or worse than the worst. Those are
+// in tenths.
+pub proof fn stays_between(record: Record, today: Semester, best: Int, worst: Int) {
+  require is_sound(record)
+  require every entry in record.entries {
+    if entry.grade is some(it) { best <= it.units <= worst }
+  }
+
+  claim if of(record, today) returns shown and shown.grade is some(grade) {
+    10 * best <= grade.fraction().rounded(record.program.grades.final_rounding) <= 10 * worst
+  }
+
+  if of(record, today) returns shown and shown.grade is some(grade) {
+    prove every area in shown.areas {
+      area.tally.credits >= 0
+        and grading.is_between(area.tally.points, area.tally.weight, best, worst)
+    } by {
+      points_stay_between(shown.modules, record, area.position, best, worst)
+    }
+
+    grading.stays_between(grade, shown.areas.map(it => it.tally), record.program, best, worst)
+  }
+}
+
 fn module_progress(record: Record, module: Module, seats: [Seat], now: Semester) -> ModuleProgress {
-  claim result.module == module
+  claim result.module == module and stands_rightly(result, record, now)
   claim result.seat == seats.first_where(it => it.earned.module == module.id)
 
   entries = record.entries_for(module.id).sorted_by(it => (Int(it.semester), it.outcome == :passed))
@@ -170,7 +220,12 @@ fn area_progress(record: Record, position: Int, seats: [Seat]) -> AreaProgress {
   AreaProgress { position, area, needed: record.program.needed_in(area), tally }
 }
 
-pub fn Progress.counted(self) -> Credits { @areas.sum(it => it.tally.credits) }
+pub fn Progress.counted(self) -> Credits {
+  claim result.units == @areas.sum(it => it.tally.credits.units)
+
+  @areas.sum(it => it.tally.credits)
+}
+
 pub fn Progress.needed(self) -> Credits { @areas.sum(it => it.needed) }
 pub fn Progress.is_complete(self) -> Bool { not @areas.is_empty() and @counted() == @needed() }
 
@@ -180,6 +235,12 @@ pub fn Progress.is_blocked(self) -> Bool {
 }
 
 pub fn Progress.rounded_grade(self) -> Int? {
+  claim if @grade is some(grade) {
+    result == grade.fraction().rounded(@record.program.grades.final_rounding)
+  } else {
+    result is none
+  }
+
   @grade?.rounded(@record.program.grades.final_rounding)
 }
 

@@ -142,3 +142,33 @@ proof fn compulsory_fits(items: [ModuleProgress], record: Record, at: Int) {
     <= total(items, seat => elective_credits_in(seat, at))
       + kept_in(record.program.areas[at], record.program.modules)
 }
+
+proof fn points_stay_between(
+  items: [ModuleProgress],
+  record: Record,
+  area: Int,
+  best: Int,
+  worst: Int,
+) {
+  require every item in items { is_seated_rightly(item, record) }
+  require every entry in record.entries {
+    if entry.grade is some(it) { best <= it.units <= worst }
+  }
+
+  claim total(items, seat => credits_in(seat, area)) >= 0
+  claim grading.is_between(
+    total(items, seat => points_in(seat, area)),
+    total(items, seat => weight_in(seat, area)),
+    best,
+    worst,
+  )
+
+  if items.last() is some(item) {
+    points_stay_between(items[..items.size - 1], record, area, best, worst)
+    if item.seat is some(seat) {
+      prove weight_in(seat, area) >= 0
+      prove if seat.earned.grade is some(it) { best <= it.units <= worst }
+      prove grading.is_between(points_in(seat, area), weight_in(seat, area), best, worst)
+    }
+  }
+}
