@@ -19,7 +19,31 @@ pub data Alert { title: Text, flags: List<Flag>, detail: Text, module: ModuleId?
 
 const ask_the_office = "Talk to your examination office."
 
+spec fn flags_module(alerts: [Alert], item: ModuleProgress, flag: Flag) -> Bool {
+  alerts.any(it => it.module == item.module.id and it.flags.has(flag))
+}
+
+// What she passed in her first `number` semesters of study, or in leave between them.
+spec fn credits_in_time(progress: Progress, number: Int) -> Int {
+  progress.modules.sum(
+    item => if item.passed_in() is some(at)
+        and leave.studied(progress.record, Int(at) - 1) < number {
+      item.module.credits.units
+    } else {
+      0
+    }
+  )
+}
+
 pub fn of(progress: Progress) -> List<Alert> {
+  // No last attempt and no exam that can't wait is left off the list.
+  claim every item in progress.modules {
+    (not item.standing.is_last_attempt() or flags_module(result, item, :last_attempt))
+      and (item.outlook?.urgency != :next_time or flags_module(result, item, :next_time))
+      and (item.outlook?.urgency != :no_sitting or flags_module(result, item, :no_sitting))
+      and (item.outlook?.urgency != :overdue or flags_module(result, item, :overdue))
+  }
+
   rules = progress.record.program
   var alerts = progress.modules.filter_map(it => for_module(it))
   for checkpoint in rules.checkpoints {
@@ -90,15 +114,7 @@ table demand(reason: Reason) -> Str {
 
 // A checkpoint counts every credit that was earned in time, even one that no area has room for.
 fn earned_by(progress: Progress, number: Semesters) -> Credits {
-  claim result.units
-    == progress.modules.sum(
-      item => if item.passed_in() is some(at)
-          and leave.studied(progress.record, Int(at) - 1) < number {
-        item.module.credits.units
-      } else {
-        0
-      }
-    )
+  claim result.units == credits_in_time(progress, number)
 
   due = leave.study_semester(progress.record, number)
   progress.modules
