@@ -1,17 +1,27 @@
-// Small records that are drawn at random, for tests that compare two ways to the same figure.
+// Records that are drawn at random, for tests that compare two ways to the same figure.
 import random
 import ./attempts { Grade, Tenths }
 import ./exact { Method, Places, Rounding }
 import ./fixtures { compulsory, elective, log, pass, with_areas }
-import ./program { AreaId, Averaging, Credits, Factor, GradeRules }
+import ./program { AreaId, Averaging, Credits, Factor, GradeRules, StatedCredits }
 import ./record { Record }
 
 pub fn grade(edit rng: random.Rng) -> Grade { Tenths.units(10 + rng.below(31)) }
 
-// Each module has a home among three areas, which is sized to hold it. So the modules fill the
+// Plain records have three areas, 3 or 6 CP a module and whole weights, so placements often tie.
+// The others have any number of areas, half credits, and weights such as 0.25.
+pub table Kind | areas: (Int, Int) | spare_modules: (Int, Int) {
+  plain | (3, 3) | (1, 5)
+  mixed | (1, 5) | (1, 5)
+}
+
+const mixed_sizes: List<Credits> = [0.5, 2.5, 3, 4.5, 5, 5, 7.5, 7.5, 12]
+
+// Each module has a home among the areas, which is sized to hold it. So the modules fill the
 // areas exactly, until a few areas are resized, a few pins go elsewhere and a few exams are failed.
-pub fn record(edit rng: random.Rng) -> Record {
-  var made = with_areas([1, 1, 1], []), sizes = [0; 3]
+pub fn record(kind: Kind, edit rng: random.Rng) -> Record {
+  count = between(kind.areas, edit rng)
+  var made = with_areas(List<StatedCredits>.filled(count, 1), []), sizes = List<Credits>.filled(count, 0)
   made.program.exams.tries = 1
   made.program.grades = GradeRules {
     averaging: Averaging.all[rng.below(3)],
@@ -19,25 +29,30 @@ pub fn record(edit rng: random.Rng) -> Record {
     final_rounding: rounding(edit rng),
   }
 
-  for id in 1..=4 + rng.below(5) {
-    home = if id <= 3 { id } else { 1 + rng.below(3) }
-    credits = 3 + 3 * rng.below(2)
+  for id in 1..=count + between(kind.spare_modules, edit rng) {
+    home = if id <= count { id } else { 1 + rng.below(count) }
+    credits = if kind == :plain { Credits(3 + 3 * rng.below(2)) } else { mixed_sizes[rng.below(mixed_sizes.size)] }
     sizes[home - 1] += credits
-    add_module(edit made, id, Credits(credits), home, edit rng)
+    add_module(edit made, kind, credits, home, edit rng)
   }
 
+  step: Credits = if kind == :plain { 2 } else { 0.5 }
   for at, edit area in made.program.areas {
-    area.credits = Credits(sizes[at] + (if rng.chance(0.15) { 2 * rng.below(5) - 2 } else { 0 }))
-    area.weight = weight(edit rng)
+    area.credits = max(sizes[at] + step * (if rng.chance(0.15) { rng.below(5) - 1 } else { 0 }), 0.5)
+    area.weight = weight(kind, edit rng)
   }
 
   made
 }
 
-fn add_module(edit made: Record, id: Int, credits: Credits, home: Int, edit rng: random.Rng) {
+fn between(ends: (Int, Int), edit rng: random.Rng) -> Int { ends.0 + rng.below(ends.1 - ends.0 + 1) }
+
+fn add_module(edit made: Record, kind: Kind, credits: Credits, home: Int, edit rng: random.Rng) {
+  id = made.program.modules.size + 1
+  count = made.program.areas.size
   var areas = List<Int>()
-  for area in 1..=3 {
-    if area == home or rng.chance(0.5) { areas.push(area) }
+  for area in 1..=count {
+    if area == home or rng.chance(1.5 / F64(max(count, 3))) { areas.push(area) }
   }
 
   var module = if rng.chance(0.2) {
@@ -47,7 +62,7 @@ fn add_module(edit made: Record, id: Int, credits: Credits, home: Int, edit rng:
   }
 
   module.is_graded = rng.chance(0.85)
-  module.weight = weight(edit rng)
+  module.weight = weight(kind, edit rng)
   if module.areas.size > 1 and rng.chance(0.15) { module.pinned = rng.choice(module.areas) }
   made.program.modules.push(module)
   if rng.chance(0.55) {
@@ -57,8 +72,10 @@ fn add_module(edit made: Record, id: Int, credits: Credits, home: Int, edit rng:
   }
 }
 
-fn weight(edit rng: random.Rng) -> Factor {
-  Factor(if rng.chance(0.5) { 1 } else { rng.below(4) })
+fn weight(kind: Kind, edit rng: random.Rng) -> Factor {
+  if rng.chance(0.5) { return 1 }
+  if kind == :plain { return Factor(rng.below(4)) }
+  Factor.units(if rng.chance(0.5) { 25 * rng.below(9) } else { rng.below(300) })
 }
 
 fn rounding(edit rng: random.Rng) -> Rounding {

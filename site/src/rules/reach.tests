@@ -1,5 +1,5 @@
 import random
-import ./drawn
+import ./drawn { Kind }
 import ./example
 import ./fixtures {
   bound_to_move, compulsory, elective, every_way, log, many_electives, pass, term, with_areas,
@@ -101,6 +101,10 @@ test "a spare elective leaves it open what she'll take, until it has no attempt 
   expect range_of(record) == (100, 300)
 }
 
+fn small_kinds(times: Int) -> List<Kind> {
+  List.filled(times, Kind.plain) + List.filled(times, Kind.mixed)
+}
+
 fn drawn_guesses(record: Record, edit rng: random.Rng) -> Map<ModuleId, Grade> {
   var guesses = Map<ModuleId, Grade>()
   for module in record.program.modules {
@@ -170,8 +174,8 @@ test "with the electives unknown, the figure is the best of all the fullest plac
   seed: u32,
 ) {
   var rng = random.new(seed)
-  for _ in 0..10 {
-    record = drawn.record(edit rng)
+  for kind in small_kinds(10) {
+    record = drawn.record(kind, edit rng)
     expect reach_of(record).is_settled == settles(record)
     if settles(record) { continue }
     (rest, guesses) = (drawn.grade(edit rng), drawn_guesses(record, edit rng))
@@ -182,8 +186,8 @@ test "with the electives unknown, the figure is the best of all the fullest plac
 
 test "if what's left is settled, logging the grades that she tried gives that figure" (seed: u32) {
   var rng = random.new(seed)
-  for _ in 0..10 {
-    record = drawn.record(edit rng)
+  for kind in small_kinds(10) {
+    record = drawn.record(kind, edit rng)
     if not settles(record) { continue }
     (rest, guesses) = (drawn.grade(edit rng), drawn_guesses(record, edit rng))
     expect reach_of(record).final_grade(rest, guesses)
@@ -210,8 +214,10 @@ fn expect_agreement(reach: Reach, guesses: Map<ModuleId, Grade>) {
 
 test "the list, the trial and the range never disagree" (seed: u32) {
   var rng = random.new(seed)
-  record = drawn.record(edit rng)
-  expect_agreement(reach_of(record), drawn_guesses(record, edit rng))
+  for kind in small_kinds(1) {
+    record = drawn.record(kind, edit rng)
+    expect_agreement(reach_of(record), drawn_guesses(record, edit rng))
+  }
 }
 
 test "14 passed electives that each have two areas get exact figures" {
@@ -239,4 +245,14 @@ test "with too many endings to keep, it says so and the figures still agree" {
   expect reach.is_settled and reach.endings.size <= search.usual_width
   expect not reach.has_every_ending and not reach.is_exhaustive()
   expect_agreement(reach, Map())
+}
+
+test "the drawn records are often settled, and often aren't" {
+  kind = each(Kind.plain, Kind.mixed)
+  var rng = random.new(1), settled = 0
+  for _ in 0..100 {
+    if settles(drawn.record(kind, edit rng)) { settled += 1 }
+  }
+
+  expect 25 <= settled <= 75
 }
