@@ -9,10 +9,12 @@ import ./record { Record }
 pub fn grade(edit rng: random.Rng) -> Grade { Tenths.units(10 + rng.below(31)) }
 
 // Plain records have three areas, 3 or 6 CP a module and whole weights, so placements often tie.
-// The others have any number of areas, half credits, and weights such as 0.25.
+// The others have any number of areas, half credits, and weights such as 0.25. A large one is
+// as big as a real degree, and often makes the search narrow.
 pub table Kind | areas: (Int, Int) | spare_modules: (Int, Int) {
-  plain | (3, 3) | (1, 5)
-  mixed | (1, 5) | (1, 5)
+  plain        | (3, 3)            | (1, 5)
+  mixed        | (1, 5)            | (1, 5)
+  large        | (4, 6)            | (20, 30)
 }
 
 const mixed_sizes: List<Credits> = [0.5, 2.5, 3, 4.5, 5, 5, 7.5, 7.5, 12]
@@ -21,7 +23,8 @@ const mixed_sizes: List<Credits> = [0.5, 2.5, 3, 4.5, 5, 5, 7.5, 7.5, 12]
 // areas exactly, until a few areas are resized, a few pins go elsewhere and a few exams are failed.
 pub fn record(kind: Kind, edit rng: random.Rng) -> Record {
   count = between(kind.areas, edit rng)
-  var made = with_areas(List<StatedCredits>.filled(count, 1), []), sizes = List<Credits>.filled(count, 0)
+  var made = with_areas(List<StatedCredits>.filled(count, 1), [])
+  var sizes = List<Credits>.filled(count, 0)
   made.program.exams.tries = 1
   made.program.grades = GradeRules {
     averaging: Averaging.all[rng.below(3)],
@@ -29,30 +32,46 @@ pub fn record(kind: Kind, edit rng: random.Rng) -> Record {
     final_rounding: rounding(edit rng),
   }
 
+  // This is the chance that a module may count in an area other than its home.
+  spread = if kind == :large { 0.3 * rng.float() } else { 1.5 / F64(max(count, 3)) }
   for id in 1..=count + between(kind.spare_modules, edit rng) {
     home = if id <= count { id } else { 1 + rng.below(count) }
-    credits = if kind == :plain { Credits(3 + 3 * rng.below(2)) } else { mixed_sizes[rng.below(mixed_sizes.size)] }
+    credits = if kind == :plain {
+      Credits(3 + 3 * rng.below(2))
+    } else {
+      mixed_sizes[rng.below(mixed_sizes.size)]
+    }
+
     sizes[home - 1] += credits
-    add_module(edit made, kind, credits, home, edit rng)
+    add_module(edit made, kind, credits, home, spread, edit rng)
   }
 
   step: Credits = if kind == :plain { 2 } else { 0.5 }
   for at, edit area in made.program.areas {
-    area.credits = max(sizes[at] + step * (if rng.chance(0.15) { rng.below(5) - 1 } else { 0 }), 0.5)
+    area.credits =
+      max(sizes[at] + step * (if rng.chance(0.15) { rng.below(5) - 1 } else { 0 }), 0.5)
     area.weight = weight(kind, edit rng)
   }
 
   made
 }
 
-fn between(ends: (Int, Int), edit rng: random.Rng) -> Int { ends.0 + rng.below(ends.1 - ends.0 + 1) }
+fn between(ends: (Int, Int), edit rng: random.Rng) -> Int {
+  ends.0 + rng.below(ends.1 - ends.0 + 1)
+}
 
-fn add_module(edit made: Record, kind: Kind, credits: Credits, home: Int, edit rng: random.Rng) {
+fn add_module(
+  edit made: Record,
+  kind: Kind,
+  credits: Credits,
+  home: Int,
+  spread: F64,
+  edit rng: random.Rng,
+) {
   id = made.program.modules.size + 1
-  count = made.program.areas.size
   var areas = List<Int>()
-  for area in 1..=count {
-    if area == home or rng.chance(1.5 / F64(max(count, 3))) { areas.push(area) }
+  for area in 1..=made.program.areas.size {
+    if area == home or rng.chance(spread) { areas.push(area) }
   }
 
   var module = if rng.chance(0.2) {
@@ -67,7 +86,7 @@ fn add_module(edit made: Record, kind: Kind, credits: Credits, home: Int, edit r
   made.program.modules.push(module)
   if rng.chance(0.55) {
     pass(edit made, id, if rng.chance(0.9) { grade(edit rng) } else { none })
-  } else if rng.chance(0.1) {
+  } else if rng.chance(if kind == :large { 0.02 } else { 0.1 }) {
     log(edit made, id, 1, :failed)
   }
 }

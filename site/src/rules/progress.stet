@@ -109,7 +109,8 @@ spec fn stands_rightly(item: ModuleProgress, record: Record, now: Semester) -> B
     }
 }
 
-pub fn of(record: Record, today: Semester) -> Progress {
+// `width` is how many placements the searches follow at once.
+pub fn of(record: Record, today: Semester, width: Int = search.usual_width) -> Progress {
   // Each module and each area is listed once.
   claim result.record == record
   claim result.modules.map(it => it.module) == record.program.modules
@@ -150,7 +151,7 @@ pub fn of(record: Record, today: Semester) -> Progress {
 
   earned = placement.earned(record)
   rooms = rules.areas.map(it => rules.elective_credits(it))
-  found = search.fullest(earned, rooms)
+  found = search.fullest(earned, rooms, width: width)
   layout = found.best_by(it => grading.overall(it.tallies, rules))
   seats = placement.place(earned, layout.choices, rooms)
 

@@ -26,6 +26,7 @@ pub type Reach {
   open_electives: List<Module>,
   endings: List<Ending>,
   has_every_ending: Bool,
+  width: Int,
   pub readonly is_settled: Bool,
 }
 
@@ -50,7 +51,15 @@ pub fn Reach.new(record: Record, open: [Module], exhausted: [Module], found: Fou
   }
 
   has_every_ending = found.is_exhaustive and has_every_pair
-  Reach { record, unpassed, open_electives, endings, has_every_ending, is_settled }
+  Reach {
+    record,
+    unpassed,
+    open_electives,
+    endings,
+    has_every_ending,
+    width: found.width,
+    is_settled,
+  }
 }
 
 // The rounded final grade, if some compulsory modules get their `guesses` and all else gets `rest`.
@@ -83,7 +92,7 @@ pub fn Reach.is_exhaustive(self) -> Bool {
   rooms = @record.program.areas.map(it => @record.program.elective_credits(it))
   for tenths in 10..=40 {
     earned = earned_after(@record, @open_electives, Tenths.units(tenths))
-    if not search.fullest(earned, rooms).is_exhaustive { return false }
+    if not search.fullest(earned, rooms, width: @width).is_exhaustive { return false }
   }
 
   true
@@ -127,7 +136,11 @@ fn open_placements(record: Record, electives: [Module], passed: Found) -> Found 
     record.program.areas.size,
     at => passed.layouts.map(it => it.left[at]).max() else panic("there's always a layout"),
   )
-  search.fullest(earned_after(Record { ..record, entries: [] }, electives, placeholder), rooms)
+  search.fullest(
+    earned_after(Record { ..record, entries: [] }, electives, placeholder),
+    rooms,
+    width: passed.width,
+  )
 }
 
 // Pairs each placement of the passed modules with those of the open ones that fill just its room,
@@ -140,7 +153,7 @@ fn matched(passed: Found, open: Found) -> (List<Ending>, Bool) {
   }
 
   pairs: Int = passed.layouts.sum(it => by_credits.get(it.left)?.size else 0)
-  stride = pairs.ceil_div(search.usual_width)
+  stride = pairs.ceil_div(passed.width)
   var endings = List<Ending>(), seen = 0
   for layout in passed.layouts {
     fitting = by_credits.get(layout.left) else continue

@@ -115,14 +115,19 @@ fn drawn_guesses(record: Record, edit rng: random.Rng) -> Map<ModuleId, Grade> {
 }
 
 // What the page shows once she has passed every module that has an attempt left.
-fn after_logging(record: Record, rest: Grade, guesses: Map<ModuleId, Grade>) -> progress.Progress {
+fn after_logging(
+  record: Record,
+  rest: Grade,
+  guesses: Map<ModuleId, Grade>,
+  width: Int = search.usual_width,
+) -> progress.Progress {
   var later = copy record
   for item in progress.of(record, term(6)).modules {
     if item.standing.status != :open { continue }
     log(edit later, Int(item.module.id), 6, :passed, grade: guesses.get(item.module.id) else rest)
   }
 
-  progress.of(later, term(6))
+  progress.of(later, term(6), width: width)
 }
 
 fn settles(record: Record) -> Bool {
@@ -255,4 +260,55 @@ test "the drawn records are often settled, and often aren't" {
   }
 
   expect 25 <= settled <= 75
+}
+
+// Small records narrow too if the search follows only this many placements, and they can be
+// compared with trying every one.
+const narrow = 3
+
+test "a narrow search either warns or gives the full search's figures" (seed: u32) {
+  var rng = random.new(seed)
+  for kind in small_kinds(5) {
+    record = drawn.record(kind, edit rng)
+    (rest, guesses) = (drawn.grade(edit rng), drawn_guesses(record, edit rng))
+    (shown, full) = (progress.of(record, term(6), width: narrow), progress.of(record, term(6)))
+    expect shown.counted() <= full.counted()
+    if shown.is_exhaustive { expect shown.modules == full.modules }
+    if shown.reach.is_settled { expect settles(record) }
+    if not shown.reach.is_exhaustive() { continue }
+    expect shown.reach.is_settled == settles(record)
+    figure = shown.reach.final_grade(rest, guesses)
+    expect figure == full.reach.final_grade(rest, guesses)
+    if shown.reach.is_settled {
+      expect figure == after_logging(record, rest, guesses, width: narrow).rounded_grade()
+    }
+  }
+}
+
+test "the figures agree however narrow the search is" (seed: u32) {
+  var rng = random.new(seed)
+  record = drawn.record(Kind.all[rng.below(3)], edit rng)
+  reach = progress.of(record, term(6), width: 1 + rng.below(8)).reach
+  expect_agreement(reach, drawn_guesses(record, edit rng))
+}
+
+test "a degree of real size gets the grade that it promises, or a warning" {
+  set_time_limit(120s)
+  var rng = random.new(1), promised = 0, warned = 0
+  for _ in 0..60 {
+    record = drawn.record(:large, edit rng)
+    reach = reach_of(record)
+    if not reach.is_settled { continue }
+    (rest, guesses) = (drawn.grade(edit rng), drawn_guesses(record, edit rng))
+    if reach.is_exhaustive() {
+      expect reach.final_grade(rest, guesses)
+        == after_logging(record, rest, guesses).rounded_grade()
+      promised += 1
+    } else {
+      expect_agreement(reach, guesses)
+      warned += 1
+    }
+  }
+
+  expect promised >= 2 and warned >= 2
 }

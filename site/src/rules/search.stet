@@ -11,7 +11,7 @@ pub const usual_width = 2000
 pub data Layout { choices: List<Int>, left: List<Credits>, tallies: List<Tally> }
 
 // The layouts tie for the most credits, and there's always at least one.
-pub data Found { layouts: List<Layout>, is_exhaustive: Bool }
+pub data Found { layouts: List<Layout>, is_exhaustive: Bool, width: Int }
 
 pub fn fullest(modules: [Earned], rooms: [Credits], width: Int = usual_width) -> Found {
   empty = Layout { choices: [], left: rooms, tallies: List.filled(rooms.size, Tally {}) }
@@ -26,7 +26,7 @@ pub fn fullest(modules: [Earned], rooms: [Credits], width: Int = usual_width) ->
 
   most = layouts.map(it => it.credits()).max()
   layouts.retain(it => it.credits() == most)
-  Found { layouts, is_exhaustive }
+  Found { layouts, is_exhaustive, width }
 }
 
 // The first of several equally good layouts wins, so a tie goes to the area that's listed first.
