@@ -72,3 +72,13 @@ pub fn many_electives(open: Int) -> Record {
 
   record
 }
+
+// What's left is settled, but only if all 12 passed electives go to the second area. No two
+// placements leave the same room, and the search drops that one.
+pub fn settled_out_of_sight() -> Record {
+  passed = List.filled_by(12, at => elective(at + 1, program.Credits.units(1 << at), [1, 2]))
+  var record = with_areas([300, 409.5], passed + [elective(13, 300, [1])])
+  for id in 1..=12 { pass(edit record, id, 2.0) }
+
+  record
+}

@@ -28,6 +28,7 @@ pub type Reach {
   has_every_ending: Bool,
   width: Int,
   pub readonly is_settled: Bool,
+  pub readonly is_undecided: Bool,  // A placement that was dropped might have settled it.
 }
 
 // `open` modules have an attempt left, and `found` has the placements of the passed ones. The one
@@ -39,8 +40,9 @@ pub fn Reach.new(record: Record, open: [Module], exhausted: [Module], found: Fou
   usable = rules.modules.sum(it => it.credits) - exhausted.sum(it => it.credits)
 
   // With no credit to spare, none is left out if every area is filled.
+  could_settle = usable == rules.total_credits() and not exhausted.any(it => it.is_compulsory)
   var endings = List<Ending>(), has_every_pair = true
-  if usable == rules.total_credits() and not exhausted.any(it => it.is_compulsory) {
+  if could_settle {
     (endings, has_every_pair) = matched(found, open_placements(record, open_electives, found))
   }
 
@@ -59,6 +61,7 @@ pub fn Reach.new(record: Record, open: [Module], exhausted: [Module], found: Fou
     has_every_ending,
     width: found.width,
     is_settled,
+    is_undecided: could_settle and not is_settled and not has_every_ending,
   }
 }
 

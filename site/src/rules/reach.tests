@@ -2,7 +2,8 @@ import random
 import ./drawn { Kind }
 import ./example
 import ./fixtures {
-  bound_to_move, compulsory, elective, every_way, log, many_electives, pass, term, with_areas,
+  bound_to_move, compulsory, elective, every_way, log, many_electives, pass, settled_out_of_sight,
+  term, with_areas,
 }
 import ./grading { Tally }
 import ./placement
@@ -131,7 +132,8 @@ fn after_logging(
 }
 
 fn settles(record: Record) -> Bool {
-  end = after_logging(record, 2.0, Map())
+  end = after_logging(record, 2.0, Map(), width: 10_000)
+  expect end.is_exhaustive
   end.is_complete()
     and end.modules.all(it => it.seat is none or it.seat?.counted == it.module.credits)
 }
@@ -274,15 +276,21 @@ test "a narrow search either warns or gives the full search's figures" (seed: u3
     (shown, full) = (progress.of(record, term(6), width: narrow), progress.of(record, term(6)))
     expect shown.counted() <= full.counted()
     if shown.is_exhaustive { expect shown.modules == full.modules }
-    if shown.reach.is_settled { expect settles(record) }
+    if not shown.reach.is_undecided { expect shown.reach.is_settled == settles(record) }
     if not shown.reach.is_exhaustive() { continue }
-    expect shown.reach.is_settled == settles(record)
+    expect not shown.reach.is_undecided
     figure = shown.reach.final_grade(rest, guesses)
     expect figure == full.reach.final_grade(rest, guesses)
     if shown.reach.is_settled {
       expect figure == after_logging(record, rest, guesses, width: narrow).rounded_grade()
     }
   }
+}
+
+test "it's undecided if the search dropped the one placement that settles it" {
+  record = settled_out_of_sight()
+  expect settles(record) and progress.of(record, term(6), width: 5000).reach.is_settled
+  expect reach_of(record).is_undecided and not reach_of(record).is_settled
 }
 
 test "the figures agree however narrow the search is" (seed: u32) {

@@ -59,7 +59,12 @@ view WithinReach(progress: Progress, ladder: [Rung]) {
         if progress.reach.is_settled {
           "What's left is settled: your open modules fill the open credits exactly. These are the final grades for passing them all."
         } else {
-          "What's left isn't settled, so this assumes that each area's free room is filled with the one grade. The electives that you take can make your final grade better or worse."
+          if progress.reach.is_undecided {
+            "It couldn't be worked out whether what's left is settled"
+          } else {
+            "What's left isn't settled"
+          }
+          ", so this assumes that each area's free room is filled with the one grade. The electives that you take can make your final grade better or worse."
         }
       </p>
     </section>

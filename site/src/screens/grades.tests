@@ -1,5 +1,7 @@
 import test_tabs { BrowserTab, css }
-import ../rules/fixtures { bound_to_move, compulsory, elective, many_electives, pass, with_areas }
+import ../rules/fixtures {
+  bound_to_move, compulsory, elective, many_electives, pass, settled_out_of_sight, with_areas,
+}
 import ../visits { go_to, log_exam, open_example, open_record }
 
 with test_tabs
@@ -76,6 +78,16 @@ test "the note says whether what's left is settled" {
   log_exam(tab, "Module 3", "Failed")
   expect tab.has_text(css(".ladder + p"), "What's left is settled")
   expect tab.is_visible("1.0 to 3.0 is still within reach")
+}
+
+test "the note doesn't deny that what's left is settled if the search couldn't tell" {
+  set_time_limit(120s)
+  tab = open_record(settled_out_of_sight(), "Grades")
+  expect says_too_many(tab)
+  expect tab.has_text(
+    css(".ladder + p"),
+    "It couldn't be worked out whether what's left is settled",
+  )
 }
 
 fn says_too_many(tab: BrowserTab) -> Bool {
