@@ -109,6 +109,7 @@ pub fn outlook(record: Record, module: Module, now: Semester) -> Outlook {
   // Nothing promises a second sitting in one semester, so none is counted on.
   from = if entries.any(it => it.semester >= now) { now + 1 } else { max(now, record.start) }
 
+  // So these two leave just her chances.
   prove every at: Semester {
     is_chance(record, module, now, at) == (at >= from and can_sit(at, module.offered, away))
   }
@@ -166,14 +167,6 @@ fn repeat_deadline(record: Record, module: Module, entries: [Entry]) -> Semester
     }
   }
 
-  prove every it in entries {
-    if it.semester > failed_in { excused.has(it.semester) }
-  }
-
-  prove every at in excused {
-    any it in entries { it.semester == at and at > failed_in }
-  }
-
   due
 }
 
@@ -196,11 +189,12 @@ fn carried_forward(
   in_order = excused.sorted()
   var due = end
   for done, since in in_order {
-    invariant due >= end
+    // The withdrawals are in order, so one that came too late stays too late.
     invariant every i in 0..done {
       in_order[i] > due or can_sit_after(in_order[i], due, offered, away)
     }
 
+    // Each semester that was passed over would have left a withdrawal with no sitting after it.
     invariant every at in end..due {
       any earlier in excused {
         earlier <= at and not can_sit_after(earlier, at, offered, away)

@@ -169,14 +169,8 @@ pub fn place(modules: [Earned], choices: [Int], rooms: [Credits]) -> List<Seat> 
 
   var left: List<Credits> = copy rooms, seats = List<Seat>()
   for at, module in modules {
-    invariant seats.size == at and left.size == rooms.size
-    invariant every i, seat in seats { is_seat_for(seat, modules[i]) }
     invariant every i, room in rooms {
       left[i] >= 0 and electives_in(seats, i) + left[i].units == room.units
-    }
-
-    invariant every seat in seats {
-      seat.counted == seat.earned.credits or (0 <= seat.area < rooms.size and left[seat.area] == 0)
     }
 
     area = module.areas[choices[at]]

@@ -73,18 +73,5 @@ pub fn end_of_period(first: Semester, length: Int, paused: [Semester]) -> Semest
     if not paused.has(last) { counted += 1 }
   }
 
-  prove every at: Semester {
-    (at >= last) == (running(Int(first), Int(at), paused) >= length)
-  } by {
-    runs_on(Int(first), Int(last), Int(at), paused)
-    runs_on(Int(first), Int(at), Int(last) - 1, paused)
-  }
-
   last
-}
-
-proof fn runs_on(first: Int, sooner: Int, later: Int, paused: [Semester]) {
-  claim if sooner <= later {
-    running(first, sooner, paused) <= running(first, later, paused)
-  }
 }

@@ -55,14 +55,6 @@ proof fn adding_stays_between(
     best,
     worst,
   )
-
-  prove is_between(sum.above * grade.below, sum.below * total * grade.below, best, worst)
-  prove is_between(
-    grade.above * (share * sum.below),
-    grade.below * (share * sum.below),
-    best,
-    worst,
-  )
 }
 
 proof fn rounding_stays_between(grade: Fraction, rounding: Rounding, best: Int, worst: Int) {

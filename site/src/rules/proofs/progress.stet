@@ -73,34 +73,6 @@ proof fn each_seat_once(items: [ModuleProgress], seats: [Seat], amount: fn(Seat)
   require are_seated(items, seats)
   claim total(items, amount) == seats.sum(amount)
 
-  prove every item in items {
-    (if item.seat is some(own) { amount(own) } else { 0 })
-      == seats.sum(seat => if seat.earned.module == item.module.id { amount(seat) } else { 0 })
-  } by {
-    if seats.find_where(it => it.earned.module == item.module.id) is some(at) {
-      sum_differs_at(
-        seats,
-        at,
-        seat => if seat.earned.module == item.module.id { amount(seat) } else { 0 },
-        _ => 0,
-      )
-    }
-  }
-
-  prove every seat in seats {
-    amount(seat)
-      == items.sum(item => if seat.earned.module == item.module.id { amount(seat) } else { 0 })
-  } by {
-    if items.find_where(it => it.module.id == seat.earned.module) is some(at) {
-      sum_differs_at(
-        items,
-        at,
-        item => if seat.earned.module == item.module.id { amount(seat) } else { 0 },
-        _ => 0,
-      )
-    }
-  }
-
   sum_by_rows_or_columns(
     items,
     seats,
@@ -166,8 +138,6 @@ proof fn points_stay_between(
   if items.last() is some(item) {
     points_stay_between(items[..items.size - 1], record, area, best, worst)
     if item.seat is some(seat) {
-      prove weight_in(seat, area) >= 0
-      prove if seat.earned.grade is some(it) { best <= it.units <= worst }
       prove grading.is_between(points_in(seat, area), weight_in(seat, area), best, worst)
     }
   }
