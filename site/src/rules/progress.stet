@@ -94,7 +94,8 @@ spec fn stands_rightly(item: ModuleProgress, record: Record, now: Semester) -> B
   used = record.entries.count(it => it.module == item.module.id and it.outcome != :excused)
   tries = if item.module.tries is none { record.program.exams.tries } else { item.module.tries }
   is_passed = placement.is_passed(item.module, record)
-  item.standing.used == used
+  is_permutation(item.entries, record.entries.filter(it => it.module == item.module.id))
+    and item.standing.used == used
     and (if tries is some(limit) {
       item.standing.left == max(limit - used, 0)
     } else {
@@ -265,5 +266,8 @@ fn Progress.awaited_in(self, area: AreaProgress) -> List<ModuleProgress> {
 }
 
 pub fn ModuleProgress.passed_in(self) -> Semester? {
+  claim (result is none) == @entries.all(it => it.outcome != :passed)
+  claim result is none or @entries.any(it => it.outcome == :passed and it.semester == result)
+
   @entries.first_where(it => it.outcome == :passed)?.semester
 }
