@@ -36,13 +36,14 @@ The brief is silent on these, and universities differ.
 - **An excused withdrawal never uses an attempt.** A failure or an unexcused absence does.
 - **Approved leave moves deadlines as the entered rules say.** Requested leave moves none.
 - **Grades are exact fractions,** rounded at the end, and for each area only if the rules say so.
+- A record's semesters lie between Summer 1900 and Summer 2200. Any other is refused.
 - A checkpoint counts every credit earned in time, even one that no area has room for.
 - The pace is the counted credits of finished semesters, without leave. Graduation is never put
   before a compulsory exam's next sitting.
 - **If what's left is settled, a grade within reach is the one that she'd get** by logging those
   passes, unless Grades says that there are too many placements. It's settled if passing every open
   module that still has an attempt would complete the degree with no credit left out. The note under
-  the list on Grades says whether it is.
+  the list on Grades says whether it is, or that there were too many placements to tell.
 - Otherwise, each area's free room is taken to be filled with the one grade. The figure is the best
   that this gives in any placement of her passed modules that counts the most credits and keeps her
   own choices. **That's an estimate, and even the range's worse end is no guarantee.** Real
@@ -51,27 +52,57 @@ The brief is silent on these, and universities differ.
 
 ## What's proved
 
-- Placing gives each passed module one seat, in an area that it's allowed, for no more than its
-  credits. No area takes more electives than it has room for, and a credit is left out only if its
-  area is full. Finding the passed modules, their areas and the room is only tested.
-- Attempts used are a module's entries other than excused withdrawals, and adding such a withdrawal
-  anywhere changes nothing about its tries. An open module with one try left gets the flag for it.
-- A period has exactly its number of unpaused semesters. Only approved leave pauses one, and only if
-  the rules say so. Choosing the period for each deadline, and the limit on leave, are only tested.
-- Given a deadline, an exam is taken as able to wait just when it has two sittings left in time.
-- Adding, scaling and comparing fractions is exact, each way of rounding does what it says, and an
-  area's mean isn't rounded unless the rules ask. Weighting the grades is only tested.
+The proofs are about calls that return, and stop at the values that the views are given.
+
+- **Her record stays sound,** which is what the next load asks of it: ids are distinct, nothing
+  points at what has gone, nothing follows a pass, and semesters are in range. The claim is on the
+  saved type, so it covers every form, setting and Undo, and any change that's added later. That
+  rests on Stet's experimental model of a page. Writing it as JSON and reading it back is only
+  tested.
+- A refused change alters nothing. Saving or deleting an entry loses no other entry, and likewise
+  for leave. That a valid change is accepted is proved for leave, and only tested for the rest.
+- **Credits, for any sound record.** A module has one seat if it's passed, and otherwise none. It's
+  in an area that the module is allowed, and in her own choice if she made one. Each area's total is
+  that of its seats, and never more than it needs. Compulsory modules count in full, and an
+  elective's credit is left out only if its area is full. That the placement is the best is only
+  tested.
+- Passed modules are put in the order given above, and placing a list gives room in the list's
+  order. That it's given that same list is only tested.
+- **The grade so far** is exactly the weighted mean of the areas' grades, in each way of averaging.
+  Those come from the logged grades and the counted credits, and are rounded just where and how the
+  rules say. It's never better than her best logged grade, or worse than her worst. Printing it,
+  and the table of working on Grades, are only tested.
+- **Attempts** used are a module's entries other than excused withdrawals, under its own limit or
+  else the program's. Such a withdrawal changes nothing about its tries, and is never refused for
+  want of one. Refusing an attempt too many is only tested.
+- **Leave** pauses a clock just if it's approved, the rules say so for that clock, and it's among
+  the earliest up to the limit. An open module's deadline is the first semester by whose end its
+  time is up: for a repeat, for its own semester, or for the time limit. The forecast's standard
+  period and time limit go by the same count.
+- An exam with a deadline is taken as able to wait just when it has two sittings left in time. One
+  that can't wait, is overdue or is a last attempt is always among the alerts.
+- Given a checkpoint, the credits that came in time are counted rightly, and it's called overdue
+  just if some are missing and its semesters have passed. Putting that among the alerts is only
+  tested.
+
+## What's checked as it runs
+
+Saved text, a backup and a first record are each checked for soundness, and refused if they fail.
 
 ## What's only tested
 
-All the rest, including the grades within reach, the forecast and what the page shows. The search
-for the best placement is compared with trying every one, on small generated programs. So are
-the grades within reach, and where what's left is settled, they're compared with logging the passes.
-The list, Try it out and the range are checked against each other.
+All the rest, including the grades within reach, the pace, the graduation and what the page shows.
+The search for the best placement is compared with trying every one, on small generated programs. So
+are the grades within reach, and where what's left is settled, they're compared with logging the
+passes. The list, Try it out and the range are checked against each other. The drawn records have
+one to five areas, half credits and fractional weights, and are searched narrowly as well as in
+full. Larger ones, of 24 to 36 modules, are too large to try every placement, so they get only the
+last two checks.
 
 The search follows up to 2,000 placements at once, and Modules and Grades say so if it had to drop
-any. Grades also says so if there are too many ways to place the modules to come, or will be once
-they're logged. Its figures then still agree with each other, but may not be what she gets.
+any. It may then miss the best grade, or count fewer credits than it could. Grades also says so if
+there are too many ways to place the modules to come, or will be once they're logged. Its figures
+then still agree with each other, but may not be what she gets.
 
 ## Stet's parts
 
