@@ -96,8 +96,8 @@ The search for the best placement is compared with trying every one, on small ge
 are the grades within reach, and where what's left is settled, they're compared with logging the
 passes. The list, Try it out and the range are checked against each other. The drawn records have
 one to five areas, half credits and fractional weights, and are searched narrowly as well as in
-full. Larger ones, of 24 to 36 modules, are too large to try every placement, so they get only the
-last two checks.
+full. With 24 to 36 modules there are too many placements to try, so there the figures are checked
+only against logging the passes, or against each other if the search narrows.
 
 The search follows up to 2,000 placements at once, and Modules and Grades say so if it had to drop
 any. It may then miss the best grade, or count fewer credits than it could. Grades also says so if

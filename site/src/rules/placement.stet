@@ -135,7 +135,7 @@ spec fn takes_from(seat: Seat, other: Seat) -> Bool {
     and other.counted < other.earned.credits
 }
 
-spec fn is_seat_for(seat: Seat, module: Earned) -> Bool {
+pub spec fn is_seat_for(seat: Seat, module: Earned) -> Bool {
   seat.earned == module and module.areas.has(seat.area) and 0 <= seat.counted <= module.credits
 }
 

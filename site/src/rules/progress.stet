@@ -159,7 +159,10 @@ pub fn of(record: Record, today: Semester, width: Int = search.usual_width) -> P
   modules = rules.modules.map(it => module_progress(record, it, seats, now))
   areas = List.filled_by(rules.areas.size, at => area_progress(record, at, seats))
   prove every at, area in rules.areas { rooms[at].units == room_in(area, rules.modules) }
-  proof if is_sound(record) { seats_add_up(record, seats, modules, areas) }
+  proof if is_sound(record) {
+    modules_find_their_seats(record, earned, seats, modules)
+    seats_add_up(record, seats, modules, areas)
+  }
 
   open = modules.filter(it => it.standing.status == :open).map(it => it.module)
   exhausted = modules.filter(it => it.standing.status == :exhausted).map(it => it.module)

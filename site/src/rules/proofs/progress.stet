@@ -9,6 +9,46 @@ spec fn is_area_of(it: AreaProgress, position: Int, seats: [Seat], rules: Progra
     and it.tally.points == seats.sum(seat => points_in(seat, position))
 }
 
+proof fn modules_find_their_seats(
+  record: Record,
+  earned: [placement.Earned],
+  seats: [Seat],
+  items: [ModuleProgress],
+) {
+  spec modules = record.program.modules
+
+  require soundness.are_sound_modules(modules, record.program.areas)
+    and placement.are_different(earned)
+  require every it in earned {
+    any module in modules { placement.is_earned_for(it, module, record) }
+  }
+
+  require every module in modules {
+    if placement.is_passed(module, record) { earned.any(it => it.module == module.id) }
+  }
+
+  require seats.size == earned.size and items.size == modules.size
+  require every at, seat in seats {
+    placement.is_seat_for(seat, earned[at])
+      and (not seat.earned.is_compulsory or seat.counted == seat.earned.credits)
+  }
+
+  require every at, item in items {
+    item.module == modules[at]
+      and item.seat == seats.first_where(it => it.earned.module == item.module.id)
+  }
+
+  claim are_seated(items, seats)
+  claim every item in items { is_seated_rightly(item, record) }
+
+  // Ids are distinct, so the seat that's found by a module's id is the one that was made for it.
+  prove every seat in seats {
+    every module in modules {
+      if seat.earned.module == module.id { placement.is_earned_for(seat.earned, module, record) }
+    }
+  }
+}
+
 // Carries what placing says about the list of seats over to the modules and areas that she sees.
 proof fn seats_add_up(
   record: Record,
