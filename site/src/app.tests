@@ -46,6 +46,21 @@ test "two tabs can't both log a pass, and Undo can't erase the other tab's work"
   expect first.texts(css("[data-module=Compilers] .grade")) == ["2.0"]
 }
 
+test "a form that was left open doesn't replace a pass that another tab has logged" {
+  first = open_example("Log")
+  visits.log_exam(first, "Compilers", "Passed", grade: "2.0")
+  first.click(css(".present .event"))
+
+  // The new entry gets the id of the one that's deleted.
+  second = open_tab("/?screen=log")
+  second.click(css(".present .event"))
+  second.click("Delete")
+  visits.log_exam(second, "Robotics", "Passed", grade: "1.0")
+
+  first.click("Save")
+  expect second.texts(css(".present .event")) == ["Robotics Passed with 1.0 · attempt 1"]
+}
+
 test "clicking and typing at random breaks nothing" {
   set_time_limit(120s)
   open_example(each("Overview", "Modules", "Log", "Rules")).run_random_steps(40)

@@ -59,3 +59,14 @@ test "an entry can be corrected and deleted, but not logged twice" {
   tab.click("Delete")
   expect tab.count(css(".present .event")) == 0
 }
+
+test "adding leave again doesn't take the approval from one that's there" {
+  tab = open_example("Log")
+  tab.click("Add leave")
+  tab.click("The university has approved it")
+  tab.click("Save")
+  tab.click("Add leave")
+  tab.click("Save")
+  expect tab.texts(css(".leave strong")) == ["Approved leave", "Approved leave"]
+  expect tab.is_visible("That semester already has a leave. Choose it in the log to change it.")
+}
