@@ -1,0 +1,52 @@
+// What has to hold for every form. A new form gets a row in `Form`.
+import json
+import test_tabs { BrowserTab, css }
+import ../rules/fixtures { elective, log, take_leave, with_areas }
+import ../rules/record { Record }
+import ../visits { open_record }
+
+with test_tabs
+
+table Form | screen: Str | opener: Str {
+  entry    | "Log"       | ".event.failed"
+  leave    | "Log"       | ".event.leave"
+  area     | "Rules"     | "[aria-label='Edit the area Area 2']"
+  module   | "Rules"     | "[aria-label='Edit Module 2']"
+}
+
+fn with_one_of_each() -> Record {
+  var record = with_areas([6, 6], [elective(1, 6, [1]), elective(2, 6, [1, 2])])
+  log(edit record, 1, 1, :failed)
+  take_leave(edit record, 2, is_approved: false)
+  record
+}
+
+// The record with a change to what this form shows.
+fn changed_in(form: Form) -> Record {
+  var record = with_one_of_each()
+  match form {
+    :entry => record.entries[0].note = "Appeal lodged"
+    :leave => record.leaves[0].is_approved = true
+    :area => record.program.areas[1].weight = 2
+    :module => record.program.modules[1].pinned = record.program.areas[0].id
+  }
+
+  record
+}
+
+fn saved_in(tab: BrowserTab) -> Text? { tab.stored(:local, "degree") }
+
+test "a form is refused just if another tab has changed what it shows" {
+  (form, changed) = (Form.all[each(0..Form.all.size)], Form.all[each(0..Form.all.size)])
+  tab = open_record(with_one_of_each(), form.screen)
+  tab.click(css(form.opener))
+  tab.store(:local, "degree", json.fill(`{"record": ?}`, changed_in(changed)))
+  before = saved_in(tab)
+  tab.click(each("Save", "Delete"))
+  if changed == form {
+    expect saved_in(tab) == before
+    expect tab.has_text(css("dialog"), "That has been changed in another tab.")
+  } else {
+    expect tab.count(css("dialog")) == 0
+  }
+}
