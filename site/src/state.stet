@@ -6,7 +6,7 @@ import time
 import extra/undo
 import ./rules/program { Program }
 import ./rules/progress
-import ./rules/record { Record, Refusal }
+import ./rules/record { Original, Record, Refusal }
 import ./rules/semester { Semester }
 import ./rules/soundness { is_sound }
 
@@ -53,6 +53,17 @@ pub fn change(make_change: pure fn(edit Record) fails Refusal) -> Refusal? {
 
   if before != @saved.value { @history.record(before) }
   none
+}
+
+// A form may have been open for hours, and mustn't undo what another tab has done since.
+pub fn change_from(
+  original: Original,
+  make_change: pure fn(edit Record) fails Refusal,
+) -> Refusal? {
+  change(it => {
+    it.check_unchanged(original)
+    make_change(edit it)
+  })
 }
 
 pub fn change_rules(make_change: pure fn(edit Program)) {

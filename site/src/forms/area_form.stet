@@ -9,13 +9,13 @@ pub view AreaForm(area: Area, on.close) {
 
   fn save() {
     entered = copy @draft
-    @refusal = state.change(it => it.save_area(entered))
+    @refusal = state.change_from(:area(area), it => it.save_area(entered))
     if @refusal is none { on.close() }
   }
 
   fn delete() {
     id = area.id
-    @refusal = state.change(it => it.remove_area(id))
+    @refusal = state.change_from(:area(area), it => it.remove_area(id))
     if @refusal is none { on.close() }
   }
 

@@ -48,7 +48,7 @@ view EntryForm(progress: Progress, entry: Entry) {
       note: @note.trim(),
     }
 
-    @refusal = state.change(it => it.save_entry(saved))
+    @refusal = state.change_from(:entry(entry), it => it.save_entry(saved))
     if @refusal is not none { return }
     toasts.show("{@chosen?.module.name else ""}: {words.outcome(saved)}")
     @opened = none
@@ -56,8 +56,8 @@ view EntryForm(progress: Progress, entry: Entry) {
 
   fn delete() {
     id = entry.id
-    _ = state.change(it => it.remove_entry(id))
-    @opened = none
+    @refusal = state.change_from(:entry(entry), it => it.remove_entry(id))
+    if @refusal is none { @opened = none }
   }
 
   <FormDialog

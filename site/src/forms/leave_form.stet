@@ -13,14 +13,18 @@ pub view LeaveForm(progress: Progress, saved: Leave?, on.close) {
 
   fn save() {
     leave = @draft
-    @refusal = state.change(it => it.save_leave(leave))
+    @refusal = match saved {
+      some(original) => state.change_from(:leave(original), it => it.save_leave(leave))
+      none => state.change(it => it.add_leave(leave))
+    }
+
     if @refusal is none { on.close() }
   }
 
   fn delete() {
-    semester = @draft.semester
-    _ = state.change(it => it.remove_leave(semester))
-    on.close()
+    original = saved else return
+    @refusal = state.change_from(:leave(original), it => it.remove_leave(original.semester))
+    if @refusal is none { on.close() }
   }
 
   <FormDialog

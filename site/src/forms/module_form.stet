@@ -15,7 +15,7 @@ pub view ModuleForm(record: Record, module: Module, on.close) {
 
   fn save() {
     entered = copy @draft
-    @refusal = state.change(it => it.save_module(entered))
+    @refusal = state.change_from(:module(module), it => it.save_module(entered))
     if @refusal is none { on.close() }
   }
 
@@ -35,8 +35,8 @@ pub view ModuleForm(record: Record, module: Module, on.close) {
       return
     }
 
-    _ = state.change(it => it.remove_module(id))
-    await on.close()
+    @refusal = state.change_from(:module(module), it => it.remove_module(id))
+    if @refusal is none { await on.close() }
   }
 
   <FormDialog

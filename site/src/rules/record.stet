@@ -28,11 +28,28 @@ pub table Refusal | message: Str {
   several_areas   | "A compulsory module belongs to exactly one area."
   area_in_use     | "Some modules can count only in this area. Move or delete them first."
   gone            | "That has been deleted in the meantime."
+  outdated        | "That has been changed in another tab. Cancel, and look at it again."
+  leave_taken     | "That semester already has a leave. Choose it in the log to change it."
   before_start    | "That would put a result or a leave before your first semester."
   out_of_range    | "Semesters before Summer 1900 or after Summer 2200 can't be saved."
   passed_twice    | "This module has already been passed."
   after_pass      | "That would put an entry for this module after the semester in which it was passed."
   no_tries_left   | "This module has no attempt left. If you were granted another, raise its limit under Rules."
+}
+
+// What a form was opened on.
+pub type Original = entry(Entry) | leave(Leave) | area(Area) | module(Module)
+
+// This compares whole values, since the id of something that's deleted can be given out again.
+pub fn Record.check_unchanged(self, original: Original) fails Refusal {
+  is_unchanged = match original {
+    :entry(entry) => entry.id == unsaved or @entries.has(entry)
+    :leave(leave) => @leaves.has(leave)
+    :area(area) => Int(area.id) == unsaved or @program.areas.has(area)
+    :module(module) => Int(module.id) == unsaved or @program.modules.has(module)
+  }
+
+  if not is_unchanged { fail Refusal.outdated }
 }
 
 pub fn Record.entries_for(self, module: ModuleId) -> List<Entry> {
@@ -98,6 +115,15 @@ pub fn Record.remove_entry(edit self, id: Int) {
   claim every entry in old @entries { @entries.has(entry) == (entry.id != id) }
 
   @entries.retain(it => it.id != id)
+}
+
+pub fn Record.add_leave(edit self, leave: Leave) fails Refusal {
+  claim if is_sound(old self) { is_sound(self) }
+  claim if succeeds { @leaves.has(leave) } else { identical(self, old self) }
+  claim every other in old @leaves { @leaves.has(other) }
+
+  if @leave_in(leave.semester) is not none { fail Refusal.leave_taken }
+  @save_leave(leave)
 }
 
 pub fn Record.save_leave(edit self, leave: Leave) fails Refusal {
