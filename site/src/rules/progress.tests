@@ -18,6 +18,15 @@ test "only a compulsory module can block the degree" {
   expect of(record, term(1)).is_blocked()
 }
 
+test "a choice of area goes when the last other area is deleted" {
+  var record = with_areas([6, 6], [elective(1, 6, [1, 2]), elective(2, 6, [1])])
+  pass(edit record, 1, 4.0)
+  pass(edit record, 2, 1.0)
+  record.pin(program.ModuleId(1), program.AreaId(1))
+  record.remove_area(program.AreaId(2))
+  expect of(record, term(2)).rounded_grade() == 100
+}
+
 test "the example is the same in either season" {
   progress = of(example.at(term(each(5, 6))), term(6))
   expect progress.areas.map(it => "{it.tally.credits}") == ["51.0", "24.0", "18.0", "15.0", "0.0"]
