@@ -1,5 +1,7 @@
+import random
 import test_tabs { BrowserTab, css }
-import ../visits { open_example }
+import ../rules/drawn
+import ../visits { open_example, open_record }
 
 with test_tabs
 
@@ -34,4 +36,18 @@ test "her own choice of area holds even if it costs credits, and can be undone" 
   expect names_in(tab, "Specialization").has("Cryptography")
   tab.click("Redo")
   expect names_in(tab, "Mathematics").has("Cryptography")
+}
+
+// A choice decides who gets room, so it has to show even if the module is open or has one area.
+test "every choice of area that's saved is shown, and can be taken back" {
+  var rng = random.new(each(1, 2, 3)), record = drawn.record(:mixed, edit rng)
+  for edit module in record.program.modules { module.pinned = rng.choice(module.areas) }
+
+  tab = open_record(record, "Modules")
+  for module in record.program.modules {
+    expect tab.value("Area for {module.name}") == module.pinned.map(it => "{it}")
+    tab.type("Area for {module.name}", "Placed automatically")
+  }
+
+  expect tab.stored(:local, "degree")?.contains("pinned") == false
 }
