@@ -18,7 +18,7 @@ pub view ModuleRow(progress: Progress, item: ModuleProgress) {
       <strong>{item.module.name}</strong>
       <small>{details(item).join(" · ")}</small>
       if not @raised.is_empty() { <div class="flags"><Flags flags={@raised}/></div> }
-      if item.seat is not none and item.module.areas.size > 1 {
+      if item.module.pinned is not none or (item.seat is not none and item.module.areas.size > 1) {
         <AreaChoice progress={progress} module={item.module}/>
       }
     </div>

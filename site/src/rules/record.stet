@@ -174,7 +174,7 @@ pub fn Record.remove_area(edit self, id: AreaId) fails Refusal {
   @program.areas.retain(it => it.id != id)
   for edit module in @program.modules {
     module.areas.retain(area => area != id)
-    if module.pinned == id { module.pinned = none }
+    if module.pinned == id or module.areas.size == 1 { module.pinned = none }
   }
 }
 
