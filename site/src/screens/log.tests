@@ -1,5 +1,6 @@
 import test_tabs { BrowserTab, css }
-import ../visits { go_to, log_exam, open_example }
+import ../rules/fixtures { compulsory, pass, with_areas }
+import ../visits { go_to, log_exam, open_example, open_record }
 
 with test_tabs
 
@@ -69,4 +70,15 @@ test "adding leave again doesn't take the approval from one that's there" {
   tab.click("Save")
   expect tab.texts(css(".leave strong")) == ["Approved leave", "Approved leave"]
   expect tab.is_visible("That semester already has a leave. Choose it in the log to change it.")
+}
+
+test "adding a note keeps the grade of a module that's now ungraded" {
+  var record = with_areas([6], [compulsory(1, 6, 1)])
+  pass(edit record, 1, 1.3)
+  record.program.modules[0].is_graded = false
+  tab = open_record(record, "Log")
+  tab.click(css(".event"))
+  tab.type("Note", "Oral exam")
+  tab.click("Save")
+  expect tab.texts(css(".event small")) == ["Passed with 1.3 · attempt 1"]
 }
