@@ -1,9 +1,11 @@
 // What has to hold for every form. A new form gets a row in `Form`.
 import json
+import random
 import test_tabs { BrowserTab, css }
+import ../rules/drawn
 import ../rules/fixtures { elective, log, take_leave, with_areas }
 import ../rules/record { Record }
-import ../visits { open_record }
+import ../visits { go_to, open_record }
 
 with test_tabs
 
@@ -49,4 +51,26 @@ test "a form is refused just if another tab has changed what it shows" {
   } else {
     expect tab.count(css("dialog")) == 0
   }
+}
+
+test "saving a form as it was opened changes nothing" {
+  set_time_limit(120s)
+  var rng = random.new(each(1..=6)), record = drawn.record(:mixed, edit rng)
+  take_leave(edit record, 2, is_approved: rng.chance(0.5))
+  tab = open_record(record, "Log")
+  save_untouched(tab, css(".event.leave"))
+  for entry in record.entries {
+    save_untouched(tab, css(".event strong", text: "Module {entry.module}"))
+  }
+
+  go_to(tab, "Rules")
+  for area in record.program.areas { save_untouched(tab, "Edit the area {area.name}") }
+
+  for module in record.program.modules { save_untouched(tab, "Edit {module.name}") }
+}
+
+fn save_untouched(tab: BrowserTab, opener: Str) {
+  tab.click(opener)
+  tab.click("Save")
+  expect tab.count(css("dialog")) == 0 and tab.is_disabled("Undo")
 }
