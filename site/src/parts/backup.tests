@@ -1,6 +1,6 @@
 import test_tabs { BrowserTab, css }
 import ../rules/fixtures { elective, with_areas }
-import ../visits { open_example }
+import ../visits { log_exam, open_example }
 
 with test_tabs
 
@@ -39,4 +39,12 @@ test "a record that was left by mistake can be brought back" {
   tab.click(each("Undo", "Start my own record"))
   tab.click("Bring back my record")
   expect tab.count(css(".module")) == 23
+}
+
+test "one click doesn't erase what she has logged in the example" {
+  tab = open_example("Modules")
+  log_exam(tab, "Compilers", "Passed", grade: "2.0")
+  tab.click("Start my own record")
+  tab.reload()
+  expect tab.texts(css("[data-module=Compilers] .grade")) == ["2.0"]
 }
