@@ -1,6 +1,6 @@
 import test_tabs { BrowserTab, css }
 import ../rules/fixtures { elective, with_areas }
-import ../visits { log_exam, open_example }
+import ../visits { go_to, log_exam, open_example }
 
 with test_tabs
 
@@ -47,4 +47,43 @@ test "one click doesn't erase what she has logged in the example" {
   tab.click("Start my own record")
   tab.reload()
   expect tab.texts(css("[data-module=Compilers] .grade")) == ["2.0"]
+}
+
+type Work = result | leave | setting
+type Replacement = own_record | erasing | backup
+
+fn do_work(tab: BrowserTab, work: Work) {
+  match work {
+    :result => log_exam(tab, "Compilers", "Failed")
+    :leave => {
+      go_to(tab, "Log")
+      tab.click("Add leave")
+      tab.click("Save")
+    }
+    :setting => tab.click("Moves deadlines for repeats")
+  }
+
+  go_to(tab, "Rules")
+}
+
+fn ask_for(tab: BrowserTab, replacement: Replacement) {
+  match replacement {
+    :own_record => tab.click("Start my own record")
+    :erasing => tab.click("Erase my record")
+    :backup => open_file(tab, json.encode(with_areas([6], [])).bytes)
+  }
+}
+
+test "whatever she has entered is replaced only once she agrees" {
+  tab = open_example("Rules")
+  do_work(tab, Work.all[each(0..Work.all.size)])
+  before = tab.stored(:local, "degree")
+  replacement = Replacement.all[each(0..Replacement.all.size)]
+  ask_for(tab, replacement)
+  expect tab.stored(:local, "degree") == before
+  tab.click("Cancel")
+  expect tab.stored(:local, "degree") == before
+  ask_for(tab, replacement)
+  tab.click(if replacement == :backup { "Replace" } else { "Erase" })
+  expect tab.stored(:local, "degree") != before
 }
