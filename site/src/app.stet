@@ -4,6 +4,7 @@ import widgets/dialog
 import widgets/toasts
 import widgets/tooltips
 import ./forms/entry_form
+import ./parts/backup
 import ./rules/progress { Progress }
 import ./screens/modules { Modules }
 import ./screens/grades { Grades }
@@ -79,7 +80,7 @@ view Frame(progress: Progress, screen: Screen) {
       if progress.record.is_example {
         <p class="example">
           "This is an example. Change anything you like. "
-          <button class="link" on.click={state.replace_record(none)}>"Start my own record"</button>
+          <button class="link" on.click={backup.leave_example(progress.record)}>"Start my own record"</button>
         </p>
       }
       match screen {

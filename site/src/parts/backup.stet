@@ -5,6 +5,7 @@ import json
 import uploads
 import widgets/dialog
 import widgets/toasts
+import ../rules/example
 import ../rules/record { Record }
 import ../rules/soundness { is_sound }
 import ../state
@@ -51,6 +52,10 @@ action restore(file: File) {
 fn read_record(text: Str) -> Record? {
   record = try json.try_decode<Record>(text)
   if is_sound(record) { record } else { none }
+}
+
+pub fn leave_example(record: Record) {
+  if example.is_untouched(record) { state.replace_record(none) } else { erase() }
 }
 
 action erase() {

@@ -22,8 +22,13 @@ const history: List<(Int, Int, Outcome, Grade?)> = [
   (4, 7, :excused, none), (4, 12, :passed, 1.7), (4, 15, :passed, 1.0), (4, 19, :passed, 1.7),
 ]
 
+const semesters_behind = 5
+
+// Whether this is the example with nothing of hers in it.
+pub fn is_untouched(record: Record) -> Bool { record == at(record.start + semesters_behind) }
+
 pub fn at(now: Semester) -> Record {
-  start = now - 5
+  start = now - semesters_behind
   entries = List.filled_by(history.size, index => {
     (offset, module, outcome, grade) = history[index]
     note = if outcome == :excused { "Doctor's note handed in" } else { "" }
