@@ -1,6 +1,6 @@
 import test_tabs { BrowserTab, css }
 import ../rules/fixtures { elective, with_areas }
-import ../visits { go_to, log_exam, open_example }
+import ../visits { go_to, log_exam, open_example, open_record }
 
 with test_tabs
 
@@ -39,6 +39,16 @@ test "a record that was left by mistake can be brought back" {
   tab.click(each("Undo", "Start my own record"))
   tab.click("Bring back my record")
   expect tab.count(css(".module")) == 23
+}
+
+test "an erased record can be brought back after a look at the example" {
+  tab = open_record(with_areas([6], []), "Rules")
+  tab.click("Erase my record")
+  tab.click("Erase")
+  tab.click("Explore an example")
+  tab.click("Undo")
+  if tab.is_visible("Bring back my record") { tab.click("Bring back my record") }
+  expect tab.value("Degree program") == "B.Sc. Testing"
 }
 
 test "one click doesn't erase what she has logged in the example" {
