@@ -73,7 +73,8 @@ pub fn change_rules(make_change: pure fn(edit Program)) {
 pub fn replace_record(record: Record?) {
   proved require if record is some(given) { is_sound(given) }
 
-  @history.record(@saved.value)
+  // The first screen has only one way back, so Undo mustn't stop there between two records.
+  if @saved.value.record is not none or not @history.can_undo() { @history.record(@saved.value) }
   @saved.set(Saved { record })
 }
 
