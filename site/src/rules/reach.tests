@@ -91,6 +91,24 @@ test "the worst case allows for a passed module having to make way" {
   expect range_of(bound_to_move()) == (100, 300)
 }
 
+test "a small ungraded elective doesn't make all the free room ungraded" {
+  var record =
+    with_areas([60], [compulsory(1, 6, 1), Module { ..elective(2, 3, [1]), is_graded: false }])
+  pass(edit record, 1, 2.0)
+
+  // That leaves 51 graded credits to come, so these are 63 / 57 and 216 / 57.
+  expect range_of(record) == (110, 370)
+}
+
+test "an elective with no attempt left says nothing about those to come" {
+  var record =
+    with_areas([12], [compulsory(1, 6, 1), Module { ..elective(2, 6, [1]), is_graded: false }])
+  pass(edit record, 1, 2.0)
+  for number in 1..=3 { log(edit record, 2, number, :failed) }
+
+  expect range_of(record) == (150, 300)
+}
+
 test "a spare elective leaves it open what she'll take, until it has no attempt left" {
   var record = bound_to_move()
   record.program.modules.push(elective(3, 6, [2]))
