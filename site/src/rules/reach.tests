@@ -173,18 +173,24 @@ fn best_with_room_filled(record: Record, rest: Grade, guesses: Map<ModuleId, Gra
     }
 
     for at, area in rules.areas {
-      var weights = List<program.Weight>()
+      var weights = List<program.Weight>(), listed: Credits = 0
       for module in open.filter(it => it.areas.has(area.id)) {
         weight: program.Weight = if module.is_graded { module.weight } else { 0 }
         if module.is_compulsory {
           tallies[at].add(module.credits, guesses.get(module.id) else rest, weight)
-        } else {
+        } else if attempts.standing(record.entries_for(module.id), rules.tries_for(module)).left
+            != 0 {
           weights.push(weight)
+          listed += module.credits
         }
       }
 
-      free = rules.needed_in(area) - tallies[at].credits
-      tallies[at].add(free, rest, if Set.of(weights).size == 1 { weights[0] } else { 1 })
+      // The room is filled a tenth of a credit at a time, from the listed electives while they
+      // last.
+      for filled in 0..(rules.needed_in(area) - tallies[at].credits).units {
+        is_known = filled < listed.units and Set.of(weights).size == 1
+        tallies[at].add(0.1, rest, if is_known { weights[0] } else { 1 })
+      }
     }
 
     if grading.overall(tallies, rules) is some(it) {
@@ -206,6 +212,21 @@ test "with the electives unknown, the figure is the best of all the fullest plac
     (rest, guesses) = (drawn.grade(edit rng), drawn_guesses(record, edit rng))
     expect reach_of(record).final_grade(rest, guesses)
       == best_with_room_filled(record, rest, guesses)
+  }
+}
+
+test "deleting the electives that have no attempt left changes no figure" (seed: u32) {
+  var rng = random.new(seed)
+  for kind in small_kinds(5) {
+    record = drawn.record(kind, edit rng)
+    var without = copy record
+    for item in progress.of(record, term(6)).modules {
+      if item.standing.status == :exhausted and not item.module.is_compulsory {
+        without.remove_module(item.module.id)
+      }
+    }
+
+    expect range_of(record) == range_of(without)
   }
 }
 
