@@ -48,8 +48,8 @@ pub fn Reach.new(record: Record, open: [Module], exhausted: [Module], found: Fou
 
   is_settled = not endings.is_empty()
   if not is_settled {
-    weights = rules.areas.map(it => elective_weight(it, unpassed))
-    endings = found.layouts.map(it => with_room_filled(it, weights))
+    supplies = rules.areas.map(it => supply_for(it, open_electives))
+    endings = found.layouts.map(it => with_room_filled(it, supplies))
   }
 
   has_every_ending = found.is_exhaustive and has_every_pair
@@ -172,23 +172,30 @@ fn matched(passed: Found, open: Found) -> (List<Ending>, Bool) {
   (endings, open.is_exhaustive and endings.size == pairs)
 }
 
-fn with_room_filled(layout: Layout, weights: [Weight]) -> Ending {
-  var to_come = List.filled(weights.size, Tally {})
-  for at, edit tally in to_come { tally.add(layout.left[at], placeholder, weights[at]) }
+// The first `credits` of an area's free room are taken to have this weight, and the others 1.
+data Supply { credits: Credits = 0, weight: Weight = 1 }
+
+fn with_room_filled(layout: Layout, supplies: [Supply]) -> Ending {
+  var to_come = List.filled(supplies.size, Tally {})
+  for at, edit tally in to_come {
+    known = min(layout.left[at], supplies[at].credits)
+    tally.add(known, placeholder, supplies[at].weight)
+    tally.add(layout.left[at] - known, placeholder, 1)
+  }
 
   Ending { passed: layout.tallies, to_come }
 }
 
 // Nobody knows which electives she'll choose. If all of an area's open ones weigh the same, as when
-// they're all ungraded, its free room is taken to be like them.
-fn elective_weight(area: Area, unpassed: [Module]) -> Weight {
-  var shared: Weight? = none
-  for module in unpassed {
-    if module.is_compulsory or not module.areas.has(area.id) { continue }
+// they're all ungraded, as much of its free room as they could fill is taken to be like them.
+fn supply_for(area: Area, open_electives: [Module]) -> Supply {
+  var supply = Supply {}
+  for module in open_electives {
+    if not module.areas.has(area.id) { continue }
     weight: Weight = if module.is_graded { module.weight } else { 0 }
-    if shared is some(other) and other != weight { return 1 }
-    shared = weight
+    if supply.credits > 0 and supply.weight != weight { return Supply {} }
+    supply = Supply { credits: supply.credits + module.credits, weight }
   }
 
-  shared else 1
+  supply
 }
