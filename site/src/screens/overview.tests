@@ -1,5 +1,5 @@
 import test_tabs { css, wait }
-import ../rules/fixtures { compulsory, pass, with_areas }
+import ../rules/fixtures { compulsory, elective, pass, with_areas }
 import ../visits { log_exam, open_example, open_record }
 
 with test_tabs
@@ -55,4 +55,14 @@ test "a finished degree shows its final grade" {
   tab = open_record(record, "Overview")
   expect tab.texts(css(".figures dt")) == ["Credits", "Final grade", "Finished"]
   expect tab.texts(css(".figure")) == ["6 of 6", "1.3 sehr gut", "Winter 2024/25"]
+}
+
+test "no final grade is promised while a spare elective could change it" {
+  var record = with_areas([6, 6], [elective(1, 6, [1]), elective(2, 6, [1]), compulsory(3, 6, 2)])
+  record.program.modules[2].is_graded = false
+  pass(edit record, 1, 4.0)
+  tab = open_record(record, "Overview")
+  expect tab.texts(css(".figures dd"))[3] == "Your final grade is estimated at 4.0"
+  log_exam(tab, "Module 2", "Passed", grade: "1.0")
+  expect tab.texts(css(".figures dd"))[2] == "1.0 sehr gut"
 }
