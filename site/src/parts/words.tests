@@ -1,0 +1,26 @@
+import random
+import ../rules/drawn { Kind }
+import ../rules/fixtures { log, term }
+import ../rules/progress
+
+test "a final grade that's promised is the one that she gets, whatever her results" {
+  var rng = random.new(1), promised = 0
+  for _ in 0..1000 {
+    var record = drawn.record(if rng.chance(0.5) { Kind.plain } else { :mixed }, edit rng)
+    width = if rng.chance(0.5) { 2 } else { 2000 }
+    shown = progress.of(record, term(6), width: width)
+    said = reach(shown)
+    grade = said.strip_prefix("Your final grade will be ") else continue
+    for item in shown.modules {
+      if item.standing.status != :open { continue }
+      log(edit record, Int(item.module.id), 6, :passed, grade: drawn.grade(edit rng))
+    }
+
+    end = progress.of(record, term(6), width: width)
+    expect end.rounded_grade().map(it => end.show_grade(it)) == grade
+    expect end.is_complete()
+    promised += 1
+  }
+
+  expect promised >= 20
+}
