@@ -27,9 +27,7 @@ pub fn reach(progress: Progress) -> Text {
   if progress.is_complete() or progress.is_blocked() { return "" }
   best = progress.show_grade(progress.reach.final_grade(1.0, Map()) else return "")
   worst = progress.show_grade(progress.reach.final_grade(4.0, Map()) else return "")
-  if best == worst {
-    "Your final grade will be {best}"
-  } else {
-    "{best} to {worst} is still within reach"
-  }
+  if best != worst { return "{best} to {worst} is still within reach" }
+  is_certain = progress.reach.is_settled and progress.reach.is_exhaustive()
+  "Your final grade {if is_certain { "will be" } else { "is estimated at" }} {best}"
 }
