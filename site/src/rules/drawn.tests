@@ -1,6 +1,6 @@
 // Records that are drawn at random, for tests that compare two ways to the same figure.
 import random
-import ./attempts { Grade, Tenths }
+import ./attempts { Grade, Tenths, usual_grades }
 import ./exact { Method, Places, Rounding }
 import ./fixtures { compulsory, elective, log, pass, with_areas }
 import ./program { AreaId, Averaging, Credits, Factor, GradeRules, StatedCredits }
@@ -52,6 +52,29 @@ pub fn record(kind: Kind, edit rng: random.Rng) -> Record {
       max(sizes[at] + step * (if rng.chance(0.15) { rng.below(5) - 1 } else { 0 }), 0.5)
     area.weight = weight(kind, edit rng)
   }
+
+  made
+}
+
+const usual_sizes: List<Credits> = [3, 4, 5, 6, 6, 6, 8, 9]
+
+// A degree whose electives are all passed and fill its areas exactly. Most have a choice of area.
+pub fn finished(areas: Int, electives: Int, edit rng: random.Rng) -> Record {
+  var made = with_areas(List<StatedCredits>.filled(areas, 1), [])
+  var sizes = List<Credits>.filled(areas, 0)
+  for id in 1..=electives {
+    (home, credits) = ((id - 1) % areas + 1, usual_sizes[rng.below(usual_sizes.size)])
+    sizes[home - 1] += credits
+    var allowed = List<Int>()
+    for area in 1..=areas {
+      if area == home or rng.chance(0.25) { allowed.push(area) }
+    }
+
+    made.program.modules.push(elective(id, credits, allowed))
+    pass(edit made, id, usual_grades[rng.below(usual_grades.size)])
+  }
+
+  for at, edit area in made.program.areas { area.credits = sizes[at] }
 
   made
 }

@@ -1,3 +1,5 @@
+import random
+import ./drawn
 import ./example
 import ./fixtures { compulsory, elective, log, pass, term, with_areas }
 
@@ -30,4 +32,10 @@ test "a choice of area goes when the last other area is deleted" {
 test "the example is the same in either season" {
   progress = of(example.at(term(each(5, 6))), term(6))
   expect progress.areas.map(it => "{it.tally.credits}") == ["51.0", "24.0", "18.0", "15.0", "0.0"]
+}
+
+test "24 electives that fill six areas exactly complete the degree" {
+  var rng = random.new(2)
+  progress = of(drawn.finished(6, 24, edit rng), term(6))
+  expect not progress.is_exhaustive and progress.counted() == 145 and progress.is_complete()
 }
