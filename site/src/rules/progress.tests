@@ -39,3 +39,13 @@ test "24 electives that fill six areas exactly complete the degree" {
   progress = of(drawn.finished(6, 24, edit rng), term(6))
   expect not progress.is_exhaustive and progress.counted() == 145 and progress.is_complete()
 }
+
+test "a finished degree of real size is shown as finished" {
+  set_time_limit(120s)
+  var rng = random.new(1)
+  for _ in 0..40 {
+    record = drawn.finished(4 + rng.below(3), 20 + rng.below(5), edit rng)
+    progress = of(record, term(6))
+    expect progress.counted() == progress.needed()
+  }
+}

@@ -94,6 +94,13 @@ fn says_too_many(tab: BrowserTab) -> Bool {
   tab.has_text(css("main"), "There are too many possible placements to try them all")
 }
 
+test "each screen with figures from the placement says so if the search narrowed" {
+  set_time_limit(120s)
+  screen = each("Overview", "Modules", "Grades")
+  expect says_too_many(open_record(settled_out_of_sight(), screen))
+  expect not says_too_many(open_record(bound_to_move(), screen))
+}
+
 test "Grades says so if there are too many placements, now or once she has logged the rest" {
   set_time_limit(120s)
   tab = open_record(many_electives(2), "Modules")
