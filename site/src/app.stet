@@ -80,7 +80,9 @@ view Frame(progress: Progress, screen: Screen) {
       if progress.record.is_example {
         <p class="example">
           "This is an example. Change anything you like. "
-          <button class="link" on.click={backup.leave_example(progress.record)}>"Start my own record"</button>
+          <button class="link" on.click={backup.leave_example(progress.record)}>
+            "Start my own record"
+          </button>
         </p>
       }
       match screen {

@@ -37,7 +37,8 @@ view EntryForm(progress: Progress, entry: Entry) {
 
   // A grade that was logged stays, even if its module has since become ungraded.
   live keeps_grade = entry.grade is not none and @module == entry.module
-  live could_have_grade = @outcome == :passed and (@keeps_grade or (@chosen?.module.is_graded else true))
+  live could_have_grade =
+    @outcome == :passed and (@keeps_grade or (@chosen?.module.is_graded else true))
 
   fn save() {
     id = @module else return
