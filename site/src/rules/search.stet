@@ -14,8 +14,37 @@ pub data Layout { choices: List<Int>, left: List<Credits>, tallies: List<Tally> 
 pub data Found { layouts: List<Layout>, is_exhaustive: Bool, width: Int }
 
 pub fn fullest(modules: [Earned], rooms: [Credits], width: Int = usual_width) -> Found {
-  empty = Layout { choices: [], left: rooms, tallies: List.filled(rooms.size, Tally {}) }
-  var layouts: List<Layout> = [empty], is_exhaustive = true
+  found = in_order(modules, rooms, width)
+  if found.is_exhaustive or not found.layouts[0].could_hold_more(modules) { return found }
+
+  // This replaces a narrowed search's answer only if it counts more credits.
+  packed = largest_first(modules, rooms, width)
+  if packed[0].credits() > found.layouts[0].credits() {
+    Found { ..found, layouts: packed }
+  } else {
+    found
+  }
+}
+
+// An area takes the same credits in whatever order its modules come. If those with no choice go
+// first and then the largest, a placement that wastes credits shows it early, and is dropped.
+fn largest_first(modules: [Earned], rooms: [Credits], width: Int) -> List<Layout> {
+  order = List
+    .filled_by(modules.size, at => at)
+    .sorted_by(at => (modules[at].areas.size > 1, -modules[at].credits.units))
+  in_order(order.map(at => modules[at]), rooms, width).layouts.map(packed => {
+    // The order does decide whose credits are left out, so they're seated again in their own.
+    var choices = List.filled(modules.size, 0), layout = empty_layout(rooms)
+    for step, at in order { choices[at] = packed.choices[step] }
+
+    for at, module in modules { layout.seat(module, choices[at]) }
+
+    layout
+  })
+}
+
+fn in_order(modules: [Earned], rooms: [Credits], width: Int) -> Found {
+  var layouts: List<Layout> = [empty_layout(rooms)], is_exhaustive = true
   for module in modules {
     layouts = extended(layouts, module)
     if layouts.size > width {
@@ -41,7 +70,15 @@ pub fn Found.best_by(self, grade_of: fn(Layout) -> Exact?) -> Layout {
   @layouts[best]
 }
 
+fn empty_layout(rooms: [Credits]) -> Layout {
+  Layout { choices: [], left: rooms, tallies: List.filled(rooms.size, Tally {}) }
+}
+
 fn Layout.credits(self) -> Credits { @tallies.sum(it => it.credits) }
+
+fn Layout.could_hold_more(self, modules: [Earned]) -> Bool {
+  @credits() < modules.sum(it => it.credits) and @left.any(room => room > 0)
+}
 
 fn Layout.seat(edit self, module: Earned, choice: Int) {
   area = module.areas[choice]

@@ -1,4 +1,6 @@
+import random
 import ./attempts { Grade }
+import ./drawn
 import ./fixtures { elective, every_way, pass, with_areas }
 import ./program { GradeRules, Program }
 import ./record { Record }
@@ -50,7 +52,7 @@ fn outcome_of(record: Record, choices: [Int]) -> (Credits, Exact?) {
 }
 
 test "no placement at all beats the one that's found" (
-  drawn: [Drawn; 5],
+  modules: [Drawn; 5],
   sizes: [Few; 3],
   weights: [Few; 3],
   grades: GradeRules,
@@ -63,7 +65,7 @@ test "no placement at all beats the one that's found" (
     area.weight = program.Factor(weights[at] - 1)
   }
 
-  for at, it in drawn {
+  for at, it in modules {
     areas = [1, 2, 3].filter(area => (it.area_bits >> (area - 1)) & 1 == 1)
     record.program.modules.push(elective(at + 1, Credits(it.credits), areas))
     record.program.modules[at].weight = program.Factor(it.weight)
@@ -77,5 +79,21 @@ test "no placement at all beats the one that's found" (
     if other_credits == credits and other_grade is some(other) {
       expect grade is some(found) and not other.is_better_than(found)
     }
+  }
+}
+
+test "a narrow search's layouts have the figures that their choices really give" (seed: u32) {
+  var rng = random.new(seed)
+  record = drawn.finished(4, 10, edit rng)
+  (modules, rooms) = (placement.earned(record), rooms_of(record.program))
+  found = fullest(modules, rooms, width: 3)
+  expect found.layouts[0].credits() >= in_order(modules, rooms, 3).layouts[0].credits()
+  for layout in found.layouts {
+    var tallies = List.filled(4, Tally {})
+    for it in placement.place(modules, layout.choices, rooms) {
+      tallies[it.area].add(it.counted, it.earned.grade, it.earned.weight)
+    }
+
+    expect layout.tallies == tallies and layout.credits() == found.layouts[0].credits()
   }
 }
