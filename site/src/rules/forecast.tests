@@ -1,4 +1,5 @@
 import ./fixtures { compulsory, log, pass, take_leave, term, with_areas }
+import ./program { Credits }
 import ./record { Record }
 
 fn half_done() -> Record {
@@ -38,4 +39,41 @@ test "a finished degree keeps its pace" {
   var record = half_done()
   log(edit record, 2, 2, :passed)
   expect of(progress.of(record, term(7))).pace.per_semester() == 30
+}
+
+// In each semester she passes one module or none, and may be on leave.
+type Earning = Int where 0 <= it <= 30
+data Term { credits: Earning, is_leave: Bool }
+
+// The degree needs `to_go` more credits than these semesters bring.
+fn after(terms: [Term], to_go: Credits) -> Record {
+  var record = with_areas([Credits(terms.sum(it => it.credits)) + to_go], [])
+  for at, it in terms {
+    if it.is_leave { take_leave(edit record, at + 1) }
+    if it.credits == 0 { continue }
+    record.program.modules.push(compulsory(at + 1, Credits(it.credits), 1))
+    log(edit record, at + 1, at + 1, :passed)
+  }
+
+  record
+}
+
+test "the needed pace is the least that finishes in the standard period" (terms: [Term; 4]) {
+  shown = progress.of(after(terms, 120), term(4))
+  (forecast, away) = (of(shown), leave.approved(shown.record))
+  needed = forecast.needed_pace else panic("the standard period isn't over")
+  end_at = [needed, needed - 0.1].map(
+    it => pace.project(gains_of(shown), Pace { credits: it, semesters: 1 }, away, shown.needed())
+      .last()?.semester
+  )
+
+  expect end_at[0] == forecast.standard_end and end_at[1] == forecast.standard_end + 1
+}
+
+test "the pace of a finished degree is that of the semesters that it took" (terms: [Term; 4]) {
+  last = terms.find_last_where(it => it.credits > 0) else return
+  studied = terms[..last + 1].filter(it => not it.is_leave)
+  if studied.is_empty() { return }
+  expect of(progress.of(after(terms, 0), term(each(5, 9)))).pace
+    == Pace { credits: Credits(studied.sum(it => it.credits)), semesters: studied.size }
 }
