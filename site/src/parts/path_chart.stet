@@ -12,7 +12,7 @@ pub view PathChart(progress: Progress, expected: Forecast) {
     max(expected.standard_end, expected.limit else progress.now),
   )
 
-  <p class="pace">{describe_pace(expected)}</p>
+  <p class="pace">{describe_pace(progress, expected)}</p>
   <ol class="chart" tabindex="0" aria-label="Credits by semester">
     for number in Int(progress.record.start)..=Int(@last) {
       <Column progress={progress} expected={expected} at={Semester(number)}/>
@@ -53,12 +53,14 @@ fn height(credits: Credits, progress: Progress) -> F64 {
   F64(credits) * 100.0 / F64(progress.needed())
 }
 
-fn describe_pace(expected: Forecast) -> Text {
+fn describe_pace(progress: Progress, expected: Forecast) -> Text {
   rate = words.credits(expected.pace.per_semester())
   if expected.pace.is_assumed {
     return "Until you've finished a semester, this assumes {rate} in each."
   }
 
   needed = expected.needed_pace else return "You've averaged {rate} a semester."
-  "You've averaged {rate} a semester. Finishing in the standard period takes {words.credits(needed)} a semester, starting with this one."
+  is_away = leave.approved(progress.record).has(progress.now)
+  from = if is_away { "once you're back" } else { "starting with this one" }
+  "You've averaged {rate} a semester. Finishing in the standard period takes {words.credits(needed)} a semester, {from}."
 }

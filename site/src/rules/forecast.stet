@@ -34,7 +34,7 @@ pub fn of(progress: Progress) -> Forecast {
     is_assumed: true,
   }
 
-  measured = pace.measure(gains, away) else standard_pace
+  measured = pace.measure(while_studying(progress, gains), away) else standard_pace
   is_over = progress.is_complete() or progress.is_blocked()
   ahead: List<Point> = if is_over {
     []
@@ -69,9 +69,18 @@ fn gains_of(progress: Progress) -> List<Point> {
   gains
 }
 
+// Once the degree is finished, the next semester stands in for the present one.
+fn while_studying(progress: Progress, gains: [Point]) -> List<Point> {
+  if not progress.is_complete() { return gains }
+  end = finished_in(gains) else panic("a finished degree has credits")
+  gains.filter(it => it.semester <= end + 1)
+}
+
+fn finished_in(gains: [Point]) -> Semester? { gains.last_where(it => it.credits > 0)?.semester }
+
 // No pace can bring the end before a compulsory exam is next offered.
 fn graduation(progress: Progress, gains: [Point], ahead: [Point]) -> Semester? {
-  if progress.is_complete() { return gains.last_where(it => it.credits > 0)?.semester }
+  if progress.is_complete() { return finished_in(gains) }
   by_pace = (try ahead.last()).semester
   sittings = progress.modules
     .filter(it => it.module.is_compulsory)
@@ -80,8 +89,13 @@ fn graduation(progress: Progress, gains: [Point], ahead: [Point]) -> Semester? {
 }
 
 fn needed_pace(progress: Progress, gains: [Point], end: Semester) -> Credits? {
-  semesters = semester.count_running(progress.now, end, leave.approved(progress.record))
-  if semesters < 1 { return none }
-  earlier = gains.filter(it => it.semester < progress.now).sum(it => it.credits)
-  (progress.needed() - earlier).div(semesters, :up)
+  away = leave.approved(progress.record)
+  if semester.count_running(progress.now, end, away) < 1 { return none }
+  later = semester.count_running(progress.now + 1, end, away)
+  to_go = progress.needed() - progress.counted()
+  so_far = gains.filter(it => it.semester == progress.now).sum(it => it.credits)
+
+  // Nothing more is asked of the present semester if it's leave, or has brought its share already.
+  if away.has(progress.now) or so_far * later > to_go { return to_go.div(later, :up) }
+  (to_go + so_far).div(later + 1, :up)
 }
