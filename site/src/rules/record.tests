@@ -89,6 +89,15 @@ test "deleting leaves nothing that points at what has gone" {
   expect record.program.modules == [elective(2, 6, [1])] and record.entries.is_empty()
 }
 
+test "a backup with the largest id can still be added to" {
+  var record = small()
+  log(edit record, 1, 1, :failed)
+  record.entries[0].id = Int.max_value()
+  expect soundness.is_sound(record)
+  log(edit record, 2, 1, :failed)
+  expect record.entries.size == 2
+}
+
 type Change =
   | save_entry
   | remove_entry
