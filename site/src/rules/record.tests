@@ -98,6 +98,11 @@ test "a backup with the largest id can still be added to" {
   expect record.entries.size == 2
 }
 
+test "something new gets an id of its own, whichever are taken" (taken: List<Int>) {
+  id = id_for(unsaved, taken)
+  expect id > unsaved and not taken.has(id)
+}
+
 type Change =
   | save_entry
   | remove_entry
