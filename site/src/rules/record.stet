@@ -226,8 +226,18 @@ fn put<T: Copy + Owned>(edit items: List<T>, item: T, is_replaced: fn(T) -> Bool
 }
 
 fn id_for(id: Int, taken: [Int]) -> Int fails Refusal {
-  if id == unsaved { return (taken.max() else 0) + 1 }
+  if id == unsaved { return free_id(taken) }
   if not taken.has(id) { fail Refusal.gone }
+  id
+}
+
+// A backup can have any ids, so there may be none above the largest.
+fn free_id(taken: [Int]) -> Int {
+  claim result > unsaved and not taken.has(result)
+
+  var id: Int = taken.size + 1
+  while taken.has(id) { id += 1 }
+
   id
 }
 
