@@ -36,9 +36,10 @@ spec fn credits_in_time(progress: Progress, number: Int) -> Int {
 }
 
 pub fn of(progress: Progress) -> List<Alert> {
-  // No last attempt and no exam that can't wait is left off the list.
+  // No module that's on its last attempt, is out of attempts or can't wait is left off the list.
   claim every item in progress.modules {
     (not item.standing.is_last_attempt() or flags_module(result, item, :last_attempt))
+      and (item.standing.status != :exhausted or flags_module(result, item, :exhausted))
       and (item.outlook?.urgency != :next_time or flags_module(result, item, :next_time))
       and (item.outlook?.urgency != :no_sitting or flags_module(result, item, :no_sitting))
       and (item.outlook?.urgency != :overdue or flags_module(result, item, :overdue))

@@ -62,6 +62,7 @@ pub fn Record.leave_in(self, semester: Semester) -> Leave? {
 
 pub fn Record.save_entry(edit self, entry: Entry) fails Refusal {
   claim if is_sound(old self) { is_sound(self) }
+  claim identical(self, Record { ..old self, entries: @entries })
   claim if fails { identical(self, old self) }
 
   // What she entered is saved, and no other entry is lost.
@@ -70,11 +71,17 @@ pub fn Record.save_entry(edit self, entry: Entry) fails Refusal {
       kept.module == entry.module
         and kept.semester == entry.semester
         and kept.outcome == entry.outcome
+        and kept.note == entry.note
         and (entry.outcome != :passed or kept.grade == entry.grade)
     }
   }
 
   claim every other in old @entries { other.id == entry.id or @entries.has(other) }
+
+  // A correction takes the old entry's place, so one exam never uses two attempts.
+  claim if succeeds {
+    @entries.size == old @entries.size + (if entry.id == unsaved { 1 } else { 0 })
+  }
 
   // An excused withdrawal can be logged even when there's no attempt left.
   claim if entry.outcome == :excused { never fails :no_tries_left }
@@ -112,6 +119,7 @@ fn check_history(before: [Entry], after: [Entry], tries: program.Tries?) fails R
 
 pub fn Record.remove_entry(edit self, id: Int) {
   claim if is_sound(old self) { is_sound(self) }
+  claim identical(self, Record { ..old self, entries: @entries })
   claim every entry in old @entries { @entries.has(entry) == (entry.id != id) }
 
   @entries.retain(it => it.id != id)
@@ -119,6 +127,7 @@ pub fn Record.remove_entry(edit self, id: Int) {
 
 pub fn Record.add_leave(edit self, leave: Leave) fails Refusal {
   claim if is_sound(old self) { is_sound(self) }
+  claim identical(self, Record { ..old self, leaves: @leaves })
   claim if succeeds { @leaves.has(leave) } else { identical(self, old self) }
   claim every other in old @leaves { @leaves.has(other) }
 
@@ -128,6 +137,7 @@ pub fn Record.add_leave(edit self, leave: Leave) fails Refusal {
 
 pub fn Record.save_leave(edit self, leave: Leave) fails Refusal {
   claim if is_sound(old self) { is_sound(self) }
+  claim identical(self, Record { ..old self, leaves: @leaves })
   claim if fails { identical(self, old self) }
   claim succeeds == (leave.semester >= @start and leave.semester.is_in_range())
   claim if succeeds { @leaves.has(leave) }
@@ -139,6 +149,7 @@ pub fn Record.save_leave(edit self, leave: Leave) fails Refusal {
 
 pub fn Record.remove_leave(edit self, semester: Semester) {
   claim if is_sound(old self) { is_sound(self) }
+  claim identical(self, Record { ..old self, leaves: @leaves })
   claim every leave in old @leaves { @leaves.has(leave) == (leave.semester != semester) }
 
   @leaves.retain(it => it.semester != semester)
@@ -146,6 +157,7 @@ pub fn Record.remove_leave(edit self, semester: Semester) {
 
 pub fn Record.set_start(edit self, start: Semester) fails Refusal {
   claim if is_sound(old self) { is_sound(self) }
+  claim identical(self, Record { ..old self, start: @start })
   claim if fails { identical(self, old self) }
 
   if not start.is_in_range() { fail Refusal.out_of_range }
@@ -158,6 +170,7 @@ pub fn Record.set_start(edit self, start: Semester) fails Refusal {
 
 pub fn Record.save_area(edit self, area: Area) fails Refusal {
   claim if is_sound(old self) { is_sound(self) }
+  claim identical(self, Record { ..old self, program: @program })
   claim if fails { identical(self, old self) }
 
   others = @program.areas.filter(it => it.id != area.id)
@@ -168,6 +181,7 @@ pub fn Record.save_area(edit self, area: Area) fails Refusal {
 
 pub fn Record.remove_area(edit self, id: AreaId) fails Refusal {
   claim if is_sound(old self) { is_sound(self) }
+  claim identical(self, Record { ..old self, program: @program })
   claim if fails { identical(self, old self) }
 
   if @program.modules.any(it => it.areas.all(area => area == id)) { fail Refusal.area_in_use }
@@ -180,6 +194,8 @@ pub fn Record.remove_area(edit self, id: AreaId) fails Refusal {
 
 pub fn Record.save_module(edit self, module: Module) fails Refusal {
   claim if is_sound(old self) { is_sound(self) }
+  claim identical(self, Record { ..old self, program: @program })
+  claim every other in old @program.modules { other.id == module.id or @program.modules.has(other) }
   claim if fails { identical(self, old self) }
 
   others = @program.modules.filter(it => it.id != module.id)
@@ -200,6 +216,8 @@ pub fn Record.save_module(edit self, module: Module) fails Refusal {
 
 pub fn Record.remove_module(edit self, id: ModuleId) {
   claim if is_sound(old self) { is_sound(self) }
+  claim identical(self, Record { ..old self, program: @program, entries: @entries })
+  claim every module in old @program.modules { @program.modules.has(module) == (module.id != id) }
   claim every entry in old @entries { @entries.has(entry) == (entry.module != id) }
 
   @program.modules.retain(it => it.id != id)
@@ -208,6 +226,7 @@ pub fn Record.remove_module(edit self, id: ModuleId) {
 
 pub fn Record.pin(edit self, id: ModuleId, area: AreaId?) fails Refusal {
   claim if is_sound(old self) { is_sound(self) }
+  claim identical(self, Record { ..old self, program: @program })
   claim if fails { identical(self, old self) }
 
   module = @program.module(id) else fail Refusal.gone
@@ -216,6 +235,7 @@ pub fn Record.pin(edit self, id: ModuleId, area: AreaId?) fails Refusal {
 
 pub fn Record.save_checkpoint(edit self, checkpoint: Checkpoint) {
   claim if is_sound(old self) { is_sound(self) }
+  claim identical(self, Record { ..old self, program: @program })
 
   put(edit @program.checkpoints, checkpoint, it => it.semester == checkpoint.semester)
   @program.checkpoints.sort_by(it => it.semester)
