@@ -12,7 +12,8 @@ It's written in Stet, whose pages are experimental.
     stet prove          # proves the claims
 
 Choose **Explore an example**, or start your own record and fill in **Rules**. Then use **Log exam**.
-Every change can be undone, and the end of **Rules** saves or opens a backup.
+The last 100 changes can be undone, until the page is reloaded or another tab changes the record.
+The end of **Rules** saves or opens a backup.
 
 The rules are in site/src/rules, which has no vars or views, and progress.stet there joins them up.
 
@@ -26,6 +27,18 @@ The brief is silent on these, and universities differ.
   logged, but the warnings don't count on one.
 - An excused withdrawal from the last sitting before a repeat is due carries that repeat to the
   next sitting. It moves no other deadline.
+- If leave doesn't pause a repeat, she's taken to be able to sit it during that leave. So the last
+  sitting before her leave isn't flagged. Should it be?
+- An elective's sittings bring no deadline under the time limit and don't delay the graduation, as
+  she could take another. If she's counting on one that's offered only in winter, the page can
+  project a summer finish and flag no exam. Should they count once what's left is settled?
+- If a later, better elective pushes an earlier one out, the earlier semester loses those credits
+  in the chart and the pace, and a finished degree's date moves to the later pass, even past the
+  time limit. Should the date stay where the credits were first complete?
+- An area that's weighted by its credits counts its ungraded ones too, and "sehr gut" reaches to
+  1.59, "gut" to 2.59 and so on. Some regulations differ, and neither is a setting.
+- A saved record that can't be read is reported, and its text is kept in the browser under
+  `degree.unread` once she starts another. The page can't repair it or download it. Should it?
 
 ## The rules that it keeps
 
@@ -37,9 +50,11 @@ The brief is silent on these, and universities differ.
 - **Approved leave moves deadlines as the entered rules say.** Requested leave moves none.
 - **Grades are exact fractions,** rounded at the end, and for each area only if the rules say so.
 - A record's semesters lie between Summer 1900 and Summer 2200. Any other is refused.
+- A form is refused if another tab has changed what it was opened on, and so is adding leave to a
+  semester that has some. Adding a checkpoint replaces that semester's.
 - A checkpoint counts every credit earned in time, even one that no area has room for.
-- The pace is the counted credits of finished semesters, without leave. Graduation is never put
-  before a compulsory exam's next sitting.
+- The pace is the counted credits of finished semesters, without leave, up to the degree's end.
+  Graduation is never put before a compulsory exam's next sitting.
 - **If what's left is settled, a grade within reach is the one that she'd get** by logging those
   passes, unless Grades says that there are too many placements. It's settled if passing every open
   module that still has an attempt would complete the degree with no credit left out. The note under
@@ -48,7 +63,9 @@ The brief is silent on these, and universities differ.
   that this gives in any placement of her passed modules that counts the most credits and keeps her
   own choices. **That's an estimate, and even the range's worse end is no guarantee.** Real
   electives have their own sizes, weights and areas, so one can push a passed module to an area
-  where it does less for her, or push out a weaker one.
+  where it does less for her, or push out a weaker one. The free room has weight 1, except that if
+  an area's open electives all weigh the same or are all ungraded, it's like them as far as their
+  credits go.
 
 ## What's proved
 
@@ -60,7 +77,10 @@ The proofs are about calls that return, and stop at the values that the views ar
   rests on Stet's experimental model of a page. Writing it as JSON and reading it back is only
   tested.
 - A refused change alters nothing. Saving or deleting an entry loses no other entry, and likewise
-  for leave. That a valid change is accepted is proved for leave, and only tested for the rest.
+  for leave. A correction adds no entry. Saving or deleting an area or a module alters no result or
+  leave, except that a deleted module takes its own entries with it. That the settings alter none
+  isn't proved. That a valid change is accepted is proved for changing a leave, and only tested for
+  the rest.
 - **Credits, for any sound record.** A module has one seat if it's passed, and otherwise none. It's
   in an area that the module is allowed, and in her own choice if she made one. Each area's total is
   that of its seats, and never more than it needs. Compulsory modules count in full, and an
@@ -80,7 +100,7 @@ The proofs are about calls that return, and stop at the values that the views ar
   time is up: for a repeat, for its own semester, or for the time limit. The forecast's standard
   period and time limit go by the same count.
 - An exam with a deadline is taken as able to wait just when it has two sittings left in time. One
-  that can't wait, is overdue or is a last attempt is always among the alerts.
+  that can't wait, is overdue, is a last attempt or has none left is always among the alerts.
 - Given a checkpoint, the credits that came in time are counted rightly, and it's called overdue
   just if some are missing and its semesters have passed. Putting that among the alerts is only
   tested.
@@ -99,10 +119,12 @@ one to five areas, half credits and fractional weights, and are searched narrowl
 full. With 24 to 36 modules there are too many placements to try, so there the figures are checked
 only against logging the passes, or against each other if the search narrows.
 
-The search follows up to 2,000 placements at once, and Modules and Grades say so if it had to drop
-any. It may then miss the best grade, or count fewer credits than it could. Grades also says so if
-there are too many ways to place the modules to come, or will be once they're logged. Its figures
-then still agree with each other, but may not be what she gets.
+The search follows up to 2,000 placements at once, and Overview, Modules and Grades say so if it had
+to drop any. It may then miss the best grade. If it leaves credits out, a second search tries the
+largest modules first. That completes the drawn degrees of up to 24 electives in six areas, but with
+30 it can still count fewer credits than it could. Grades also says so if there are too many ways to
+place the modules to come, or will be once they're logged. Its figures then still agree with each
+other, but may not be what she gets.
 
 ## Stet's parts
 
