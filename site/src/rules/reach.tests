@@ -150,7 +150,8 @@ fn after_logging(
 }
 
 fn settles(record: Record) -> Bool {
-  end = after_logging(record, 2.0, Map(), width: 10_000)
+  // A small drawn record has at most 5^10 placements.
+  end = after_logging(record, 2.0, Map(), width: 10_000_000)
   expect end.is_exhaustive
   end.is_complete()
     and end.modules.all(it => it.seat is none or it.seat?.counted == it.module.credits)
