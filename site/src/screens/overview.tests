@@ -1,6 +1,6 @@
-import test_tabs { css, wait }
-import ../rules/fixtures { compulsory, elective, pass, with_areas }
-import ../visits { log_exam, open_example, open_record }
+import test_tabs { BrowserTab, css, wait }
+import ../rules/fixtures { compulsory, elective, log, pass, term, with_areas }
+import ../visits { go_to, log_exam, open_example, open_record }
 
 with test_tabs
 
@@ -65,4 +65,56 @@ test "no final grade is promised while a spare elective could change it" {
   expect tab.texts(css(".figures dd"))[3] == "Your final grade is estimated at 4.0"
   log_exam(tab, "Module 2", "Passed", grade: "1.0")
   expect tab.texts(css(".figures dd"))[2] == "1.0 sehr gut"
+}
+
+fn graduation_in(tab: BrowserTab) -> List<Text> { tab.texts(css(".figures dd"))[4..] }
+
+// A bar has no figure of its own under a projected one, so this reads the bars' heights.
+fn expect_earned(tab: BrowserTab, percents: [Int]) {
+  expect tab.count(css(".bar.earned")) == percents.size
+  for at, percent in percents {
+    style = tab.attribute(css(".chart li:nth-child({at + 1}) .earned"), "style")
+    expect style?.contains(" {percent}%") == true
+  }
+}
+
+test "a better elective that pushes out an earlier one doesn't put off the graduation" {
+  electives = [1, 2, 3].map(id => elective(id, 6, [1]))
+  var record = with_areas([12, 12], electives + [compulsory(4, 12, 2)])
+  record.start = term(3)
+  log(edit record, 1, 3, :passed, grade: 2.0)
+  log(edit record, 2, 4, :passed, grade: 3.0)
+  tab = open_record(record, "Overview")
+  expect graduation_in(tab)[0] == "Summer 2027"
+  log_exam(tab, "Module 3", "Passed", grade: "1.0")
+  expect tab.texts(css(".figure")) == ["12 of 24", "1.5 sehr gut", "Summer 2027"]
+  expect_earned(tab, [25, 50, 50])
+  expect tab.has_text(css(".pace"), "averaged 6 CP")
+  go_to(tab, "Modules")
+  expect tab.has_text(css("[data-module='Module 2']"), "0 of 6 CP count")
+}
+
+test "a later, better elective doesn't move a finished degree past the time limit" {
+  var record = with_areas([12], [1, 2, 3].map(id => elective(id, 6, [1])))
+  record.start = term(2)
+  record.program.standard_semesters = 2
+  record.program.max_semesters = 3
+  log(edit record, 1, 2, :passed, grade: 2.0)
+  log(edit record, 2, 3, :passed, grade: 3.0)
+  log(edit record, 3, 5, :passed, grade: 1.0)
+  tab = open_record(record, "Overview")
+  expect tab.texts(css(".figure"))[1] == "1.5 sehr gut"
+  expect graduation_in(tab) == ["Winter 2025/26", "Semester 2, within the standard period"]
+}
+
+test "an earlier semester's modules are placed as they would have been then" {
+  var record =
+    with_areas([6, 6], [elective(1, 6, [1, 2]), elective(2, 6, [1]), elective(3, 6, [2])])
+  record.start = term(3)
+  log(edit record, 1, 3, :passed, grade: 3.0)
+  log(edit record, 2, 4, :passed, grade: 1.0)
+  log(edit record, 3, 5, :passed, grade: 1.0)
+  tab = open_record(record, "Overview")
+  expect tab.texts(css(".bar.earned b")) == ["6", "12", "12"]
+  expect tab.texts(css(".figure")) == ["12 of 12", "1.0 sehr gut", "Summer 2026"]
 }
