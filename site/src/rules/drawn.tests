@@ -2,8 +2,8 @@
 import random
 import ./attempts { Grade, Tenths, usual_grades }
 import ./exact { Method, Places, Rounding }
-import ./fixtures { compulsory, elective, log, pass, with_areas }
-import ./program { AreaId, Averaging, Credits, Factor, GradeRules, StatedCredits }
+import ./fixtures { compulsory, elective, log, pass, take_leave, term, with_areas }
+import ./program { AreaId, Averaging, Credits, Factor, GradeRules, ModuleId, Offered, Repeat, StatedCredits }
 import ./record { Record }
 
 pub fn grade(edit rng: random.Rng) -> Grade { Tenths.units(10 + rng.below(31)) }
@@ -53,6 +53,43 @@ pub fn record(kind: Kind, edit rng: random.Rng) -> Record {
     area.weight = weight(kind, edit rng)
   }
 
+  made
+}
+
+// A record whose results are spread over five semesters, with drawn sittings, leave and rules about
+// time. Half of them have an area that's too small, so that electives push each other out.
+pub fn over_time(kind: Kind, edit rng: random.Rng) -> Record {
+  var made = record(kind, edit rng)
+  for edit entry in made.entries { entry.semester = term(1 + rng.below(5)) }
+
+  if rng.chance(0.5) {
+    edit area = made.program.areas[0]
+    area.credits = max(area.credits - 6, 1)
+  }
+
+  for edit module in made.program.modules {
+    module.offered = Offered.all[rng.below(3)]
+    if rng.chance(0.8) { module.tries = 3 }
+  }
+
+  for id in 1..=made.program.modules.size {
+    if made.entries_for(ModuleId(id)).is_empty() and rng.chance(0.4) {
+      log(edit made, id, 3 + rng.below(3), :failed)
+    }
+  }
+
+  for number in 2..=8 {
+    if rng.chance(0.25) { take_leave(edit made, number, is_approved: rng.chance(0.8)) }
+  }
+
+  edit rules = made.program
+  if rng.chance(0.7) { rules.max_semesters = 3 + rng.below(6) }
+  rules.exams.repeat = Repeat.all[rng.below(3)]
+  rules.exams.repeat_within = 1 + rng.below(4)
+  rules.exams.repeats_electives = rng.chance(0.5)
+  rules.leave.pauses_study = rng.chance(0.5)
+  rules.leave.pauses_repeats = rng.chance(0.5)
+  if rng.chance(0.3) { rules.leave.limit = 1 }
   made
 }
 

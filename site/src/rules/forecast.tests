@@ -1,3 +1,5 @@
+import random
+import ./drawn { Kind }
 import ./fixtures { compulsory, log, pass, take_leave, term, with_areas }
 import ./program { Credits }
 import ./record { Record }
@@ -76,4 +78,41 @@ test "the pace of a finished degree is that of the semesters that it took" (term
   if studied.is_empty() { return }
   expect of(progress.of(after(terms, 0), term(each(5, 9)))).pace
     == Pace { credits: Credits(studied.sum(it => it.credits)), semesters: studied.size }
+}
+
+// The record as it stood at the end of a semester, under today's rules. The search is wide enough
+// to try every placement of a small drawn record.
+fn as_of(record: Record, end: Semester) -> Progress {
+  entries = record.entries.filter(it => it.semester <= end)
+  progress.of(Record { ..record, entries }, end, width: 10_000_000)
+}
+
+test "each semester has the credits that would count if nothing later had been logged" (seed: u32) {
+  var rng = random.new(seed)
+  for kind in [Kind.plain, Kind.mixed] {
+    record = drawn.over_time(kind, edit rng)
+    then = [1, 2, 3, 4, 5].map(number => as_of(record, term(number)))
+    forecast = of(as_of(record, term(5)))
+    expect forecast.past == then.map(it => Point { semester: it.now, credits: it.counted() })
+    if then.first_where(it => it.is_complete()) is some(end) {
+      expect forecast.graduation == end.now
+    }
+  }
+}
+
+test "a pass now never changes an earlier semester, or puts off the graduation" (seed: u32) {
+  var rng = random.new(seed)
+  for kind in [Kind.plain, Kind.mixed] {
+    var record = drawn.over_time(kind, edit rng)
+    for item in progress.of(record, term(5)).modules {
+      if item.standing.status != :open { continue }
+      before = of(as_of(record, term(5)))
+      log(edit record, Int(item.module.id), 5, :passed, grade: drawn.grade(edit rng))
+      later = of(as_of(record, term(5)))
+      expect later.past[..4] == before.past[..4]
+      if before.graduation is some(promised) {
+        expect later.graduation is some(end) and end <= promised
+      }
+    }
+  }
 }
