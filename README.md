@@ -32,9 +32,6 @@ The brief is silent on these, and universities differ.
 - An elective's sittings bring no deadline under the time limit and don't delay the graduation, as
   she could take another. If she's counting on one that's offered only in winter, the page can
   project a summer finish and flag no exam. Should they count once what's left is settled?
-- If a later, better elective pushes an earlier one out, the earlier semester loses those credits
-  in the chart and the pace, and a finished degree's date moves to the later pass, even past the
-  time limit. Should the date stay where the credits were first complete?
 - An area that's weighted by its credits counts its ungraded ones too, and "sehr gut" reaches to
   1.59, "gut" to 2.59 and so on. Some regulations differ, and neither is a setting.
 - A saved record that can't be read is reported, and its text is kept in the browser under
@@ -53,6 +50,11 @@ The brief is silent on these, and universities differ.
 - A form is refused if another tab has changed what it was opened on, and so is adding leave to a
   semester that has some. Adding a checkpoint replaces that semester's.
 - A checkpoint counts every credit earned in time, even one that no area has room for.
+- **A semester's credits are those that would count if no later pass had been logged,** under
+  today's rules and her own choices of area. The chart, both paces and the projection go by these,
+  and a degree is finished in the first semester whose credits complete it. So logging a pass in the
+  present semester never changes an earlier one or puts off the graduation, unless Overview warns of
+  too many placements.
 - The pace is the counted credits of finished semesters, without leave, up to the degree's end.
   Graduation is never put before a compulsory exam's next sitting.
 - **If what's left is settled, a grade within reach is the one that she'd get** by logging those

@@ -1,4 +1,5 @@
 // When the student is likely to graduate, beside when her program expects her to.
+import ./history
 import ./leave
 import ./pace { Pace, Point }
 import ./program { Credits }
@@ -13,6 +14,7 @@ pub data Forecast {
   standard_end: Semester,
   limit: Semester?,
   needed_pace: Credits?,  // This much in each semester would finish in the standard period.
+  is_exhaustive: Bool,    // Otherwise these figures rest on a search that had to drop placements.
 }
 
 pub fn of(progress: Progress) -> Forecast {
@@ -25,9 +27,13 @@ pub fn of(progress: Progress) -> Forecast {
     result.limit is none
   }
 
+  claim history.never_falls(result.past)
+  claim result.past.last() == Point { semester: progress.now, credits: progress.counted() }
+
   record = progress.record
   away = leave.approved(record)
-  gains = gains_of(progress)
+  past = history.of(progress)
+  gains = past.gains()
   standard_pace = Pace {
     credits: progress.needed(),
     semesters: record.program.standard_semesters,
@@ -45,28 +51,15 @@ pub fn of(progress: Progress) -> Forecast {
   standard_end = leave.study_semester(record, record.program.standard_semesters)
 
   Forecast {
-    past: pace.running_totals(gains),
+    past: past.totals,
     graduation: graduation(progress, gains, ahead),
     ahead,
     pace: measured,
     standard_end,
     limit: record.program.max_semesters.map(number => leave.study_semester(record, number)),
     needed_pace: if is_over { none } else { needed_pace(progress, gains, standard_end) },
+    is_exhaustive: progress.is_exhaustive and past.is_exhaustive,
   }
-}
-
-// The credits that count today, by the semester in which they were earned.
-fn gains_of(progress: Progress) -> List<Point> {
-  var gains = List<Point>()
-  for at in progress.record.start..=progress.now {
-    passed = progress.modules.filter(it => it.passed_in() == at)
-    gains.push(Point {
-      semester: at,
-      credits: passed.filter_map(it => it.seat?.counted).sum(it => it),
-    })
-  }
-
-  gains
 }
 
 // Once the degree is finished, the next semester stands in for the present one.

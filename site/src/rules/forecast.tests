@@ -1,6 +1,6 @@
 import random
 import ./drawn { Kind }
-import ./fixtures { compulsory, log, pass, take_leave, term, with_areas }
+import ./fixtures { compulsory, elective, log, pass, take_leave, term, with_areas }
 import ./program { Credits }
 import ./record { Record }
 
@@ -64,8 +64,9 @@ test "the needed pace is the least that finishes in the standard period" (terms:
   shown = progress.of(after(terms, 120), term(4))
   (forecast, away) = (of(shown), leave.approved(shown.record))
   needed = forecast.needed_pace else panic("the standard period isn't over")
+  gains = history.of(shown).gains()
   end_at = [needed, needed - 0.1].map(
-    it => pace.project(gains_of(shown), Pace { credits: it, semesters: 1 }, away, shown.needed())
+    it => pace.project(gains, Pace { credits: it, semesters: 1 }, away, shown.needed())
       .last()?.semester
   )
 
@@ -80,11 +81,13 @@ test "the pace of a finished degree is that of the semesters that it took" (term
     == Pace { credits: Credits(studied.sum(it => it.credits)), semesters: studied.size }
 }
 
-// The record as it stood at the end of a semester, under today's rules. The search is wide enough
-// to try every placement of a small drawn record.
+// A search that's this wide tries every placement of a small drawn record.
+const wide = 10_000_000
+
+// The record as it stood at the end of a semester, under today's rules.
 fn as_of(record: Record, end: Semester) -> Progress {
   entries = record.entries.filter(it => it.semester <= end)
-  progress.of(Record { ..record, entries }, end, width: 10_000_000)
+  progress.of(Record { ..record, entries }, end, width: wide)
 }
 
 test "each semester has the credits that would count if nothing later had been logged" (seed: u32) {
@@ -102,17 +105,44 @@ test "each semester has the credits that would count if nothing later had been l
 
 test "a pass now never changes an earlier semester, or puts off the graduation" (seed: u32) {
   var rng = random.new(seed)
-  for kind in [Kind.plain, Kind.mixed] {
+  for (kind, width) in [(Kind.plain, wide), (Kind.mixed, wide), (Kind.plain, 2), (Kind.mixed, 3)] {
     var record = drawn.over_time(kind, edit rng)
     for item in progress.of(record, term(5)).modules {
       if item.standing.status != :open { continue }
-      before = of(as_of(record, term(5)))
+      before = of(progress.of(record, term(5), width: width))
       log(edit record, Int(item.module.id), 5, :passed, grade: drawn.grade(edit rng))
-      later = of(as_of(record, term(5)))
+      later = of(progress.of(record, term(5), width: width))
+      if not (before.is_exhaustive and later.is_exhaustive) {
+        expect width != wide
+        continue
+      }
+
       expect later.past[..4] == before.past[..4]
       if before.graduation is some(promised) {
         expect later.graduation is some(end) and end <= promised
       }
     }
   }
+}
+
+test "a narrow search either warns or gives the full search's forecast" (seed: u32) {
+  var rng = random.new(seed)
+  for kind in [Kind.plain, Kind.mixed] {
+    record = drawn.over_time(kind, edit rng)
+    narrow = of(progress.of(record, term(5), width: 1 + rng.below(4)))
+    if narrow.is_exhaustive { expect narrow == of(as_of(record, term(5))) }
+  }
+}
+
+test "an earlier semester's search can narrow where today's doesn't, and that's owned up to" {
+  // The modules that she passes last fill every area, so today no choice makes a difference.
+  last = [elective(3, 6, [1]), elective(4, 6, [2]), elective(5, 1, [3])]
+  var record = with_areas([6, 6, 1], [elective(1, 6, [1, 2]), elective(2, 6, [1, 3])] + last)
+  for id in 1..=2 { log(edit record, id, 1, :passed, grade: 2.0) }
+
+  for id in 3..=5 { log(edit record, id, 2, :passed, grade: 1.0) }
+
+  shown = progress.of(record, term(2), width: 1)
+  expect shown.is_exhaustive and not of(shown).is_exhaustive
+  expect of(progress.of(record, term(2))).past.map(it => it.credits) == [12, 13]
 }

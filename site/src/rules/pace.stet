@@ -21,13 +21,6 @@ pub fn measure(gains: [Point], away: [Semester]) -> Pace? {
   Pace { credits: studied.sum(it => it.credits), semesters: studied.size }
 }
 
-pub fn running_totals(gains: [Point]) -> List<Point> {
-  List.filled_by(gains.size, at => Point {
-    ..gains[at],
-    credits: gains[..at + 1].sum(it => it.credits),
-  })
-}
-
 // The credits that she'd have at the end of each semester, from the present one until she has
 // `goal`. It's empty if that isn't in sight.
 pub fn project(gains: [Point], pace: Pace, away: [Semester], goal: Credits) -> List<Point> {

@@ -31,6 +31,7 @@ pub data Progress {
   grade: Exact?,
   reach: Reach,
   is_exhaustive: Bool,
+  width: Int,  // How many placements the searches follow at once.
 }
 
 // A module has a seat just if it's passed. That's in one of its own areas, for at most its credits.
@@ -110,7 +111,6 @@ spec fn stands_rightly(item: ModuleProgress, record: Record, now: Semester) -> B
     }
 }
 
-// `width` is how many placements the searches follow at once.
 pub fn of(record: Record, today: Semester, width: Int = search.usual_width) -> Progress {
   // Each module and each area is listed once.
   claim result.record == record
@@ -168,7 +168,7 @@ pub fn of(record: Record, today: Semester, width: Int = search.usual_width) -> P
   exhausted = modules.filter(it => it.standing.status == :exhausted).map(it => it.module)
   reach = Reach(record, open, exhausted, found)
   grade = grading.overall(areas.map(it => it.tally), rules)
-  Progress { record, now, modules, areas, grade, reach, is_exhaustive: found.is_exhaustive }
+  Progress { record, now, modules, areas, grade, reach, is_exhaustive: found.is_exhaustive, width }
 }
 
 // Her grade is never better than the best that she has logged, or worse than the worst. Those are

@@ -26,6 +26,18 @@ pub fn fullest(modules: [Earned], rooms: [Credits], width: Int = usual_width) ->
   }
 }
 
+// Unless it's exhaustive, some placement that was dropped may count more.
+pub data Count { credits: Credits, is_exhaustive: Bool }
+
+// Grades don't change how many credits count, and without them far fewer placements differ.
+pub fn most_credits(modules: [Earned], rooms: [Credits], width: Int) -> Count {
+  found = fullest(modules.map(it => Earned { ..it, grade: none }), rooms, width: width)
+  Count {
+    credits: found.layouts[0].credits(),
+    is_exhaustive: found.is_exhaustive or not found.layouts[0].could_hold_more(modules),
+  }
+}
+
 // An area takes the same credits in whatever order its modules come. If those with no choice go
 // first and then the largest, a placement that wastes credits shows it early, and is dropped.
 fn largest_first(modules: [Earned], rooms: [Credits], width: Int) -> List<Layout> {

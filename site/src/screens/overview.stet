@@ -23,7 +23,7 @@ pub view Overview(progress: Progress) {
       <a href="/?screen=rules">"Enter your program's areas and modules"</a>
     </p>
   } else {
-    if not progress.is_exhaustive { <p class="alert">{words.too_many_placements}</p> }
+    if not @expected.is_exhaustive { <p class="alert">{words.too_many_placements}</p> }
     <Figures progress={progress} expected={@expected}/>
     <Attention progress={progress}/>
     <section><h2>"Where your credits count"</h2><Mosaic progress={progress}/></section>
