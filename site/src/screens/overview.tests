@@ -1,5 +1,6 @@
 import test_tabs { BrowserTab, css, wait }
 import ../rules/fixtures { compulsory, elective, log, pass, term, with_areas }
+import ../rules/record { Record }
 import ../visits { go_to, log_exam, open_example, open_record }
 
 with test_tabs
@@ -117,4 +118,49 @@ test "an earlier semester's modules are placed as they would have been then" {
   tab = open_record(record, "Overview")
   expect tab.texts(css(".bar.earned b")) == ["6", "12", "12"]
   expect tab.texts(css(".figure")) == ["12 of 12", "1.0 sehr gut", "Summer 2026"]
+}
+
+// Her time limit ends in the summer, and her last elective is offered only in winter.
+fn counting_on_winter() -> Record {
+  var record = with_areas([18], [1, 2, 3].map(id => elective(id, 6, [1])))
+  record.start = term(3)
+  record.program.standard_semesters = 4
+  record.program.max_semesters = 4
+  record.program.modules[2].offered = :winter
+  log(edit record, 1, 3, :passed, grade: 2.0)
+  log(edit record, 2, 4, :passed, grade: 2.0)
+  record
+}
+
+fn flags_in_row(tab: BrowserTab, module: Str) -> List<Text> {
+  go_to(tab, "Modules")
+  flags = tab.texts(css("[data-module='{module}'] .badge"))
+  go_to(tab, "Overview")
+  flags
+}
+
+test "an elective that she can't do without is due by the time limit" {
+  tab = open_record(counting_on_winter(), "Overview")
+  expect tab.texts(css(".notice .badge")) == ["Must take next time", "Credits due"]
+  expect tab.texts(css(".notice p"))[0]
+    == "Your time limit is the end of Summer 2027. Your only sitting before then is in Winter 2026/27. Or list another elective in Rules."
+  expect flags_in_row(tab, "Module 3") == ["Must take next time"]
+  expect graduation_in(tab)[0] == "Winter 2026/27"
+}
+
+test "graduation waits for an elective that she can't do without, until she lists another" {
+  tab = open_record(counting_on_winter(), "Overview")
+  log_exam(tab, "Module 3", "Failed")
+  expect graduation_in(tab) == ["Winter 2027/28", "Semester 5, past your time limit"]
+  expect tab.texts(css(".notice .badge")) == ["No sitting left in time", "Credits due"]
+  expect flags_in_row(tab, "Module 3") == ["No sitting left in time"]
+
+  go_to(tab, "Rules")
+  tab.click("Add module")
+  tab.type("Name", "Module 4")
+  tab.type("Credit points", "6")
+  tab.click("Save")
+  expect flags_in_row(tab, "Module 3").is_empty()
+  expect tab.texts(css(".notice .badge")) == ["Credits due"]
+  expect graduation_in(tab)[0] == "Winter 2026/27"
 }
