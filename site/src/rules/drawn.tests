@@ -3,7 +3,9 @@ import random
 import ./attempts { Grade, Tenths, usual_grades }
 import ./exact { Method, Places, Rounding }
 import ./fixtures { compulsory, elective, log, pass, take_leave, term, with_areas }
-import ./program { AreaId, Averaging, Credits, Factor, GradeRules, ModuleId, Offered, Repeat, StatedCredits }
+import ./program {
+  AreaId, Averaging, Credits, Factor, GradeRules, ModuleId, Offered, Repeat, StatedCredits,
+}
 import ./record { Record }
 
 pub fn grade(edit rng: random.Rng) -> Grade { Tenths.units(10 + rng.below(31)) }

@@ -30,6 +30,16 @@ pub fn of(progress: Progress) -> Forecast {
   claim history.never_falls(result.past)
   claim result.past.last() == Point { semester: progress.now, credits: progress.counted() }
 
+  // She's never promised a finish before the next sitting of an exam that she still needs.
+  claim if not progress.is_complete() and result.graduation is some(end) {
+    every item in progress.modules {
+      if item.outlook is some(outlook)
+          and (item.module.is_compulsory or progress.reach.is_settled) {
+        end >= outlook.next_sitting
+      }
+    }
+  }
+
   record = progress.record
   away = leave.approved(record)
   past = history.of(progress)

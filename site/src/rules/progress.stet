@@ -3,6 +3,7 @@ import ./attempts { Entry, Standing }
 import ./deadlines { Outlook }
 import ./exact { Exact }
 import ./grading { Tally }
+import ./leave
 import ./placement { Seat }
 import ./program { Area, Credits, Module, Program }
 import ./reach { Reach }
@@ -123,6 +124,17 @@ pub fn of(record: Record, today: Semester, width: Int = search.usual_width) -> P
       or result.now == record.start
       or record.entries.any(it => it.semester == result.now))
   claim every item in result.modules { stands_rightly(item, record, result.now) }
+
+  // While what's left is settled, no open module can run past the time limit without a deadline.
+  claim if result.reach.is_settled and record.program.max_semesters is some(number) {
+    every item in result.modules {
+      every at: Semester {
+        if item.outlook is some(outlook) and leave.studied(record, Int(at)) >= number {
+          outlook.deadline is some(due) and due.semester <= at
+        }
+      }
+    }
+  }
 
   claim if is_sound(record) {
     every item in result.modules {
