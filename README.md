@@ -29,9 +29,6 @@ The brief is silent on these, and universities differ.
   next sitting. It moves no other deadline.
 - If leave doesn't pause a repeat, she's taken to be able to sit it during that leave. So the last
   sitting before her leave isn't flagged. Should it be?
-- An elective's sittings bring no deadline under the time limit and don't delay the graduation, as
-  she could take another. If she's counting on one that's offered only in winter, the page can
-  project a summer finish and flag no exam. Should they count once what's left is settled?
 - An area that's weighted by its credits counts its ungraded ones too, and "sehr gut" reaches to
   1.59, "gut" to 2.59 and so on. Some regulations differ, and neither is a setting.
 - A saved record that can't be read is reported, and its text is kept in the browser under
@@ -56,7 +53,11 @@ The brief is silent on these, and universities differ.
   present semester never changes an earlier one or puts off the graduation, unless Overview warns of
   too many placements.
 - The pace is the counted credits of finished semesters, without leave, up to the degree's end.
-  Graduation is never put before a compulsory exam's next sitting.
+- **Graduation is never before the next sitting of an exam that she needs.** That's each open
+  compulsory module and, while what's left is known to be settled, each open elective. Such an
+  elective is due by the time limit too, and its notice then adds that she can list another. If a
+  repeat is due no later, the notice gives that instead, as listing another wouldn't lift it.
+  Overview warns of too many placements if it couldn't tell whether what's left is settled.
 - **If what's left is settled, a grade within reach is the one that she'd get** by logging those
   passes, unless Grades says that there are too many placements. It's settled if passing every open
   module that still has an attempt would complete the degree with no credit left out. The note under

@@ -97,7 +97,7 @@ fn advice(item: ModuleProgress) -> Text {
   sitting = outlook.next_sitting.label()
   deadline = outlook.deadline else return "It's next offered in {sitting}."
   due = "{demand(deadline.reason)} {deadline.semester.label()}."
-  match outlook.urgency {
+  notice: Text = match outlook.urgency {
     :overdue => "{due} Log the result if you sat it, and otherwise talk to your examination office."
     :no_sitting =>
       "{due} Its next regular sitting is in {sitting}, so ask about a resit or more time."
@@ -105,6 +105,9 @@ fn advice(item: ModuleProgress) -> Text {
     :next_time => "{due} Your only sitting before then is in {sitting}."
     :relaxed => "{due} It's next offered in {sitting}."
   }
+
+  if item.module.is_compulsory or deadline.reason != :end_of_studies { return notice }
+  "{notice} Or list another elective in Rules."
 }
 
 table demand(reason: Reason) -> Str {

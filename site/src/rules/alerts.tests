@@ -1,4 +1,6 @@
-import ./fixtures { elective, log, take_leave, term, with_areas }
+import random
+import ./drawn { Kind }
+import ./fixtures { compulsory, elective, log, take_leave, term, with_areas }
 import ./program { Checkpoint }
 import ./record { Record }
 
@@ -21,4 +23,36 @@ test "the time limit is brought up even if only electives are open" {
   var record = with_areas([60], [])
   record.program.max_semesters = 4
   expect flags_in(record, 4) == [:credits_due] and flags_in(record, 5) == [:overdue]
+}
+
+test "only an elective's time limit can be lifted by listing another" {
+  var record = with_areas([12], [compulsory(1, 6, 1), elective(2, 6, [1])])
+  record.program.max_semesters = 2
+  for id in 1..=2 { log(edit record, id, 1, :failed) }
+
+  record.program.exams.repeat = :any_time
+  expect of(progress.of(record, term(2)))[..2].map(it => it.detail) == [
+    "Your time limit is the end of Summer 2025.",
+    "Your time limit is the end of Summer 2025. Or list another elective in Rules.",
+  ]
+
+  // This repeat would be due whatever else she listed.
+  record.program.exams.repeat = :next_offering
+  record.program.exams.repeats_electives = true
+  expect of(progress.of(record, term(2)))[1].detail == "Repeat due by the end of Summer 2025."
+}
+
+test "an elective has a compulsory module's time limit just while what's left is settled" (
+  seed: u32,
+) {
+  var rng = random.new(seed)
+  var record = drawn.over_time(if rng.chance(0.5) { Kind.plain } else { :mixed }, edit rng)
+  shown = progress.of(record, term(5), width: if rng.chance(0.5) { 2 } else { 2000 })
+  if not shown.reach.is_settled { record.program.max_semesters = none }
+  if not record.program.exams.repeats_electives { record.program.exams.repeat = :any_time }
+  for item in shown.modules {
+    if item.module.is_compulsory or item.standing.status != :open { continue }
+    twin = program.Module { ..item.module, is_compulsory: true }
+    expect item.outlook == deadlines.outlook(record, twin, term(5), false)
+  }
 }

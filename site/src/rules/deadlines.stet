@@ -17,13 +17,13 @@ pub type Urgency =
 pub data Outlook { next_sitting: Semester, deadline: Deadline?, urgency: Urgency }
 
 // Whether the rules give her no more time, for this reason, once the semester `at` is over.
-spec fn is_up(record: Record, module: Module, reason: Reason, at: Semester) -> Bool {
+spec fn is_up(record: Record, module: Module, is_settled: Bool, reason: Reason, at: Semester) -> Bool {
   match reason {
     :repeat => is_repeat_up(record, module, record.entries.filter(it => it.module == module.id), at)
     :pass_by => module.is_compulsory
       and module.pass_by is some(number)
       and leave.studied(record, Int(at)) >= number
-    :end_of_studies => module.is_compulsory
+    :end_of_studies => (module.is_compulsory or is_settled)
       and record.program.max_semesters is some(number)
       and leave.studied(record, Int(at)) >= number
   }
@@ -64,7 +64,8 @@ spec fn has_sitting(record: Record, module: Module, since: Semester, last: Semes
 // A sitting that's still to come. She's away during leave, unless a repeat's clock runs on in it.
 spec fn is_chance(record: Record, module: Module, now: Semester, at: Semester) -> Bool {
   has_sat = record.entries.any(it => it.module == module.id and it.semester >= now)
-  is_away = if any due: Semester { is_up(record, module, :repeat, due) } {
+  entries = record.entries.filter(it => it.module == module.id)
+  is_away = if any due: Semester { is_repeat_up(record, module, entries, due) } {
     leave.is_paused(record, record.program.leave.pauses_repeats, Int(at))
   } else {
     record.leaves.any(it => it.is_approved and it.semester == at)
@@ -75,12 +76,13 @@ spec fn is_chance(record: Record, module: Module, now: Semester, at: Semester) -
     and not is_away
 }
 
-pub fn outlook(record: Record, module: Module, now: Semester) -> Outlook {
+// While what's left is settled, she can't do without any elective that's open.
+pub fn outlook(record: Record, module: Module, now: Semester, is_settled: Bool) -> Outlook {
   // The deadline is the first semester by whose end her time is up for any reason.
-  claim if result.deadline is some(due) { is_up(record, module, due.reason, due.semester) }
+  claim if result.deadline is some(due) { is_up(record, module, is_settled, due.reason, due.semester) }
   claim every reason: Reason {
     every at: Semester {
-      if is_up(record, module, reason, at) { result.deadline is some(due) and due.semester <= at }
+      if is_up(record, module, is_settled, reason, at) { result.deadline is some(due) and due.semester <= at }
     }
   }
 
@@ -114,7 +116,7 @@ pub fn outlook(record: Record, module: Module, now: Semester) -> Outlook {
     is_chance(record, module, now, at) == (at >= from and can_sit(at, module.offered, away))
   }
 
-  deadline = deadlines(record, module, repeat).min_by(it => it.semester)
+  deadline = deadlines(record, module, repeat, is_settled).min_by(it => it.semester)
   urgency: Urgency = match deadline {
     none => :relaxed
     some(due) if due.semester < now => :overdue
@@ -124,16 +126,15 @@ pub fn outlook(record: Record, module: Module, now: Semester) -> Outlook {
   Outlook { next_sitting: first_sitting(from, module.offered, away), deadline, urgency }
 }
 
-fn deadlines(record: Record, module: Module, repeat: Semester?) -> List<Deadline> {
+fn deadlines(record: Record, module: Module, repeat: Semester?, is_settled: Bool) -> List<Deadline> {
   var found = List<Deadline>()
   if repeat is some(due) { found.push(Deadline { semester: due, reason: :repeat }) }
-  if not module.is_compulsory { return found }
 
-  if module.pass_by is some(number) {
+  if module.is_compulsory and module.pass_by is some(number) {
     found.push(Deadline { semester: leave.study_semester(record, number), reason: :pass_by })
   }
 
-  if record.program.max_semesters is some(number) {
+  if (module.is_compulsory or is_settled) and record.program.max_semesters is some(number) {
     found.push(Deadline { semester: leave.study_semester(record, number), reason: :end_of_studies })
   }
 

@@ -8,7 +8,7 @@ fn failed_once(offered: Offered) -> Record {
 }
 
 fn seen_in(record: Record, now: Int) -> Outlook {
-  outlook(record, record.program.modules[0], term(now))
+  outlook(record, record.program.modules[0], term(now), false)
 }
 
 fn due(record: Record) -> Semester? { seen_in(record, 2).deadline?.semester }

@@ -68,7 +68,7 @@ pub fn of(progress: Progress) -> Forecast {
     standard_end,
     limit: record.program.max_semesters.map(number => leave.study_semester(record, number)),
     needed_pace: if is_over { none } else { needed_pace(progress, gains, standard_end) },
-    is_exhaustive: progress.is_exhaustive and past.is_exhaustive,
+    is_exhaustive: progress.is_exhaustive and past.is_exhaustive and not progress.reach.is_undecided,
   }
 }
 
@@ -81,12 +81,12 @@ fn while_studying(progress: Progress, gains: [Point]) -> List<Point> {
 
 fn finished_in(gains: [Point]) -> Semester? { gains.last_where(it => it.credits > 0)?.semester }
 
-// No pace can bring the end before a compulsory exam is next offered.
+// No pace can bring the end before an exam that she needs is next offered.
 fn graduation(progress: Progress, gains: [Point], ahead: [Point]) -> Semester? {
   if progress.is_complete() { return finished_in(gains) }
   by_pace = (try ahead.last()).semester
   sittings = progress.modules
-    .filter(it => it.module.is_compulsory)
+    .filter(it => it.module.is_compulsory or progress.reach.is_settled)
     .filter_map(it => it.outlook?.next_sitting)
   max(by_pace, sittings.max() else by_pace)
 }

@@ -146,3 +146,18 @@ test "an earlier semester's search can narrow where today's doesn't, and that's 
   expect shown.is_exhaustive and not of(shown).is_exhaustive
   expect of(progress.of(record, term(2))).past.map(it => it.credits) == [12, 13]
 }
+
+test "graduation waits for an elective that she needs, even with no time limit" {
+  var record = half_done()
+  record.program.modules[1] = program.Module { ..elective(2, 30, [1]), offered: :winter }
+  expect of(progress.of(record, term(2))).graduation == term(3)
+  record.program.modules.push(elective(3, 30, [1]))
+  expect of(progress.of(record, term(2))).graduation == term(2)
+}
+
+test "it's owned up to if the search couldn't tell whether she needs her open electives" {
+  modules = [elective(1, 6, [1, 3]), elective(2, 6, [1, 2]), elective(3, 6, [1, 2])]
+  record = with_areas([6, 6, 6], modules)
+  shown = progress.of(record, term(1), width: 1)
+  expect shown.is_exhaustive and shown.reach.is_undecided and not of(shown).is_exhaustive
+}

@@ -1,5 +1,5 @@
 // Puts the rules together: all that the page shows follows from a record and the present semester.
-import ./attempts { Entry, Standing }
+import ./attempts { Entry, Standing, Status }
 import ./deadlines { Outlook }
 import ./exact { Exact }
 import ./grading { Tally }
@@ -92,7 +92,7 @@ spec fn kept_in(area: Area, modules: [Module]) -> Int {
 }
 
 // Its tries and its deadline are those of its own entries, under its own limit if it has one.
-spec fn stands_rightly(item: ModuleProgress, record: Record, now: Semester) -> Bool {
+spec fn stands_rightly(item: ModuleProgress, record: Record, now: Semester, is_settled: Bool) -> Bool {
   used = record.entries.count(it => it.module == item.module.id and it.outcome != :excused)
   tries = if item.module.tries is none { record.program.exams.tries } else { item.module.tries }
   is_passed = placement.is_passed(item.module, record)
@@ -106,7 +106,7 @@ spec fn stands_rightly(item: ModuleProgress, record: Record, now: Semester) -> B
     and (item.standing.status == :passed) == is_passed
     and (item.standing.status == :exhausted) == (not is_passed and item.standing.left == 0)
     and if item.outlook is some(outlook) {
-      item.standing.status == :open and outlook == deadlines.outlook(record, item.module, now)
+      item.standing.status == :open and outlook == deadlines.outlook(record, item.module, now, is_settled)
     } else {
       item.standing.status != :open
     }
@@ -123,7 +123,7 @@ pub fn of(record: Record, today: Semester, width: Int = search.usual_width) -> P
     and (result.now == today
       or result.now == record.start
       or record.entries.any(it => it.semester == result.now))
-  claim every item in result.modules { stands_rightly(item, record, result.now) }
+  claim every item in result.modules { stands_rightly(item, record, result.now, result.reach.is_settled) }
 
   // While what's left is settled, no open module can run past the time limit without a deadline.
   claim if result.reach.is_settled and record.program.max_semesters is some(number) {
@@ -168,7 +168,8 @@ pub fn of(record: Record, today: Semester, width: Int = search.usual_width) -> P
   layout = found.best_by(it => grading.overall(it.tallies, rules))
   seats = placement.place(earned, layout.choices, rooms)
 
-  modules = rules.modules.map(it => module_progress(record, it, seats, now))
+  reach = Reach(record, with_status(record, :open), with_status(record, :exhausted), found)
+  modules = rules.modules.map(it => module_progress(record, it, seats, now, reach.is_settled))
   areas = List.filled_by(rules.areas.size, at => area_progress(record, at, seats))
   prove every at, area in rules.areas { rooms[at].units == room_in(area, rules.modules) }
   proof if is_sound(record) {
@@ -176,9 +177,6 @@ pub fn of(record: Record, today: Semester, width: Int = search.usual_width) -> P
     seats_add_up(record, seats, modules, areas)
   }
 
-  open = modules.filter(it => it.standing.status == :open).map(it => it.module)
-  exhausted = modules.filter(it => it.standing.status == :exhausted).map(it => it.module)
-  reach = Reach(record, open, exhausted, found)
   grade = grading.overall(areas.map(it => it.tally), rules)
   Progress { record, now, modules, areas, grade, reach, is_exhaustive: found.is_exhaustive, width }
 }
@@ -207,14 +205,21 @@ pub proof fn stays_between(record: Record, today: Semester, best: Int, worst: In
   }
 }
 
-fn module_progress(record: Record, module: Module, seats: [Seat], now: Semester) -> ModuleProgress {
-  claim result.module == module and stands_rightly(result, record, now)
+fn with_status(record: Record, status: Status) -> List<Module> {
+  rules = record.program
+  rules.modules.filter(
+    it => attempts.standing(record.entries_for(it.id), rules.tries_for(it)).status == status
+  )
+}
+
+fn module_progress(record: Record, module: Module, seats: [Seat], now: Semester, is_settled: Bool) -> ModuleProgress {
+  claim result.module == module and stands_rightly(result, record, now, is_settled)
   claim result.seat == seats.first_where(it => it.earned.module == module.id)
 
   entries = record.entries_for(module.id).sorted_by(it => (Int(it.semester), it.outcome == :passed))
   standing = attempts.standing(entries, record.program.tries_for(module))
   outlook: Outlook? = if standing.status == :open {
-    deadlines.outlook(record, module, now)
+    deadlines.outlook(record, module, now, is_settled)
   } else {
     none
   }
