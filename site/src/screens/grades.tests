@@ -80,6 +80,16 @@ test "the note says whether what's left is settled" {
   expect tab.is_visible("1.0 to 3.0 is still within reach")
 }
 
+test "a range is called an estimate if her only open elective could beat it" {
+  var record = with_areas([12], [elective(1, 9, [1]), elective(2, 9, [1])])
+  pass(edit record, 1, 3.0)
+  tab = open_record(record, each("Overview", "Grades"))
+  expect tab.is_visible("An estimated 2.5 to 3.2 is still within reach")
+  log_exam(tab, "Module 2", "Passed", grade: "1.0")
+  go_to(tab, "Overview")
+  expect tab.texts(css(".figure"))[1] == "1.5 sehr gut"
+}
+
 test "the note doesn't deny that what's left is settled if the search couldn't tell" {
   set_time_limit(120s)
   tab = open_record(settled_out_of_sight(), "Grades")
