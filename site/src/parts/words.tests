@@ -24,3 +24,37 @@ test "a final grade that's promised is the one that she gets, whatever her resul
 
   expect promised >= 20
 }
+
+test "a range is called an estimate unless it's settled, and otherwise she ends within it" {
+  var rng = random.new(2), stated = 0, estimated = 0
+  for _ in 0..500 {
+    var record = drawn.record(if rng.chance(0.5) { Kind.plain } else { :mixed }, edit rng)
+    width = if rng.chance(0.5) { 2 } else { 2000 }
+    shown = progress.of(record, term(6), width: width)
+    said = reach(shown)
+    range = said.strip_suffix(" is still within reach") else continue
+    if range.starts_with("An estimated ") {
+      expect not shown.reach.is_settled
+      estimated += 1
+      continue
+    }
+
+    // Otherwise Grades warns that its figures may be off.
+    if shown.reach.is_exhaustive() {
+      for item in shown.modules {
+        if item.standing.status != :open { continue }
+        log(edit record, Int(item.module.id), 6, :passed, grade: drawn.grade(edit rng))
+      }
+
+      end = progress.of(record, term(6), width: width)
+      final = end.show_grade(end.rounded_grade() else panic("a range ends in a grade"))
+      (best, worst) = range.cut_text(" to ")
+      expect best <= final and final <= (worst else panic("a range has two ends"))
+      stated += 1
+    }
+
+    expect shown.reach.is_settled
+  }
+
+  expect stated >= 50 and estimated >= 50
+}
