@@ -68,7 +68,7 @@ The brief is silent on these, and universities differ.
   electives have their own sizes, weights and areas, so one can push a passed module to an area
   where it does less for her, or push out a weaker one. The free room has weight 1, except that if
   an area's open electives all weigh the same or are all ungraded, it's like them as far as their
-  credits go.
+  credits go. Overview and Grades call the range an estimate unless it's known to be settled.
 
 ## What's proved
 

@@ -27,7 +27,11 @@ pub fn reach(progress: Progress) -> Text {
   if progress.is_complete() or progress.is_blocked() { return "" }
   best = progress.show_grade(progress.reach.final_grade(1.0, Map()) else return "")
   worst = progress.show_grade(progress.reach.final_grade(4.0, Map()) else return "")
-  if best != worst { return "{best} to {worst} is still within reach" }
+  if best != worst {
+    range = "{best} to {worst} is still within reach"
+    return if progress.reach.is_settled { range } else { "An estimated {range}" }
+  }
+
   is_certain = progress.reach.is_settled and progress.reach.is_exhaustive()
   "Your final grade {if is_certain { "will be" } else { "is estimated at" }} {best}"
 }

@@ -74,7 +74,7 @@ test "the note says whether what's left is settled" {
   record.program.exams.tries = 1
   tab = open_record(record, "Grades")
   expect tab.has_text(css(".ladder + p"), "What's left isn't settled")
-  expect tab.is_visible("1.0 to 2.0 is still within reach")
+  expect tab.is_visible("An estimated 1.0 to 2.0 is still within reach")
   log_exam(tab, "Module 3", "Failed")
   expect tab.has_text(css(".ladder + p"), "What's left is settled")
   expect tab.is_visible("1.0 to 3.0 is still within reach")
