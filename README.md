@@ -27,8 +27,6 @@ The brief is silent on these, and universities differ.
   logged, but the warnings don't count on one.
 - An excused withdrawal from the last sitting before a repeat is due carries that repeat to the
   next sitting. It moves no other deadline.
-- If leave doesn't pause a repeat, she's taken to be able to sit it during that leave. So the last
-  sitting before her leave isn't flagged. Should it be?
 - An area that's weighted by its credits counts its ungraded ones too, and "sehr gut" reaches to
   1.59, "gut" to 2.59 and so on. Some regulations differ, and neither is a setting.
 - A saved record that can't be read is reported, and its text is kept in the browser under
@@ -42,6 +40,9 @@ The brief is silent on these, and universities differ.
   modules. Credits that don't fit count neither toward the degree nor in the grade.
 - **An excused withdrawal never uses an attempt.** A failure or an unexcused absence does.
 - **Approved leave moves deadlines as the entered rules say.** Requested leave moves none.
+- If leave doesn't pause a repeat, she may sit it during that leave. A module is flagged "Last
+  sitting before leave" if it has two or more sittings left in time, and the first is the only one
+  that isn't in approved leave. The flag moves no deadline.
 - **Grades are exact fractions,** rounded at the end, and for each area only if the rules say so.
 - A record's semesters lie between Summer 1900 and Summer 2200. Any other is refused.
 - A form is refused if another tab has changed what it was opened on, and so is adding leave to a
