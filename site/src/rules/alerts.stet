@@ -11,6 +11,7 @@ pub table Flag | label: Str                | is_grave: Bool {
   no_sitting   | "No sitting left in time" | true
   last_attempt | "Last attempt"            | true
   next_time    | "Must take next time"     | false
+  before_leave | "Last sitting before leave" | false
   credits_due  | "Credits due"             | false
 }
 
@@ -41,6 +42,7 @@ pub fn of(progress: Progress) -> List<Alert> {
     (not item.standing.is_last_attempt() or flags_module(result, item, :last_attempt))
       and (item.standing.status != :exhausted or flags_module(result, item, :exhausted))
       and (item.outlook?.urgency != :next_time or flags_module(result, item, :next_time))
+      and (item.outlook?.urgency != :before_leave or flags_module(result, item, :before_leave))
       and (item.outlook?.urgency != :no_sitting or flags_module(result, item, :no_sitting))
       and (item.outlook?.urgency != :overdue or flags_module(result, item, :overdue))
   }
@@ -68,6 +70,7 @@ pub fn of(progress: Progress) -> List<Alert> {
 pub fn flags_for(item: ModuleProgress) -> List<Flag> {
   claim result.has(:last_attempt) == (item.standing.status == :open and item.standing.left == 1)
   claim result.has(:next_time) == (item.outlook?.urgency == :next_time)
+  claim result.has(:before_leave) == (item.outlook?.urgency == :before_leave)
   claim result.has(:no_sitting) == (item.outlook?.urgency == :no_sitting)
   claim result.has(:overdue) == (item.outlook?.urgency == :overdue)
   claim result.has(:exhausted) == (item.standing.status == :exhausted)
@@ -79,6 +82,7 @@ pub fn flags_for(item: ModuleProgress) -> List<Flag> {
   if urgency == :no_sitting { flags.push(:no_sitting) }
   if item.standing.is_last_attempt() { flags.push(:last_attempt) }
   if urgency == :next_time { flags.push(:next_time) }
+  if urgency == :before_leave { flags.push(:before_leave) }
   flags
 }
 
@@ -103,6 +107,7 @@ fn advice(item: ModuleProgress) -> Text {
       "{due} Its next regular sitting is in {sitting}, so ask about a resit or more time."
     :next_time if outlook.next_sitting == deadline.semester => due
     :next_time => "{due} Your only sitting before then is in {sitting}."
+    :before_leave => "{due} Your last sitting before your leave is in {sitting}."
     :relaxed => "{due} It's next offered in {sitting}."
   }
 

@@ -12,12 +12,19 @@ pub type Urgency =
   | overdue
   | no_sitting  // The deadline is still to come, but the exam isn't offered again before it.
   | next_time
+  | before_leave  // She has later sittings in time, but they're all in approved leave.
   | relaxed
 
 pub data Outlook { next_sitting: Semester, deadline: Deadline?, urgency: Urgency }
 
 // Whether the rules give her no more time, for this reason, once the semester `at` is over.
-spec fn is_up(record: Record, module: Module, is_settled: Bool, reason: Reason, at: Semester) -> Bool {
+spec fn is_up(
+  record: Record,
+  module: Module,
+  is_settled: Bool,
+  reason: Reason,
+  at: Semester,
+) -> Bool {
   match reason {
     :repeat => is_repeat_up(record, module, record.entries.filter(it => it.module == module.id), at)
     :pass_by => module.is_compulsory
@@ -68,7 +75,7 @@ spec fn is_chance(record: Record, module: Module, now: Semester, at: Semester) -
   is_away = if any due: Semester { is_repeat_up(record, module, entries, due) } {
     leave.is_paused(record, record.program.leave.pauses_repeats, Int(at))
   } else {
-    record.leaves.any(it => it.is_approved and it.semester == at)
+    is_on_leave(record, at)
   }
 
   (if has_sat { at > now } else { at >= now and at >= record.start })
@@ -76,30 +83,48 @@ spec fn is_chance(record: Record, module: Module, now: Semester, at: Semester) -
     and not is_away
 }
 
+spec fn is_on_leave(record: Record, at: Semester) -> Bool {
+  record.leaves.any(it => it.is_approved and it.semester == at)
+}
+
 // While what's left is settled, she can't do without any elective that's open.
 pub fn outlook(record: Record, module: Module, now: Semester, is_settled: Bool) -> Outlook {
   // The deadline is the first semester by whose end her time is up for any reason.
-  claim if result.deadline is some(due) { is_up(record, module, is_settled, due.reason, due.semester) }
+  claim if result.deadline is some(due) {
+    is_up(record, module, is_settled, due.reason, due.semester)
+  }
+
   claim every reason: Reason {
     every at: Semester {
-      if is_up(record, module, is_settled, reason, at) { result.deadline is some(due) and due.semester <= at }
+      if is_up(record, module, is_settled, reason, at) {
+        result.deadline is some(due) and due.semester <= at
+      }
     }
   }
 
   claim (result.urgency == :overdue) == (result.deadline is some(due) and due.semester < now)
 
-  // The next sitting is her first chance, and she's left unwarned just if she has a second in time.
+  // The next sitting is her first chance, and it can wait just if she has a second in time.
   claim is_chance(record, module, now, result.next_sitting)
   claim every at: Semester {
     if is_chance(record, module, now, at) { at >= result.next_sitting }
   }
 
   claim if result.deadline is some(due) {
-    (result.urgency == :relaxed) == any at in result.next_sitting..=due.semester {
+    (result.urgency is :relaxed | :before_leave) == any at in result.next_sitting..=due.semester {
       at > result.next_sitting and is_chance(record, module, now, at)
     } and (result.urgency == :no_sitting) == (now <= due.semester < result.next_sitting)
   } else {
     result.urgency == :relaxed
+  }
+
+  // If it can wait, she's warned just when waiting would leave her only sittings in her leave.
+  claim if result.deadline is some(due) and result.urgency is :relaxed | :before_leave {
+    (result.urgency == :before_leave) == every at in result.next_sitting..=due.semester {
+      if is_chance(record, module, now, at) {
+        is_on_leave(record, at) == (at > result.next_sitting)
+      }
+    }
   }
 
   entries = record.entries_for(module.id)
@@ -120,13 +145,18 @@ pub fn outlook(record: Record, module: Module, now: Semester, is_settled: Bool) 
   urgency: Urgency = match deadline {
     none => :relaxed
     some(due) if due.semester < now => :overdue
-    some(due) => urgency_between(from, due.semester, module.offered, away)
+    some(due) => urgency_between(from, due.semester, module.offered, away, leave.approved(record))
   }
 
   Outlook { next_sitting: first_sitting(from, module.offered, away), deadline, urgency }
 }
 
-fn deadlines(record: Record, module: Module, repeat: Semester?, is_settled: Bool) -> List<Deadline> {
+fn deadlines(
+  record: Record,
+  module: Module,
+  repeat: Semester?,
+  is_settled: Bool,
+) -> List<Deadline> {
   var found = List<Deadline>()
   if repeat is some(due) { found.push(Deadline { semester: due, reason: :repeat }) }
 
@@ -234,17 +264,25 @@ fn first_sitting(from: Semester, offered: Offered, away: [Semester]) -> Semester
   at
 }
 
-fn urgency_between(from: Semester, due: Semester, offered: Offered, away: [Semester]) -> Urgency {
+fn urgency_between(
+  from: Semester,
+  due: Semester,
+  offered: Offered,
+  away: [Semester],
+  on_leave: [Semester],
+) -> Urgency {
   claim result != :overdue
   claim (result == :no_sitting) == every at in from..=due { not can_sit(at, offered, away) }
 
-  // She's left unwarned only if she could skip a sitting and still have another in time.
-  claim (result == :relaxed) == any skipped in from..=due {
+  // It can wait only if she could skip a sitting and still have another in time.
+  claim (result is :relaxed | :before_leave) == any skipped in from..=due {
     can_sit(skipped, offered, away)
       and any later in from..=due { later > skipped and can_sit(later, offered, away) }
   }
 
   next = first_sitting(from, offered, away)
   if next > due { return :no_sitting }
-  if first_sitting(next + 1, offered, away) > due { :next_time } else { :relaxed }
+  if first_sitting(next + 1, offered, away) > due { return :next_time }
+  is_before_leave = not on_leave.has(next) and first_sitting(next + 1, offered, on_leave) > due
+  if is_before_leave { :before_leave } else { :relaxed }
 }

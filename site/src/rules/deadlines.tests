@@ -78,3 +78,25 @@ test "the earliest of several deadlines is the one that's shown" {
   record.program.max_semesters = 2
   expect seen_in(record, 2).deadline == Deadline { semester: term(2), reason: :end_of_studies }
 }
+
+test "the last sitting before leave is the first that's left, with all the others in leave" {
+  var record = failed_once(:always)
+  record.program.exams.repeat = :within
+  record.program.exams.repeat_within = 4
+  record.program.leave.pauses_repeats = false
+  for number in [4, 5] { take_leave(edit record, number) }
+
+  expect due(record) == term(5)
+  expect [2, 3, 4, 5].map(now => seen_in(record, now).urgency)
+    == [:relaxed, :before_leave, :relaxed, :next_time]
+}
+
+test "leave beyond the limit pauses no repeat, so the sitting before it is flagged" {
+  var record = failed_once(:always)
+  record.program.exams.repeat = :within
+  record.program.leave.limit = 1
+  for number in [2, 4] { take_leave(edit record, number) }
+
+  expect due(record) == term(4) and seen_in(record, 2).next_sitting == term(3)
+  expect seen_in(record, 2).urgency == :before_leave
+}

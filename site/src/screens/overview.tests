@@ -1,5 +1,5 @@
 import test_tabs { BrowserTab, css, wait }
-import ../rules/fixtures { compulsory, elective, log, pass, term, with_areas }
+import ../rules/fixtures { compulsory, elective, log, pass, take_leave, term, with_areas }
 import ../rules/record { Record }
 import ../visits { go_to, log_exam, open_example, open_record }
 
@@ -163,4 +163,33 @@ test "graduation waits for an elective that she can't do without, until she list
   expect flags_in_row(tab, "Module 3").is_empty()
   expect tab.texts(css(".notice .badge")) == ["Credits due"]
   expect graduation_in(tab)[0] == "Winter 2026/27"
+}
+
+// A repeat is due in the summer, for which she has asked for leave.
+fn repeating_into_leave(is_approved: Bool, pauses_repeats: Bool) -> Record {
+  var record = with_areas([6], [compulsory(1, 6, 1)])
+  record.start = term(3)
+  record.program.exams.repeat = :within
+  record.program.leave.pauses_repeats = pauses_repeats
+  log(edit record, 1, 4, :failed)
+  take_leave(edit record, 6, is_approved: is_approved)
+  record
+}
+
+test "the last sitting before leave is flagged" {
+  tab = open_record(repeating_into_leave(true, false), "Overview")
+  expect tab.texts(css(".notice .badge")) == ["Last sitting before leave"]
+  expect tab.count(css(".notice .badge.warning")) == 1 and tab.count(css(".grave")) == 0
+  expect tab.texts(css(".notice p")) == [
+    "Repeat due by the end of Summer 2027. Your last sitting before your leave is in Winter 2026/27.",
+  ]
+  expect flags_in_row(tab, "Module 1") == ["Last sitting before leave"]
+}
+
+test "leave that's only requested, or that moves the repeat, brings no flag" {
+  (is_approved, due) = each((false, "Summer 2027"), (true, "Winter 2027/28"))
+  tab = open_record(repeating_into_leave(is_approved, is_approved), "Overview")
+  expect tab.count(css(".notice")) == 0 and flags_in_row(tab, "Module 1").is_empty()
+  go_to(tab, "Modules")
+  expect tab.texts(css(".module small")) == ["6 CP · 2 attempts left · Due {due}"]
 }
