@@ -1,10 +1,12 @@
 // Ways for page tests to open the page.
 import json
-import test_tabs { BrowserTab, css, open_blank_tab, open_tab }
+import test_tabs { BrowserTab, css, open_blank_tab }
 import ./rules/record { Record }
 
-pub fn open_example(screen: Str) -> BrowserTab {
-  tab = open_tab("/")
+pub fn open_example(screen: Str, language: Str = "en") -> BrowserTab {
+  tab = open_blank_tab()
+  tab.set_language(language)
+  tab.visit("/")
   tab.click("Explore an example")
   go_to(tab, screen)
   tab

@@ -5,7 +5,7 @@ import test_tabs { BrowserTab, css }
 import ../rules/drawn
 import ../rules/fixtures { elective, log, take_leave, with_areas }
 import ../rules/record { Record }
-import ../visits { go_to, open_record }
+import ../visits { go_to, log_exam, open_example, open_record }
 
 with test_tabs
 
@@ -73,4 +73,20 @@ fn save_untouched(tab: BrowserTab, opener: Str) {
   tab.click(opener)
   tab.click("Save")
   expect tab.count(css("dialog")) == 0 and tab.is_disabled("Undo")
+}
+
+test "a grade and credits can be typed as a German transcript prints them" {
+  (language, grade, credits) = each(("en", "1,3", "7,5"), ("de", "1.3", "7.5"))
+  tab = open_example("Log", language: language)
+  log_exam(tab, "Computer Networks", "Passed", grade: grade)
+  expect tab.texts(css(".present .event")) == ["Computer Networks Passed with 1.3 · attempt 1"]
+
+  go_to(tab, "Rules")
+  tab.click("Add module")
+  tab.type("Name", "Logic")
+  tab.type("Credit points", credits)
+  tab.click(css("dialog label", text: "Mathematics"))
+  tab.click("Save")
+  go_to(tab, "Modules")
+  expect tab.texts(css("[data-module=Logic] small")) == ["7.5 CP · 3 attempts left"]
 }
