@@ -12,8 +12,9 @@ pub fn open_example(screen: Str, language: Str = "en") -> BrowserTab {
   tab
 }
 
-pub fn open_record(record: Record, screen: Str) -> BrowserTab {
+pub fn open_record(record: Record, screen: Str, language: Str = "en") -> BrowserTab {
   tab = open_blank_tab()
+  tab.set_language(language)
   tab.store(:local, "degree", json.fill(`{"record": ?}`, record))
   tab.visit("/")
   go_to(tab, screen)

@@ -90,3 +90,40 @@ test "a grade and credits can be typed as a German transcript prints them" {
   go_to(tab, "Modules")
   expect tab.texts(css("[data-module=Logic] small")) == ["7.5 CP · 3 attempts left"]
 }
+
+// Every field that takes a fraction, with how it's reached and how it's saved.
+table Fraction   | key: Str  | saver: Str       | opener: Str                           | label: Str {
+  grade          | "grade"   | "Save"           | "button.log-exam"                     | "Grade"
+  area_credits   | "credits" | "Save"           | "[aria-label='Edit the area Area 2']" | "Credits needed"
+  area_weight    | "weight"  | "Save"           | "[aria-label='Edit the area Area 2']" | "Weight in the grade 2 counts double, and 0 not at all."
+  module_credits | "credits" | "Save"           | "[aria-label='Edit Module 2']"        | "Credit points"
+  module_weight  | "weight"  | "Save"           | "[aria-label='Edit Module 2']"        | "Weight in the grade"
+  checkpoint     | "credits" | "Add checkpoint" | "h1"                                  | "Credits due"
+}
+
+// Presses each key in turn, and says whether that saved 2.5 in this field.
+fn saves_keys(field: Fraction, language: Str, keys: Str) -> Bool {
+  tab = open_record(with_one_of_each(), "Rules", language: language)
+  tab.click(css(field.opener))
+  if field == :grade { tab.type(css("dialog select[required]"), "Module 2") }
+  if field == :checkpoint { tab.type("By semester", "2") }
+  tab.type(field.label, "")
+  for key in keys.chars { tab.press_in(field.label, "{key}") }
+
+  tab.click(field.saver)
+  is_saved = saved_in(tab)?.contains("\"{field.key}\":2.5") == true
+  expect is_saved != tab.is_disabled("Undo")
+  is_saved
+}
+
+test "every fraction takes a comma or a point, in any language" {
+  set_time_limit(120s)
+  field = Fraction.all[each(0..Fraction.all.size)]
+  expect saves_keys(field, each("en", "de", "ar-EG"), each("2,5", "2.5"))
+}
+
+test "a comma doesn't let in what isn't a number, or may be thousands" {
+  set_time_limit(120s)
+  field = Fraction.all[each(0..Fraction.all.size)]
+  expect not saves_keys(field, "en", each("2,5,0", "2,500"))
+}

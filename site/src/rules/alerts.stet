@@ -5,14 +5,14 @@ import ./program { Credits, ModuleId, Semesters, show_credits }
 import ./progress { ModuleProgress, Progress }
 import ./semester
 
-pub table Flag | label: Str                | is_grave: Bool {
-  exhausted    | "No attempts left"        | true
-  overdue      | "Deadline passed"         | true
-  no_sitting   | "No sitting left in time" | true
-  last_attempt | "Last attempt"            | true
-  next_time    | "Must take next time"     | false
+pub table Flag | label: Str                  | is_grave: Bool {
+  exhausted    | "No attempts left"          | true
+  overdue      | "Deadline passed"           | true
+  no_sitting   | "No sitting left in time"   | true
+  last_attempt | "Last attempt"              | true
+  next_time    | "Must take next time"       | false
   before_leave | "Last sitting before leave" | false
-  credits_due  | "Credits due"             | false
+  credits_due  | "Credits due"               | false
 }
 
 // `flags` is never empty, and begins with the gravest.

@@ -68,7 +68,9 @@ pub fn of(progress: Progress) -> Forecast {
     standard_end,
     limit: record.program.max_semesters.map(number => leave.study_semester(record, number)),
     needed_pace: if is_over { none } else { needed_pace(progress, gains, standard_end) },
-    is_exhaustive: progress.is_exhaustive and past.is_exhaustive and not progress.reach.is_undecided,
+    is_exhaustive: progress.is_exhaustive
+      and past.is_exhaustive
+      and not progress.reach.is_undecided,
   }
 }
 

@@ -92,7 +92,12 @@ spec fn kept_in(area: Area, modules: [Module]) -> Int {
 }
 
 // Its tries and its deadline are those of its own entries, under its own limit if it has one.
-spec fn stands_rightly(item: ModuleProgress, record: Record, now: Semester, is_settled: Bool) -> Bool {
+spec fn stands_rightly(
+  item: ModuleProgress,
+  record: Record,
+  now: Semester,
+  is_settled: Bool,
+) -> Bool {
   used = record.entries.count(it => it.module == item.module.id and it.outcome != :excused)
   tries = if item.module.tries is none { record.program.exams.tries } else { item.module.tries }
   is_passed = placement.is_passed(item.module, record)
@@ -106,7 +111,8 @@ spec fn stands_rightly(item: ModuleProgress, record: Record, now: Semester, is_s
     and (item.standing.status == :passed) == is_passed
     and (item.standing.status == :exhausted) == (not is_passed and item.standing.left == 0)
     and if item.outlook is some(outlook) {
-      item.standing.status == :open and outlook == deadlines.outlook(record, item.module, now, is_settled)
+      item.standing.status == :open
+        and outlook == deadlines.outlook(record, item.module, now, is_settled)
     } else {
       item.standing.status != :open
     }
@@ -123,7 +129,9 @@ pub fn of(record: Record, today: Semester, width: Int = search.usual_width) -> P
     and (result.now == today
       or result.now == record.start
       or record.entries.any(it => it.semester == result.now))
-  claim every item in result.modules { stands_rightly(item, record, result.now, result.reach.is_settled) }
+  claim every item in result.modules {
+    stands_rightly(item, record, result.now, result.reach.is_settled)
+  }
 
   // While what's left is settled, no open module can run past the time limit without a deadline.
   claim if result.reach.is_settled and record.program.max_semesters is some(number) {
@@ -212,7 +220,13 @@ fn with_status(record: Record, status: Status) -> List<Module> {
   )
 }
 
-fn module_progress(record: Record, module: Module, seats: [Seat], now: Semester, is_settled: Bool) -> ModuleProgress {
+fn module_progress(
+  record: Record,
+  module: Module,
+  seats: [Seat],
+  now: Semester,
+  is_settled: Bool,
+) -> ModuleProgress {
   claim result.module == module and stands_rightly(result, record, now, is_settled)
   claim result.seat == seats.first_where(it => it.earned.module == module.id)
 
