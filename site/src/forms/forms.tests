@@ -85,7 +85,6 @@ test "a grade and credits can be typed as a German transcript prints them" {
   tab.click("Add module")
   tab.type("Name", "Logic")
   tab.type("Credit points", credits)
-  tab.click(css("dialog label", text: "Mathematics"))
   tab.click("Save")
   go_to(tab, "Modules")
   expect tab.texts(css("[data-module=Logic] small")) == ["7.5 CP · 3 attempts left"]
