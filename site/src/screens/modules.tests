@@ -51,3 +51,8 @@ test "every choice of area that's saved is shown, and can be taken back" {
 
   expect tab.stored(:local, "degree")?.contains("pinned") == false
 }
+
+test "a last attempt is mentioned once in its row" {
+  row = open_example("Modules").texts(css("[data-module='Theory of Computation']"))[0]
+  expect row.split_text("Last attempt").list().size == 2
+}
