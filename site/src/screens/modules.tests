@@ -1,6 +1,7 @@
 import random
 import test_tabs { BrowserTab, css }
 import ../rules/drawn
+import ../rules/fixtures { compulsory, log, with_areas }
 import ../visits { open_example, open_record }
 
 with test_tabs
@@ -55,4 +56,20 @@ test "every choice of area that's saved is shown, and can be taken back" {
 test "a last attempt is mentioned once in its row" {
   row = open_example("Modules").texts(css("[data-module='Theory of Computation']"))[0]
   expect row.split_text("Last attempt").list().size == 2
+}
+
+test "a row gives its attempts once, in its badge if it has one for them" {
+  (failures, print, badges) = each(
+    (0, "6 CP · 3 attempts left", ""),
+    (1, "6 CP · 2 attempts left", ""),
+    (2, "6 CP", "Last attempt"),
+    (3, "6 CP", "No attempts left"),
+  )
+  var record = with_areas([6], [compulsory(1, 6, 1)])
+  record.program.exams.repeat = :any_time
+  for number in 1..=failures { log(edit record, 1, number, :failed) }
+
+  tab = open_record(record, "Modules")
+  expect tab.texts(css(".module small")) == [print]
+  expect tab.texts(css(".module .badge")).join(", ") == badges
 }
