@@ -42,7 +42,10 @@ pub view ModuleRow(progress: Progress, item: ModuleProgress) {
 
 fn details(item: ModuleProgress) -> List<Text> {
   if item.seat is some(seat) { return [counting(seat)] }
-  var parts: List<Text> = [words.credits(item.module.credits), words.tries_left(item.standing)]
+  var parts: List<Text> = [words.credits(item.module.credits)]
+
+  // A badge says so if she has one attempt left, or none.
+  if item.standing.left is not some(0 | 1) { parts.push(words.tries_left(item.standing)) }
   if item.outlook?.deadline is some(due) and due.reason != :end_of_studies {
     parts.push("Due {due.semester.label()}")
   }
