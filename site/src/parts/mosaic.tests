@@ -1,5 +1,7 @@
+import random
 import test_tabs { BrowserTab, css }
-import ../visits { open_example }
+import ../rules/drawn
+import ../visits { open_example, open_record }
 
 with test_tabs
 
@@ -27,4 +29,22 @@ test "the example's blocks show their modules' whole names, on a desktop and on 
   set_time_limit(120s)
   names = readable_names(open_example("Overview"), each(1280, 390))
   expect names.size == 19 and names.has("Computer Networks") and names.has("Computer Graphics")
+}
+
+const awkward_names: List<Text> = [
+  "KI",
+  "Einführung in die Betriebswirtschaftslehre für Nichtwirtschaftswissenschaftler",
+  "Wahrscheinlichkeitstheorie",
+  "Grundstücksverkehrsgenehmigungszuständigkeitsübertragungsverordnung",
+]
+
+test "any name shows whole, however small its block and its area" {
+  set_time_limit(120s)
+  var rng = random.new(each(1, 2)), record = drawn.finished(3, 12, edit rng)
+  record.program.areas[0].credits = 600
+  for at, edit module in record.program.modules {
+    module.name = "{awkward_names[rng.below(awkward_names.size)]} {at}"
+  }
+
+  expect readable_names(open_record(record, "Overview"), each(1280, 720, 320)).size == 12
 }
