@@ -46,6 +46,8 @@ The brief is silent on these, and universities differ.
 - **Grades are exact fractions,** rounded at the end, and for each area only if the rules say so.
 - Grades, credits and weights take a comma or a point in any browser language. A comma turns into a
   point as it's typed.
+- A block on Overview shows its module's whole name, so it can be wider than its credits alone would
+  make it, and an area's blocks can take several lines.
 - A record's semesters lie between Summer 1900 and Summer 2200. Any other is refused.
 - A form is refused if another tab has changed what it was opened on, and so is adding leave to a
   semester that has some. Adding a checkpoint replaces that semester's.

@@ -23,7 +23,7 @@ view Strip(progress: Progress, area: AreaProgress) {
       <strong>{area.area.name}</strong>
       <small>"{show_credits(area.tally.credits)} of {words.credits(area.needed)}"</small>
     </p>
-    <div class="blocks" style.width="{percent(area.needed, largest)}%">
+    <div class="blocks">
       for item in progress.modules_in(area) key item.module.id {
         credits = item.seat?.counted else item.module.credits
         if credits == 0 { continue }
@@ -37,7 +37,7 @@ view Strip(progress: Progress, area: AreaProgress) {
           class="block"
           class.earned={item.seat is not none}
           class.awaited={item.seat is none}
-          style.width="{percent(credits, area.needed)}%"
+          style.--share="{percent(credits, largest)}%"
           data-tip={label}
           role="img"
           aria-label="{label}, {if item.seat is none { "open" } else { mark }}"
@@ -46,7 +46,7 @@ view Strip(progress: Progress, area: AreaProgress) {
         </span>
       }
       if free > 0 {
-        <span class="block room" style.width="{percent(free, area.needed)}%">
+        <span class="block room" style.--share="{percent(free, largest)}%">
           {words.credits(free)}
         </span>
       }

@@ -18,7 +18,9 @@ test "the example's figures are those worked out by hand" {
     "Semester 7, after the standard period",
   ]
   expect tab.texts(css(".area-2 .block b")) == ["2.7", "3.0", "1.7", ""]
-  expect tab.attribute(css(".area-3 .room"), "style")?.contains("60%") == true
+
+  // Its 27 free credits are measured against the 66 of the largest area.
+  expect tab.attribute(css(".area-3 .room"), "style")?.contains("40.909") == true
 }
 
 test "a last attempt is highlighted until it's passed" {
