@@ -161,3 +161,26 @@ test "it's owned up to if the search couldn't tell whether she needs her open el
   shown = progress.of(record, term(1), width: 1)
   expect shown.is_exhaustive and shown.reach.is_undecided and not of(shown).is_exhaustive
 }
+
+test "a degree of real size with spare electives keeps its past, even if today's search narrows" {
+  set_time_limit(120s)
+  var rng = random.new(1), compared = 0, warned = 0
+  for _ in 0..20 {
+    var record = drawn.finished(6, 15 + rng.below(16), edit rng)
+    for edit entry in record.entries { entry.semester = term(1 + rng.below(5)) }
+
+    for edit area in record.program.areas { area.credits = max(area.credits - 6, 3) }
+
+    shown = progress.of(record, term(5))
+    if not shown.is_exhaustive { warned += 1 }
+    for point in of(shown).past {
+      entries = record.entries.filter(it => it.semester <= point.semester)
+      then = progress.of(Record { ..record, entries }, point.semester)
+      if not then.is_exhaustive { continue }
+      expect point.credits == min(then.counted(), shown.counted())
+      compared += 1
+    }
+  }
+
+  expect compared >= 20 and warned >= 10
+}

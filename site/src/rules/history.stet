@@ -24,7 +24,7 @@ pub fn of(progress: Progress) -> History {
   today = progress.counted()
   var totals = List<Point>(), credits: Credits = 0, is_exhaustive = true
   for at in progress.record.start..progress.now {
-    if progress.modules.any(it => it.passed_in() == at) {
+    if credits < today and progress.modules.any(it => it.passed_in() == at) {
       count = count_by(progress, at)
       credits = max(credits, count.credits)
       is_exhaustive = is_exhaustive and count.is_exhaustive

@@ -31,7 +31,11 @@ pub data Count { credits: Credits, is_exhaustive: Bool }
 
 // Grades don't change how many credits count, and without them far fewer placements differ.
 pub fn most_credits(modules: [Earned], rooms: [Credits], width: Int) -> Count {
-  found = fullest(modules.map(it => Earned { ..it, grade: none }), rooms, width: width)
+  ungraded = modules.map(it => Earned { ..it, grade: none })
+
+  // A far narrower search usually counts every credit or fills every area, and none can do better.
+  var found = fullest(ungraded, rooms, width: width.ceil_div(100))
+  if found.layouts[0].could_hold_more(modules) { found = fullest(ungraded, rooms, width: width) }
   Count {
     credits: found.layouts[0].credits(),
     is_exhaustive: found.is_exhaustive or not found.layouts[0].could_hold_more(modules),
