@@ -27,10 +27,20 @@ The brief is silent on these, and universities differ.
   logged, but the warnings don't count on one.
 - An excused withdrawal from the last sitting before a repeat is due carries that repeat to the
   next sitting. It moves no other deadline.
-- An area that's weighted by its credits counts its ungraded ones too, and "sehr gut" reaches to
-  1.59, "gut" to 2.59 and so on. Some regulations differ, and neither is a setting.
+
+## Limits
+
+- The search for the best placement is bounded. It follows up to 2,000 placements at once, and
+  Overview, Modules and Grades say so if it had to drop any. It may then miss the best grade. If it
+  leaves credits out, a second search tries the largest modules first. That completes the drawn
+  degrees of up to 24 electives in six areas, but with 30 it can still count fewer credits than it
+  could. Overview also says so if an earlier semester's credits may be too few for that reason.
+- Grades also says so if there are too many ways to place the modules to come, or will be once
+  they're logged. Its figures then still agree with each other, but may not be what she gets.
 - A saved record that can't be read is reported, and its text is kept in the browser under
-  `degree.unread` once she starts another. The page can't repair it or download it. Should it?
+  `degree.unread` once she starts another. The page can't repair it or download it.
+- "Sehr gut" reaches to 1.59, "gut" to 2.59 and so on, and an area that's weighted by its credits
+  counts its ungraded ones too. Some regulations differ, and neither is a setting.
 
 ## The rules that it keeps
 
@@ -105,10 +115,17 @@ The proofs are about calls that return, and stop at the values that the views ar
   want of one. Refusing an attempt too many is only tested.
 - **Leave** pauses a clock just if it's approved, the rules say so for that clock, and it's among
   the earliest up to the limit. An open module's deadline is the first semester by whose end its
-  time is up: for a repeat, for its own semester, or for the time limit. The forecast's standard
-  period and time limit go by the same count.
-- An exam with a deadline is taken as able to wait just when it has two sittings left in time. One
-  that can't wait, is overdue, is a last attempt or has none left is always among the alerts.
+  time is up: for a repeat, for its own semester, or for the time limit. That limit binds an
+  elective just while what's left is found to be settled, and finding that is only tested. The
+  forecast's standard period and time limit go by the same count.
+- An exam with a deadline is taken as able to wait just when it has two sittings left in time. Such
+  an exam is flagged before leave just when the first is the only one that isn't in approved leave.
+  One that has that flag, can't wait, is overdue, is a last attempt or has none left is always among
+  the alerts.
+- **The chart's earned credits never fall, and end at today's count,** however many placements were
+  dropped. That the earlier figures are right is only tested.
+- A projected graduation is never before the next sitting of an open compulsory module, or of an
+  open elective while what's left is found to be settled. The rest of that date is only tested.
 - Given a checkpoint, the credits that came in time are counted rightly, and it's called overdue
   just if some are missing and its semesters have passed. Putting that among the alerts is only
   tested.
@@ -119,7 +136,7 @@ Saved text, a backup and a first record are each checked for soundness, and refu
 
 ## What's only tested
 
-All the rest, including the grades within reach, the pace, the graduation and what the page shows.
+All the rest, including the grades within reach, the pace, the projection and what the page shows.
 The search for the best placement is compared with trying every one, on small generated programs. So
 are the grades within reach, and where what's left is settled, they're compared with logging the
 passes. The list, Try it out and the range are checked against each other. The drawn records have
@@ -127,12 +144,10 @@ one to five areas, half credits and fractional weights, and are searched narrowl
 full. With 24 to 36 modules there are too many placements to try, so there the figures are checked
 only against logging the passes, or against each other if the search narrows.
 
-The search follows up to 2,000 placements at once, and Overview, Modules and Grades say so if it had
-to drop any. It may then miss the best grade. If it leaves credits out, a second search tries the
-largest modules first. That completes the drawn degrees of up to 24 electives in six areas, but with
-30 it can still count fewer credits than it could. Grades also says so if there are too many ways to
-place the modules to come, or will be once they're logged. Its figures then still agree with each
-other, but may not be what she gets.
+Each semester's credits are compared with those of the record as it stood then. That a pass leaves
+the past alone and never puts off the graduation is tested by logging every open module of drawn
+records. Whether what's left is settled is compared with logging the passes. Names in blocks are
+measured in Chromium.
 
 ## Stet's parts
 
