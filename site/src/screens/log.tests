@@ -6,7 +6,7 @@ with test_tabs
 
 fn theory(tab: BrowserTab) -> List<Text> {
   go_to(tab, "Modules")
-  tab.texts(css("[data-module='Theory of Computation'] small"))
+  tab.texts(css("[data-module='Theory of Computation'] :is(small, .badge.danger)"))
 }
 
 test "leave isn't numbered as a semester of study, and attempts are numbered" {
@@ -21,7 +21,7 @@ test "leave isn't numbered as a semester of study, and attempts are numbered" {
 test "withdrawing from a last attempt keeps it, and carries the repeat forward" {
   tab = open_example("Log")
   log_exam(tab, "Theory of Computation", "Excused withdrawal")
-  expect theory(tab) == ["9 CP · Last attempt · Due Summer 2027"]
+  expect theory(tab) == ["9 CP · Due Summer 2027", "Last attempt"]
 }
 
 test "leave moves the repeat once it's approved" {
@@ -30,12 +30,12 @@ test "leave moves the repeat once it's approved" {
   tab.type("Semester", "Winter 2026/27")
   tab.click("Save")
   expect tab.texts(css(".leave small")) == ["Moves no deadline", "Pauses all deadlines"]
-  expect theory(tab) == ["9 CP · Last attempt · Due Winter 2026/27"]
+  expect theory(tab) == ["9 CP · Due Winter 2026/27", "Last attempt"]
   go_to(tab, "Log")
   tab.click("Edit the leave in Winter 2026/27")
   tab.click("The university has approved it")
   tab.click("Save")
-  expect theory(tab) == ["9 CP · Last attempt · Due Summer 2027"]
+  expect theory(tab) == ["9 CP · Due Summer 2027", "Last attempt"]
 }
 
 test "a pass needs a passing grade" {
