@@ -54,8 +54,7 @@ The brief is silent on these, and universities differ.
   sitting before leave" if it has two or more sittings left in time, and the first is the only one
   that isn't in approved leave. The flag moves no deadline.
 - **Grades are exact fractions,** rounded at the end, and for each area only if the rules say so.
-- Grades, credits and weights take a comma or a point in any browser language. A comma turns into a
-  point as it's typed.
+- Grades, credits and weights take a comma or a point in any browser language.
 - A block on Overview shows its module's whole name, so it can be wider than its credits alone would
   make it, and an area's blocks can take several lines.
 - A record's semesters lie between Summer 1900 and Summer 2200. Any other is refused.

@@ -3,7 +3,6 @@ import icons { Icon }
 import widgets/dialog
 import widgets/toasts
 import widgets/tooltips
-import ./forms/decimal_comma
 import ./forms/entry_form
 import ./parts/backup
 import ./rules/progress { Progress }
@@ -37,7 +36,7 @@ view Page(screen: Screen = :overview) at "/" {
 }
 
 view Frame(progress: Progress, screen: Screen) {
-  <div class="shell" on.mount={decimal_comma.accept()}>
+  <div class="shell">
     <header>
       <a class="brand" aria-label="Degree Progress" href="/">
         <Icon name={icons.graduation_cap}/><span class="wide-only">"Degree Progress"</span>

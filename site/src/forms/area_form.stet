@@ -2,13 +2,16 @@ import ../rules/program { Area }
 import ../rules/record { Refusal, unsaved }
 import ../state
 import ./form_dialog { FormDialog }
+import ./typed { TypedCredits, TypedWeight }
 
 pub view AreaForm(area: Area, on.close) {
   var draft = area
+  var credits = TypedCredits { value: area.credits }
+  var weight = TypedWeight { value: area.weight }
   var refusal: Refusal? = none
 
   fn save() {
-    entered = copy @draft
+    entered = Area { ..@draft, credits: @credits.value, weight: @weight.value }
     @refusal = state.change_from(:area(area), it => it.save_area(entered))
     if @refusal is none { on.close() }
   }
@@ -30,11 +33,11 @@ pub view AreaForm(area: Area, on.close) {
     <label>"Name" <input placeholder="Foundations" value={edit @draft.name}/></label>
     <div class="fields">
       <label>
-        "Credits needed" <input required inputmode="decimal" value={edit @draft.credits}/>
+        "Credits needed" <input required inputmode="decimal" value={edit @credits}/>
       </label>
       <label>
         "Weight in the grade"
-        <input required inputmode="decimal" value={edit @draft.weight}/>
+        <input required inputmode="decimal" value={edit @weight}/>
         <small>"2 counts double, and 0 not at all."</small>
       </label>
     </div>

@@ -9,6 +9,7 @@ import ../rules/record { Refusal, unsaved }
 import ../rules/semester { Semester }
 import ../state
 import ./form_dialog { FormDialog }
+import ./typed { TypedGrade }
 
 var opened: Entry? = none
 
@@ -28,7 +29,7 @@ view EntryForm(progress: Progress, entry: Entry) {
   var module: ModuleId? = progress.record.program.module(entry.module)?.id
   var semester = entry.semester
   var outcome = entry.outcome
-  var grade = entry.grade
+  var grade = entry.grade.map(value => TypedGrade { value })
   var is_recognized = entry.id != unsaved and entry.outcome == :passed and entry.grade is none
   var note = entry.note
   var refusal: Refusal? = none
@@ -42,7 +43,7 @@ view EntryForm(progress: Progress, entry: Entry) {
 
   fn save() {
     id = @module else return
-    given: Grade? = if @could_have_grade and not @is_recognized { @grade } else { none }
+    given: Grade? = if @could_have_grade and not @is_recognized { @grade?.value } else { none }
     saved = Entry {
       id: entry.id,
       module: id,
@@ -119,13 +120,18 @@ view EntryForm(progress: Progress, entry: Entry) {
   </FormDialog>
 }
 
-view GradeField(edit grade: Grade?) {
+view GradeField(edit grade: TypedGrade?) {
   <label>
     "Grade" <input required inputmode="decimal" placeholder="1.0 to 4.0" value={edit @grade}/>
   </label>
   <div class="usual-grades" role="group" aria-label="Usual grades">
     for usual in usual_grades {
-      <button type="button" class="small" aria-pressed={@grade == usual} on.click={@grade = usual}>
+      <button
+        type="button"
+        class="small"
+        aria-pressed={@grade?.value == usual}
+        on.click={@grade = TypedGrade { value: usual }}
+      >
         "{usual}"
       </button>
     }

@@ -121,6 +121,12 @@ test "every fraction takes a comma or a point, in any language" {
   expect saves_keys(field, each("en", "de", "ar-EG"), each("2,5", "2.5"))
 }
 
+test "spaces around a number don't matter" {
+  tab = open_example("Log")
+  log_exam(tab, "Compilers", "Passed", grade: " 1,3 ")
+  expect tab.texts(css(".present .event")) == ["Compilers Passed with 1.3 · attempt 1"]
+}
+
 test "a comma doesn't let in what isn't a number, or may be thousands" {
   set_time_limit(120s)
   field = Fraction.all[each(0..Fraction.all.size)]

@@ -3,9 +3,12 @@ import ../rules/program { AreaId, Module, Offered }
 import ../rules/record { Record, Refusal, unsaved }
 import ../state
 import ./form_dialog { FormDialog }
+import ./typed { TypedCredits, TypedWeight }
 
 pub view ModuleForm(record: Record, module: Module, on.close) {
   var draft = module
+  var credits = TypedCredits { value: module.credits }
+  var weight = TypedWeight { value: module.weight }
   var refusal: Refusal? = none
 
   fn allow(area: AreaId, is_allowed: Bool) {
@@ -14,7 +17,7 @@ pub view ModuleForm(record: Record, module: Module, on.close) {
   }
 
   fn save() {
-    entered = copy @draft
+    entered = Module { ..@draft, credits: @credits.value, weight: @weight.value }
     @refusal = state.change_from(:module(module), it => it.save_module(entered))
     if @refusal is none { on.close() }
   }
@@ -50,7 +53,7 @@ pub view ModuleForm(record: Record, module: Module, on.close) {
     <div class="fields">
       <label>"Name" <input value={edit @draft.name}/></label>
       <label>
-        "Credit points" <input required inputmode="decimal" value={edit @draft.credits}/>
+        "Credit points" <input required inputmode="decimal" value={edit @credits}/>
       </label>
     </div>
     <fieldset>
@@ -85,7 +88,7 @@ pub view ModuleForm(record: Record, module: Module, on.close) {
       </label>
       if @draft.is_graded {
         <label>
-          "Weight in the grade" <input required inputmode="decimal" value={edit @draft.weight}/>
+          "Weight in the grade" <input required inputmode="decimal" value={edit @weight}/>
         </label>
       }
       if @draft.is_compulsory {

@@ -1,9 +1,9 @@
 // The rules that hold for a whole program.
 import icons { Icon }
+import ../forms/typed { TypedCredits }
 import ../rules/exact { Method, Places, Rounding }
 import ../rules/program {
   Averaging, Checkpoint, ExamRules, GradeRules, LeaveRules, Program, Repeat, Semesters,
-  StatedCredits,
 }
 import ../state { change_rules }
 import ./words
@@ -132,11 +132,15 @@ view TimeSettings(program: Program) {
 }
 
 view Checkpoints(checkpoints: [Checkpoint]) {
-  var credits: StatedCredits? = none
+  var credits: TypedCredits? = none
   var semester: Semesters? = none
 
   fn add() {
-    checkpoint = Checkpoint { semester: @semester else return, credits: @credits else return }
+    checkpoint = Checkpoint {
+      semester: @semester else return,
+      credits: @credits?.value else return,
+    }
+
     _ = state.change(it => it.save_checkpoint(checkpoint))
     (@credits, @semester) = (none, none)
   }
