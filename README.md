@@ -11,25 +11,20 @@ It's written in Stet, whose pages are experimental.
     stet test           # runs the tests
     stet prove          # proves the claims
 
-Choose **Explore an example**, or start your own record and fill in **Rules**. Then use **Log exam**.
+Choose **Explore an example**, or start your own record and fill in **Rules**. Then use **Log exam**,
+and lay out the semesters to come in **Plan**.
 The last 100 changes can be undone, until the page is reloaded or another tab changes the record.
 The end of **Rules** saves or opens a backup.
 
 The rules are in site/src/rules, which has no vars or views, and progress.stet there joins them up.
 
-## Open questions
-
-The brief is silent on these, and universities differ.
+## Limits
 
 - Free attempts (Freiversuch), retaking a pass and modules with several exams aren't modeled. For
   a granted extra attempt, raise that module's limit.
 - Time goes by semesters, which begin in April and October. A resit in the same semester can be
-  logged, but the warnings don't count on one.
-- An excused withdrawal from the last sitting before a repeat is due carries that repeat to the
-  next sitting. It moves no other deadline.
-
-## Limits
-
+  logged, but neither the warnings nor the plan count on one.
+- **Fill in the rest** never goes back on a choice, so it may miss a shorter plan, or one that works.
 - The search for the best placement is bounded. It follows up to 2,000 placements at once, and
   Overview, Modules and Grades say so if it had to drop any. It may then miss the best grade. If it
   leaves credits out, a second search tries the largest modules first. That completes the drawn
@@ -48,7 +43,9 @@ The brief is silent on these, and universities differ.
   and then the best grade, unless she chooses an area herself. Compulsory modules keep their room.
   In an area that overflows, her own choices count first, then the best grades, then ungraded
   modules. Credits that don't fit count neither toward the degree nor in the grade.
-- **An excused withdrawal never uses an attempt.** A failure or an unexcused absence does.
+- **An excused withdrawal never uses an attempt.** A failure or an unexcused absence does. An excused
+  withdrawal from the last sitting before a repeat is due carries that repeat to the next sitting.
+  It moves no other deadline.
 - **Approved leave moves deadlines as the entered rules say.** Requested leave moves none.
 - If leave doesn't pause a repeat, she may sit it during that leave. A module is flagged "Last
   sitting before leave" if it has two or more sittings left in time, and the first is the only one
@@ -83,6 +80,43 @@ The brief is silent on these, and universities differ.
   where it does less for her, or push out a weaker one. The free room has weight 1, except that if
   an area's open electives all weigh the same or are all ungraded, it's like them as far as their
   credits go. Overview and Grades call the range an estimate unless it's known to be settled.
+
+### The plan
+
+- She can put each open module in one semester, from the present one to 20 ahead. A graded one has
+  an expected grade, at first 2.0. Passing or deleting a module takes it off the plan, and nothing
+  else moves it. One that runs out of attempts can be removed, but not moved.
+- **Planning never changes her credits, grades, attempts, deadlines, warnings or graduation at her
+  pace.** A record or a backup from before there were plans opens with an empty one.
+- A module can require other modules, credits or both, passed in earlier semesters. Credits count as
+  for a checkpoint. A circle of requirements is refused, even in a backup, and deleting a module
+  drops it from them. They bear only on the plan, and never refuse an entry in the log.
+- A planned exam gets each flag that applies, with every reason. With either of the first two it
+  isn't taken as passed, and otherwise it is.
+  - "No sitting then": it isn't offered, the semester is over, it already has an entry there, it has
+    no attempts left, or she's on approved leave. As on Overview, she can sit it in leave if a
+    repeat is due and that leave doesn't pause it.
+  - "Not admitted yet": her passes, and the earlier planned exams that are taken as passed, don't
+    meet its requirements.
+  - "After its deadline": by the deadline that it has today.
+- A semester's sum has its passed and planned credits, flagged or not. Above her load, which is at
+  first 30 CP, it's marked "Over your load". That's only advice.
+- A plan that completes the degree shows the finish and the final grade that logging all of it would
+  give, so an exam after the finish can still change that grade. Any other shows what each area
+  lacks.
+- She *needs* the open compulsory modules, electives with a repeat due, and all open electives while
+  what's left is settled. The plan *works* just when no exam is flagged, every needed module is
+  planned, the degree is complete within any time limit, and every checkpoint that isn't past is
+  met. Otherwise Plan lists each thing that's wrong.
+- **If the plan works, passing each exam as planned breaks no rule that's still ahead of her, and
+  gives exactly the finish and final grade shown,** unless Plan warns of too many placements.
+- Overview gives the finish of a plan that works, and says so if one that has exams doesn't. An
+  empty plan can work too, once the degree is complete.
+- **Fill in the rest** plans the needed modules that aren't planned, as one step of Undo. It goes
+  semester by semester, and through the modules by earliest deadline, those with none last, and then
+  in the order she added them. It takes each that has a sitting, is admitted and fits her load, even
+  after its deadline. A module needn't fit at its last sitting in time, or in a semester that has no
+  credits yet. It moves nothing, and leaves out what it can't place.
 
 ## What's proved
 
