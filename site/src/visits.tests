@@ -23,6 +23,12 @@ pub fn open_record(record: Record, screen: Str, language: Str = "en") -> Browser
 
 pub fn go_to(tab: BrowserTab, screen: Str) { tab.click(css("nav a", text: screen)) }
 
+// Picks a requirement in the form for a module, which has to be open.
+pub fn require_module(tab: BrowserTab, module: Str) {
+  tab.type("Requires modules", module)
+  tab.click(css("[role=option]", text: module))
+}
+
 pub fn log_exam(tab: BrowserTab, module: Str, outcome: Str, grade: Str = "") {
   tab.click(css("button.log-exam"))
   tab.type(css("dialog select[required]"), module)

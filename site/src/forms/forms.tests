@@ -91,13 +91,14 @@ test "a grade and credits can be typed as a German transcript prints them" {
 }
 
 // Every field that takes a fraction, with how it's reached and how it's saved.
-table Fraction   | key: Str  | saver: Str       | opener: Str                           | label: Str {
-  grade          | "grade"   | "Save"           | "button.log-exam"                     | "Grade"
-  area_credits   | "credits" | "Save"           | "[aria-label='Edit the area Area 2']" | "Credits needed"
-  area_weight    | "weight"  | "Save"           | "[aria-label='Edit the area Area 2']" | "Weight in the grade 2 counts double, and 0 not at all."
-  module_credits | "credits" | "Save"           | "[aria-label='Edit Module 2']"        | "Credit points"
-  module_weight  | "weight"  | "Save"           | "[aria-label='Edit Module 2']"        | "Weight in the grade"
-  checkpoint     | "credits" | "Add checkpoint" | "h1"                                  | "Credits due"
+table Fraction   | key: Str           | saver: Str       | opener: Str                           | label: Str {
+  grade          | "grade"            | "Save"           | "button.log-exam"                     | "Grade"
+  area_credits   | "credits"          | "Save"           | "[aria-label='Edit the area Area 2']" | "Credits needed"
+  area_weight    | "weight"           | "Save"           | "[aria-label='Edit the area Area 2']" | "Weight in the grade 2 counts double, and 0 not at all."
+  module_credits | "credits"          | "Save"           | "[aria-label='Edit Module 2']"        | "Credit points"
+  module_weight  | "weight"           | "Save"           | "[aria-label='Edit Module 2']"        | "Weight in the grade"
+  required       | "requires_credits" | "Save"           | "[aria-label='Edit Module 2']"        | "Requires credits"
+  checkpoint     | "credits"          | "Add checkpoint" | "h1"                                  | "Credits due"
 }
 
 // Presses each key in turn, and says whether that saved 2.5 in this field.

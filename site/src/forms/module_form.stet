@@ -1,5 +1,7 @@
+import text_search
+import widgets/combobox { MultiSelect, Option }
 import widgets/dialog
-import ../rules/program { AreaId, Module, Offered }
+import ../rules/program { AreaId, Module, ModuleId, Offered }
 import ../rules/record { Record, Refusal, unsaved }
 import ../state
 import ./form_dialog { FormDialog }
@@ -9,6 +11,7 @@ pub view ModuleForm(record: Record, module: Module, on.close) {
   var draft = module
   var credits = TypedCredits { value: module.credits }
   var weight = TypedWeight { value: module.weight }
+  var required_credits = module.requires_credits.map(value => TypedCredits { value })
   var refusal: Refusal? = none
 
   fn allow(area: AreaId, is_allowed: Bool) {
@@ -17,7 +20,13 @@ pub view ModuleForm(record: Record, module: Module, on.close) {
   }
 
   fn save() {
-    entered = Module { ..@draft, credits: @credits.value, weight: @weight.value }
+    entered = Module {
+      ..@draft,
+      credits: @credits.value,
+      weight: @weight.value,
+      requires_credits: @required_credits?.value,
+    }
+
     @refusal = state.change_from(:module(module), it => it.save_module(entered))
     if @refusal is none { on.close() }
   }
@@ -98,5 +107,38 @@ pub view ModuleForm(record: Record, module: Module, on.close) {
         </label>
       }
     </div>
+    <RequiredModules
+      others={record.program.modules.filter(it => it.id != module.id)}
+      required={edit @draft.requires}
+    />
+    <label>
+      "Requires credits"
+      <input inputmode="decimal" placeholder="None" value={edit @required_credits}/>
+    </label>
+    <p class="muted">
+      "Requirements bear only on your plan, and never refuse an entry in your log."
+    </p>
   </FormDialog>
 }
+
+view RequiredModules(others: [Module], edit required: List<ModuleId>) {
+  var search = ""
+
+  fn choose(chosen: [Option]) {
+    @required = chosen.filter_map(it => it.value.to_int()).map(it => ModuleId(it))
+  }
+
+  <div class="required">
+    <label for="required-modules">"Requires modules"</label>
+    <MultiSelect
+      id="required-modules"
+      chosen={@required.flat_map(id => others.filter(it => it.id == id)).map(option_for)}
+      options={others.filter(it => text_search.contains(it.name, @search)).map(option_for)}
+      no_options="No other module has that name."
+      on.search={@search = value}
+      on.change={choose(value)}
+    />
+  </div>
+}
+
+fn option_for(module: Module) -> Option { Option { value: "{module.id}", label: module.name } }

@@ -95,7 +95,7 @@ fn modules(this_season: Offered) -> List<Module> {
     Module { ..elective(20, "Academic Writing", 3, [minor]), is_graded: false },
     elective(21, "Bioinformatics", 9, [specialization, minor]),
     elective(22, "IT Law", 9, [minor]),
-    Module { ..compulsory(23, "Bachelor's Thesis", 15, thesis), tries: 2 },
+    Module { ..compulsory(23, "Bachelor's Thesis", 15, thesis), tries: 2, requires_credits: 120 },
   ]
 }
 

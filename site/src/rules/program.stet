@@ -36,6 +36,10 @@ pub data Module {
   tries: Tries? = none,        // This takes the place of the program's limit.
   pass_by: Semesters? = none,  // The semester of study by which a compulsory module is due.
   pinned: AreaId? = none,      // The area that the student has chosen for it herself.
+
+  // What has to be passed in earlier semesters. This bears only on the plan.
+  requires: List<ModuleId> = [],
+  requires_credits: StatedCredits? = none,
 }
 
 pub table Repeat | label: Str {

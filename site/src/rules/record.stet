@@ -2,6 +2,7 @@
 import json { Json }
 import unicode
 import ./attempts { Entry }
+import ./circles
 import ./program { Area, AreaId, Checkpoint, Module, ModuleId, Program }
 import ./semester { Semester }
 import ./soundness { is_sound }
@@ -26,6 +27,7 @@ pub table Refusal | message: Str {
   name_taken      | "That name is already in use."
   no_area         | "Choose at least one area where it can count."
   several_areas   | "A compulsory module belongs to exactly one area."
+  circle          | "That would make a circle of requirements, so that none of those modules could come first."
   area_in_use     | "Some modules can count only in this area. Move or delete them first."
   gone            | "That has been deleted in the meantime."
   outdated        | "That has been changed in another tab. Cancel, and look at it again."
@@ -207,21 +209,38 @@ pub fn Record.save_module(edit self, module: Module) fails Refusal {
   id = ModuleId(id_for(Int(module.id), @program.modules.map(it => Int(it.id))))
   pinned = areas.first_where(area => areas.size > 1 and module.pinned == area)
   pass_by = if module.is_compulsory { module.pass_by } else { none }
+  requires = module.requires.filter(it => @program.module(it) is not none)
+  var modules = copy @program.modules
   put(
-    edit @program.modules,
-    Module { ..module, id, name, areas, pinned, pass_by },
+    edit modules,
+    Module { ..module, id, name, areas, pinned, pass_by, requires },
     it => it.id == id,
   )
+  if circles.has_circle(modules) { fail Refusal.circle }
+  @program.modules = modules
 }
 
 pub fn Record.remove_module(edit self, id: ModuleId) {
   claim if is_sound(old self) { is_sound(self) }
   claim identical(self, Record { ..old self, program: @program, entries: @entries })
-  claim every module in old @program.modules { @program.modules.has(module) == (module.id != id) }
+  claim @program.modules.all(it => it.id != id)
+
+  // Every other module stays, and changes only by no longer requiring this one.
+  claim every module in old @program.modules {
+    module.id == id or @program.modules.any(kept => is_freed_from(id, module, kept))
+  }
+
   claim every entry in old @entries { @entries.has(entry) == (entry.module != id) }
 
   @program.modules.retain(it => it.id != id)
+  for edit module in @program.modules { module.requires.retain(it => it != id) }
+
   @entries.retain(it => it.module != id)
+}
+
+spec fn is_freed_from(id: ModuleId, before: Module, after: Module) -> Bool {
+  after == Module { ..before, requires: after.requires }
+    and after.requires == before.requires.filter(it => it != id)
 }
 
 pub fn Record.pin(edit self, id: ModuleId, area: AreaId?) fails Refusal {

@@ -89,6 +89,18 @@ test "deleting leaves nothing that points at what has gone" {
   expect record.program.modules == [elective(2, 6, [1])] and record.entries.is_empty()
 }
 
+test "a circle of requirements is refused, and a deleted module is dropped from them" {
+  var record = with_areas([18], [1, 2, 3].map(id => compulsory(id, 6, 1)))
+  record.save_module(Module { ..compulsory(2, 6, 1), requires: [ModuleId(1)] })
+  record.save_module(Module { ..compulsory(3, 6, 1), requires: [ModuleId(1), ModuleId(2)] })
+  closing = Module { ..compulsory(1, 6, 1), requires: [ModuleId(each(1, 2, 3))] }
+  expect record.save_module(closing) fails Refusal.circle
+
+  log(edit record, 3, 1, :passed, grade: 2.0)
+  record.remove_module(ModuleId(1))
+  expect record.program.modules.map(it => it.requires.map(id => Int(id))) == [[], [2]]
+}
+
 test "a backup with the largest id can still be added to" {
   var record = small()
   log(edit record, 1, 1, :failed)
@@ -143,6 +155,7 @@ fn make(edit record: Record, change: Change, text: Str, edit rng: random.Rng) fa
       areas: [area, AreaId(rng.below(7))],
       is_compulsory: rng.chance(0.3),
       pinned: AreaId(rng.below(7)),
+      requires: List.filled_by(rng.below(3), _ => ModuleId(rng.below(25))),
     })
     :remove_module => record.remove_module(module)
     :pin => record.pin(module, area)

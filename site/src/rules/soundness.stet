@@ -1,6 +1,7 @@
 // What the rules take for granted about a record. The page's own changes are proved to keep all of
 // this true, but a file or the browser's storage could hold anything.
 import ./attempts { Entry }
+import ./circles
 import ./program { Area, Checkpoint, Module, Program }
 import ./record { Leave, Record, unsaved }
 import ./semester { Semester }
@@ -15,6 +16,7 @@ pub fn is_sound(record: Record) -> Bool {
 pub fn is_sound_program(program: Program) -> Bool {
   are_sound_areas(program.areas)
     and are_sound_modules(program.modules, program.areas)
+    and are_sound_requirements(program.modules)
     and are_sound_checkpoints(program.checkpoints)
 }
 
@@ -37,6 +39,11 @@ pub fn fits(module: Module, areas: [Area]) -> Bool {
     and module.areas.all(id => areas.any(it => it.id == id))
     and (not module.is_compulsory or module.areas.size == 1)
     and (module.pinned is none or module.areas.any(it => module.pinned == it))
+}
+
+pub fn are_sound_requirements(modules: [Module]) -> Bool {
+  modules.all(module => module.requires.all(id => modules.any(it => it.id == id)))
+    and not circles.has_circle(modules)
 }
 
 pub fn are_sound_checkpoints(checkpoints: [Checkpoint]) -> Bool {

@@ -81,3 +81,11 @@ test "just the same records are taken as sound as in earlier versions" {
 
   expect verdicts.size == 2
 }
+
+test "a record isn't sound if it requires a module that has gone, or has a circle" {
+  var record = example.at(term(6))
+  record.program.modules[1].requires = [ModuleId(1)]
+  expect is_sound(record)
+  record.program.modules[0].requires = [ModuleId(each(1, 2, 24))]
+  expect not is_sound(record)
+}

@@ -2,7 +2,7 @@ import test_tabs { css, open_tab }
 import ../rules/fixtures { with_areas }
 import ../rules/record { Record }
 import ../rules/semester { summer }
-import ../visits { go_to, log_exam, open_example, open_record }
+import ../visits { go_to, log_exam, open_example, open_record, require_module }
 
 with test_tabs
 
@@ -57,4 +57,28 @@ test "going further and further back for the first semester can't lock her out" 
   tab.reload()
   expect tab.is_visible("Edit the area Area 1")
   expect tab.value("First semester") == "{Int(summer(1900))}"
+}
+
+test "requirements are saved, a circle is refused, and they can be taken away" {
+  tab = open_example("Rules")
+  tab.click("Edit Bachelor's Thesis")
+  expect tab.value("Requires credits") == "120.0"
+  require_module(tab, "Robotics")
+  require_module(tab, "Compilers")
+  tab.type("Requires credits", "")
+  tab.click("Save")
+
+  tab.click("Edit Compilers")
+  require_module(tab, "Bachelor's Thesis")
+  tab.click("Save")
+  expect tab.has_text(css("dialog"), "That would make a circle of requirements")
+
+  tab.reload()
+  tab.click("Edit Bachelor's Thesis")
+  expect tab.texts(css(".chip")) == ["Robotics ×", "Compilers ×"]
+  expect tab.value("Requires credits") == ""
+  tab.click("Remove: Robotics")
+  tab.click("Save")
+  tab.click("Edit Bachelor's Thesis")
+  expect tab.texts(css(".chip")) == ["Compilers ×"]
 }
