@@ -45,6 +45,11 @@ pub fn take_leave(edit record: Record, number: Int, is_approved: Bool = true) {
   record.save_leave(Leave { semester: term(number), is_approved })
 }
 
+// The tests' clock is in the fifth of these semesters.
+pub fn plan(edit record: Record, module: Int, number: Int) {
+  record.plan_exam(ModuleId(module), term(number), term(5))
+}
+
 // Every choice of areas for these modules, as `placement.place` takes it.
 pub fn every_way(modules: [Earned]) -> List<List<Int>> {
   var ways: List<List<Int>> = [[]]

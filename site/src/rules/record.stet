@@ -1,9 +1,9 @@
 // All that the student has entered, and the changes that she can make to it.
 import json { Json }
 import unicode
-import ./attempts { Entry }
+import ./attempts { Entry, Grade }
 import ./circles
-import ./program { Area, AreaId, Checkpoint, Module, ModuleId, Program }
+import ./program { Area, AreaId, Checkpoint, Module, ModuleId, Program, StatedCredits }
 import ./semester { Semester }
 import ./soundness { is_sound }
 
@@ -12,12 +12,20 @@ pub const unsaved = 0
 
 pub data Leave { key semester: Semester, is_approved: Bool }
 
+// She can plan an exam for the present semester, or for one of this many after it.
+pub const semesters_ahead = 20
+
+// `grade` is the one that she expects, and is unused while the module is ungraded.
+pub data Planned { key module: ModuleId, semester: Semester, grade: Grade = 2.0 }
+
 pub data Record {
   program: Program,
   start: Semester,
   entries: List<Entry> = [],
   leaves: List<Leave> = [],
   is_example: Bool = false,
+  plan: List<Planned> = [],
+  load: StatedCredits = 30,  // The most that she wants to take on in a semester.
 }
 
 pub Record is Json
@@ -37,6 +45,8 @@ pub table Refusal | message: Str {
   passed_twice    | "This module has already been passed."
   after_pass      | "That would put an entry for this module after the semester in which it was passed."
   no_tries_left   | "This module has no attempt left. If you were granted another, raise its limit under Rules."
+  out_of_reach    | "An exam can be planned only from the present semester to 20 ahead."
+  not_planned     | "That exam is no longer in your plan."
 }
 
 // What a form was opened on.
@@ -62,10 +72,21 @@ pub fn Record.leave_in(self, semester: Semester) -> Leave? {
   @leaves.first_where(it => it.semester == semester)
 }
 
+pub fn Record.planned(self, module: ModuleId) -> Planned? {
+  @plan.first_where(it => it.module == module)
+}
+
 pub fn Record.save_entry(edit self, entry: Entry) fails Refusal {
   claim if is_sound(old self) { is_sound(self) }
-  claim identical(self, Record { ..old self, entries: @entries })
+  claim identical(self, Record { ..old self, entries: @entries, plan: @plan })
   claim if fails { identical(self, old self) }
+
+  // A pass takes its module off the plan, and nothing else in the plan moves.
+  claim if succeeds and entry.outcome == :passed {
+    @plan == (old @plan).filter(it => it.module != entry.module)
+  } else {
+    @plan == old @plan
+  }
 
   // What she entered is saved, and no other entry is lost.
   claim if succeeds {
@@ -98,6 +119,7 @@ pub fn Record.save_entry(edit self, entry: Entry) fails Refusal {
   put(edit after, saved, it => it.id == id)
   check_history(before, after, @program.tries_for(module))
   put(edit @entries, saved, it => it.id == id)
+  if entry.outcome == :passed { @plan.retain(it => it.module != module.id) }
 }
 
 fn Record.check_semester(self, semester: Semester) fails Refusal {
@@ -222,7 +244,8 @@ pub fn Record.save_module(edit self, module: Module) fails Refusal {
 
 pub fn Record.remove_module(edit self, id: ModuleId) {
   claim if is_sound(old self) { is_sound(self) }
-  claim identical(self, Record { ..old self, program: @program, entries: @entries })
+  claim identical(self, Record { ..old self, program: @program, entries: @entries, plan: @plan })
+  claim @plan == (old @plan).filter(it => it.module != id)
   claim @program.modules.all(it => it.id != id)
 
   // Every other module stays, and changes only by no longer requiring this one.
@@ -236,6 +259,7 @@ pub fn Record.remove_module(edit self, id: ModuleId) {
   for edit module in @program.modules { module.requires.retain(it => it != id) }
 
   @entries.retain(it => it.module != id)
+  @plan.retain(it => it.module != id)
 }
 
 spec fn is_freed_from(id: ModuleId, before: Module, after: Module) -> Bool {
@@ -258,6 +282,51 @@ pub fn Record.save_checkpoint(edit self, checkpoint: Checkpoint) {
 
   put(edit @program.checkpoints, checkpoint, it => it.semester == checkpoint.semester)
   @program.checkpoints.sort_by(it => it.semester)
+}
+
+// Puts an open module in a semester, or moves it there with the grade that she expects.
+pub fn Record.plan_exam(edit self, id: ModuleId, semester: Semester, now: Semester) fails Refusal {
+  claim if is_sound(old self) { is_sound(self) }
+  claim identical(self, Record { ..old self, plan: @plan })
+  claim if fails { identical(self, old self) }
+  claim if succeeds {
+    now <= semester <= now + 20
+      and @plan.has(Planned { module: id, semester, grade: (old self).planned(id)?.grade else 2.0 })
+  }
+
+  claim every other in old @plan { other.module == id or @plan.has(other) }
+  claim every other in @plan { other.module == id or (old @plan).has(other) }
+
+  module = @program.module(id) else fail Refusal.gone
+  match attempts.standing(@entries_for(id), @program.tries_for(module)).status {
+    :passed => fail Refusal.passed_twice
+    :exhausted => fail Refusal.no_tries_left
+    :open => {}
+  }
+
+  if not semester.is_in_range() { fail Refusal.out_of_range }
+  if not (now <= semester <= now + semesters_ahead) { fail Refusal.out_of_reach }
+  before = @planned(id) else Planned { module: id, semester }
+  put(edit @plan, Planned { ..before, semester }, it => it.module == id)
+}
+
+pub fn Record.expect_grade(edit self, id: ModuleId, grade: Grade) fails Refusal {
+  claim if is_sound(old self) { is_sound(self) }
+  claim identical(self, Record { ..old self, plan: @plan })
+  claim if fails { identical(self, old self) } else { @planned(id)?.grade == grade }
+  claim @plan.map(it => (it.module, it.semester)) == (old @plan).map(it => (it.module, it.semester))
+  claim every other in old @plan { other.module == id or @plan.has(other) }
+
+  at = @plan.find_where(it => it.module == id) else fail Refusal.not_planned
+  @plan[at].grade = grade
+}
+
+pub fn Record.unplan_exam(edit self, id: ModuleId) {
+  claim if is_sound(old self) { is_sound(self) }
+  claim identical(self, Record { ..old self, plan: @plan })
+  claim @plan == (old @plan).filter(it => it.module != id)
+
+  @plan.retain(it => it.module != id)
 }
 
 fn put<T: Copy + Owned>(edit items: List<T>, item: T, is_replaced: fn(T) -> Bool) {

@@ -2,7 +2,7 @@ import json
 import random
 import ./attempts { Outcome }
 import ./example
-import ./fixtures { compulsory, elective, log, take_leave, term, with_areas }
+import ./fixtures { compulsory, elective, log, plan, take_leave, term, with_areas }
 import ./semester { summer, winter }
 import ./soundness
 import ./drawn
@@ -101,6 +101,53 @@ test "a circle of requirements is refused, and a deleted module is dropped from 
   expect record.program.modules.map(it => it.requires.map(id => Int(id))) == [[], [2]]
 }
 
+test "an open module is planned once, up to 20 semesters ahead, and keeps its grade as it moves" {
+  var record = small()
+  plan(edit record, 1, 5)
+  expect record.plan == [Planned { module: ModuleId(1), semester: term(5), grade: 2.0 }]
+  record.expect_grade(ModuleId(1), 1.3)
+  plan(edit record, 1, 25)
+  expect record.plan == [Planned { module: ModuleId(1), semester: term(25), grade: 1.3 }]
+  expect plan(edit record, 1, each(4, 26)) fails Refusal.out_of_reach
+  expect record.plan_exam(ModuleId(1), winter(2200), summer(2200)) fails Refusal.out_of_range
+  record.unplan_exam(ModuleId(1))
+  expect record == small()
+  expect record.expect_grade(ModuleId(1), 1.3) fails Refusal.not_planned
+}
+
+test "a module that's passed, out of attempts or deleted can't be planned" {
+  var record = small()
+  record.program.exams.tries = 1
+  log(edit record, 1, 1, :passed, grade: 2.0)
+  log(edit record, 2, 1, :failed)
+  expect plan(edit record, 1, 5) fails Refusal.passed_twice
+  expect plan(edit record, 2, 5) fails Refusal.no_tries_left
+  expect plan(edit record, 3, 5) fails Refusal.gone
+}
+
+test "only passing or deleting a module takes it off the plan" {
+  var record = small()
+  plan(edit record, 1, 5)
+  plan(edit record, 2, 6)
+  before = copy record.plan
+  record.set_start(term(6))
+  take_leave(edit record, 6)
+  log(edit record, 1, 6, each(:failed, :excused, :unexcused))
+  expect record.plan == before and soundness.is_sound(record)
+  record.save_entry(Entry { ..record.entries[0], outcome: :passed })
+  expect record.plan == [before[1]]
+  record.remove_module(ModuleId(2))
+  expect record.plan.is_empty()
+}
+
+test "a backup from before there were plans opens with an empty one" {
+  text = `{"program":{"name":"B.Sc.","areas":[{"id":1,"name":"A","credits":6.0}],"modules":[{"id":1,"name":"M","credits":6.0,"areas":[1]}]},"start":4049,"entries":[],"leaves":[],"is_example":false}`
+  record = json.try_decode<Record>(text) else panic("it opens")
+  expect soundness.is_sound(record) and record.plan.is_empty() and record.load == 30
+  expect record.program.modules[0].requires.is_empty()
+  expect record.program.modules[0].requires_credits is none
+}
+
 test "a backup with the largest id can still be added to" {
   var record = small()
   log(edit record, 1, 1, :failed)
@@ -127,6 +174,9 @@ type Change =
   | remove_module
   | pin
   | save_checkpoint
+  | plan_exam
+  | expect_grade
+  | unplan_exam
 
 // The ids and semesters are close to the example's, and some are just past them.
 fn make(edit record: Record, change: Change, text: Str, edit rng: random.Rng) fails Refusal {
@@ -160,6 +210,9 @@ fn make(edit record: Record, change: Change, text: Str, edit rng: random.Rng) fa
     :remove_module => record.remove_module(module)
     :pin => record.pin(module, area)
     :save_checkpoint => record.save_checkpoint(Checkpoint { semester: 1 + rng.below(8), credits })
+    :plan_exam => record.plan_exam(module, semester, term(3))
+    :expect_grade => record.expect_grade(module, drawn.grade(edit rng))
+    :unplan_exam => record.unplan_exam(module)
   }
 }
 

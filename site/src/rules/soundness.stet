@@ -3,7 +3,7 @@
 import ./attempts { Entry }
 import ./circles
 import ./program { Area, Checkpoint, Module, Program }
-import ./record { Leave, Record, unsaved }
+import ./record { Leave, Planned, Record, unsaved }
 import ./semester { Semester }
 
 pub fn is_sound(record: Record) -> Bool {
@@ -11,6 +11,7 @@ pub fn is_sound(record: Record) -> Bool {
     and is_sound_program(record.program)
     and are_sound_entries(record.entries, record.program.modules, record.start)
     and are_sound_leaves(record.leaves, record.start)
+    and is_sound_plan(record.plan, record.program.modules, record.entries)
 }
 
 pub fn is_sound_program(program: Program) -> Bool {
@@ -74,5 +75,15 @@ pub fn are_sound_leaves(leaves: [Leave], start: Semester) -> Bool {
     leave.semester >= start
       and leave.semester.is_in_range()
       and every i, other in leaves { i == at or other.semester != leave.semester }
+  }
+}
+
+// An exam stays where she put it, even once that semester is over or comes before her first.
+pub fn is_sound_plan(plan: [Planned], modules: [Module], entries: [Entry]) -> Bool {
+  every at, planned in plan {
+    planned.semester.is_in_range()
+      and modules.any(it => it.id == planned.module)
+      and entries.all(it => it.module != planned.module or it.outcome != :passed)
+      and every i, other in plan { i == at or other.module != planned.module }
   }
 }

@@ -89,3 +89,12 @@ test "a record isn't sound if it requires a module that has gone, or has a circl
   record.program.modules[0].requires = [ModuleId(each(1, 2, 24))]
   expect not is_sound(record)
 }
+
+test "a plan isn't sound with a module that's passed, gone or in it twice, or out of range" {
+  var record = example.at(term(6))
+  record.plan.push(Planned { module: ModuleId(5), semester: term(0) })
+  expect is_sound(record)
+  (id, semester) = each((1, term(7)), (24, term(7)), (5, term(7)), (7, winter(2200)))
+  record.plan.push(Planned { module: ModuleId(id), semester })
+  expect not is_sound(record)
+}
