@@ -68,19 +68,22 @@ spec fn has_sitting(record: Record, module: Module, since: Semester, last: Semes
   }
 }
 
-// A sitting that's still to come. She's away during leave, unless a repeat's clock runs on in it.
+// A sitting that's still to come.
 spec fn is_chance(record: Record, module: Module, now: Semester, at: Semester) -> Bool {
   has_sat = record.entries.any(it => it.module == module.id and it.semester >= now)
+  (if has_sat { at > now } else { at >= now and at >= record.start })
+    and is_offered(at, module.offered)
+    and not is_away(record, module, at)
+}
+
+// She's away during leave, unless a repeat's clock runs on in it.
+pub spec fn is_away(record: Record, module: Module, at: Semester) -> Bool {
   entries = record.entries.filter(it => it.module == module.id)
-  is_away = if any due: Semester { is_repeat_up(record, module, entries, due) } {
+  if any due: Semester { is_repeat_up(record, module, entries, due) } {
     leave.is_paused(record, record.program.leave.pauses_repeats, Int(at))
   } else {
     is_on_leave(record, at)
   }
-
-  (if has_sat { at > now } else { at >= now and at >= record.start })
-    and is_offered(at, module.offered)
-    and not is_away
 }
 
 spec fn is_on_leave(record: Record, at: Semester) -> Bool {
@@ -129,9 +132,7 @@ pub fn outlook(record: Record, module: Module, now: Semester, is_settled: Bool) 
 
   entries = record.entries_for(module.id)
   repeat = repeat_deadline(record, module, entries)
-
-  // If leave doesn't pause a repeat that's due, she has to sit it during her leave.
-  away = if repeat is none { leave.approved(record) } else { leave.pausing_repeats(record) }
+  away = away_from(record, repeat)
 
   // Nothing promises a second sitting in one semester, so none is counted on.
   from = if entries.any(it => it.semester >= now) { now + 1 } else { max(now, record.start) }
@@ -149,6 +150,18 @@ pub fn outlook(record: Record, module: Module, now: Semester, is_settled: Bool) 
   }
 
   Outlook { next_sitting: first_sitting(from, module.offered, away), deadline, urgency }
+}
+
+// Whether her leave keeps her from sitting this module in that semester.
+pub fn is_kept_away(record: Record, module: Module, at: Semester) -> Bool {
+  claim result == is_away(record, module, at)
+
+  away_from(record, repeat_deadline(record, module, record.entries_for(module.id))).has(at)
+}
+
+// If leave doesn't pause a repeat that's due, she has to sit it during her leave.
+fn away_from(record: Record, repeat: Semester?) -> List<Semester> {
+  if repeat is none { leave.approved(record) } else { leave.pausing_repeats(record) }
 }
 
 fn deadlines(
@@ -246,7 +259,7 @@ spec fn can_sit(at: Semester, offered: Offered, away: [Semester]) -> Bool {
   not away.has(at) and is_offered(at, offered)
 }
 
-spec fn is_offered(at: Semester, offered: Offered) -> Bool {
+pub spec fn is_offered(at: Semester, offered: Offered) -> Bool {
   match offered {
     :always => true
     :winter => Int(at) % 2 != 0

@@ -50,6 +50,21 @@ pub fn plan(edit record: Record, module: Int, number: Int) {
   record.plan_exam(ModuleId(module), term(number), term(5))
 }
 
+// She started in the third semester here, and has one area.
+pub fn one_area(credits: StatedCredits, modules: [Module]) -> Record {
+  Record { ..with_areas([credits], modules), start: term(3) }
+}
+
+// Three compulsory modules, of which each requires the one before. The first two are offered only
+// in winter.
+pub fn chain() -> Record {
+  one_area(18, [
+    Module { ..compulsory(1, 6, 1), offered: :winter },
+    Module { ..compulsory(2, 6, 1), offered: :winter, requires: [ModuleId(1)] },
+    Module { ..compulsory(3, 6, 1), requires: [ModuleId(2)] },
+  ])
+}
+
 // Every choice of areas for these modules, as `placement.place` takes it.
 pub fn every_way(modules: [Earned]) -> List<List<Int>> {
   var ways: List<List<Int>> = [[]]
