@@ -122,7 +122,7 @@ table demand(reason: Reason) -> Str {
 }
 
 // A checkpoint counts every credit that was earned in time, even one that no area has room for.
-fn earned_by(progress: Progress, number: Semesters) -> Credits {
+pub fn earned_by(progress: Progress, number: Semesters) -> Credits {
   claim result.units == credits_in_time(progress, number)
 
   due = leave.study_semester(progress.record, number)

@@ -1,7 +1,7 @@
 // Small records for tests, whose studies all begin in the winter of 2024.
 import ./attempts { Entry, Grade, Outcome, usual_grades }
 import ./placement { Earned }
-import ./program { Area, AreaId, Module, ModuleId, Program, StatedCredits }
+import ./program { Area, AreaId, Checkpoint, Module, ModuleId, Program, StatedCredits }
 import ./record { Leave, Record, unsaved }
 import ./semester { Semester, winter }
 
@@ -63,6 +63,17 @@ pub fn chain() -> Record {
     Module { ..compulsory(2, 6, 1), offered: :winter, requires: [ModuleId(1)] },
     Module { ..compulsory(3, 6, 1), requires: [ModuleId(2)] },
   ])
+}
+
+// Of four electives, she has passed the first and failed the last. A checkpoint is due now, and her
+// time limit is in the summer.
+pub fn pressed_for_time() -> Record {
+  var record = one_area(18, [1, 2, 3, 4].map(id => elective(id, 6, [1])))
+  record.program.max_semesters = 4
+  record.save_checkpoint(Checkpoint { semester: 3, credits: 12 })
+  log(edit record, 1, 3, :passed, grade: 2.0)
+  log(edit record, 4, 4, :failed)
+  record
 }
 
 // Every choice of areas for these modules, as `placement.place` takes it.
