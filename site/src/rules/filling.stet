@@ -1,0 +1,37 @@
+// Fill in the rest. It never goes back on a choice, so it can miss a better plan.
+import ./planning
+import ./progress { ModuleProgress, Progress }
+import ./record { Planned, Record, Refusal, semesters_ahead }
+import ./semester { Semester }
+import ./verdict
+
+pub fn fill(edit record: Record, today: Semester) fails Refusal {
+  before = progress.of(record, today)
+  waiting = verdict.unplanned(before)
+    .sorted_by(it => (it.outlook?.deadline is none, it.outlook?.deadline?.semester else today))
+  for at in before.now..=before.now + semesters_ahead {
+    if not at.is_in_range() { break }
+
+    // What was added to earlier semesters may have admitted her to exams that she planned herself.
+    exams = planning.exams(before, record.plan)
+    var credits = planning.credits_in(before, exams, at)
+    for item in waiting {
+      if record.planned(item.module.id) is not none { continue }
+      exam = planning.check(before, item, Planned { module: item.module.id, semester: at }, exams)
+      fits = credits == 0 or credits + item.module.credits <= record.load
+      if exam.is_taken_as_passed() and (fits or is_last_in_time(before, item, at)) {
+        record.plan_exam(item.module.id, at, before.now)
+        credits += item.module.credits
+      }
+    }
+  }
+}
+
+fn is_last_in_time(progress: Progress, item: ModuleProgress, at: Semester) -> Bool {
+  due = item.outlook?.deadline?.semester else return false
+  for later in at + 1..=due {
+    if planning.obstacles(progress, item, later).is_empty() { return false }
+  }
+
+  at <= due
+}
