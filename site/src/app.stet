@@ -11,6 +11,7 @@ import ./screens/grades { Grades }
 import ./screens/log { SemesterLog }
 import ./screens/rules { Rules }
 import ./screens/overview { Overview }
+import ./screens/plan { Plan }
 import ./screens/welcome { Welcome }
 import ./state
 
@@ -18,6 +19,7 @@ table Screen | title: Str {
   overview   | "Overview"
   modules    | "Modules"
   grades     | "Grades"
+  plan       | "Plan"
   log        | "Log"
   rules      | "Rules"
 }
@@ -45,6 +47,7 @@ view Frame(progress: Progress, screen: Screen) {
         <ScreenLink to={:overview} shown={screen}><Icon name={icons.gauge}/></ScreenLink>
         <ScreenLink to={:modules} shown={screen}><Icon name={icons.layout_grid}/></ScreenLink>
         <ScreenLink to={:grades} shown={screen}><Icon name={icons.target}/></ScreenLink>
+        <ScreenLink to={:plan} shown={screen}><Icon name={icons.calendar_range}/></ScreenLink>
         <ScreenLink to={:log} shown={screen}><Icon name={icons.history}/></ScreenLink>
         <ScreenLink to={:rules} shown={screen}><Icon name={icons.scale}/></ScreenLink>
       </nav>
@@ -89,6 +92,7 @@ view Frame(progress: Progress, screen: Screen) {
         :overview => <Overview progress={progress}/>
         :modules => <Modules progress={progress}/>
         :grades => <Grades progress={progress}/>
+        :plan => <Plan progress={progress}/>
         :log => <SemesterLog progress={progress}/>
         :rules => <Rules progress={progress}/>
       }

@@ -63,5 +63,5 @@ test "a form that was left open doesn't replace a pass that another tab has logg
 
 test "clicking and typing at random breaks nothing" {
   set_time_limit(120s)
-  open_example(each("Overview", "Modules", "Log", "Rules")).run_random_steps(40)
+  open_example(each("Overview", "Modules", "Plan", "Log", "Rules")).run_random_steps(40)
 }

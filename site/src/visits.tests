@@ -36,3 +36,11 @@ pub fn log_exam(tab: BrowserTab, module: Str, outcome: Str, grade: Str = "") {
   if not grade.is_empty() { tab.type("Grade", grade) }
   tab.click("Save")
 }
+
+pub fn plan_for(tab: BrowserTab, module: Str, semester: Str) { tab.type("Semester for {module}", semester) }
+
+// Types in a field that has no form, and so saves on Enter.
+pub fn enter(tab: BrowserTab, field: Str, text: Str) {
+  tab.type(field, text)
+  tab.press_in(field, "enter")
+}

@@ -1,5 +1,5 @@
 // What needs the student's attention, with the gravest first.
-import ./deadlines { Reason }
+import ./deadlines { Deadline, Reason }
 import ./leave
 import ./program { Credits, ModuleId, Semesters, show_credits }
 import ./progress { ModuleProgress, Progress }
@@ -100,7 +100,7 @@ fn advice(item: ModuleProgress) -> Text {
 
   sitting = outlook.next_sitting.label()
   deadline = outlook.deadline else return "It's next offered in {sitting}."
-  due = "{demand(deadline.reason)} {deadline.semester.label()}."
+  due = demand_for(deadline)
   notice: Text = match outlook.urgency {
     :overdue => "{due} Log the result if you sat it, and otherwise talk to your examination office."
     :no_sitting =>
@@ -114,6 +114,8 @@ fn advice(item: ModuleProgress) -> Text {
   if item.module.is_compulsory or deadline.reason != :end_of_studies { return notice }
   "{notice} Or list another elective in Rules."
 }
+
+pub fn demand_for(deadline: Deadline) -> Text { "{demand(deadline.reason)} {deadline.semester.label()}." }
 
 table demand(reason: Reason) -> Str {
   :repeat         => "Repeat due by the end of"

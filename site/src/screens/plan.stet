@@ -1,0 +1,101 @@
+// Which exams she means to take when.
+import ../forms/typed { TypedCredits }
+import ../parts/plan_row { PlannedRow, UnplannedRow }
+import ../parts/words
+import ../rules/leave
+import ../rules/planning { Exam }
+import ../rules/progress { Progress }
+import ../rules/semester { Semester }
+import ../rules/verdict
+import ../state
+
+pub view Plan(progress: Progress) {
+  live judged = verdict.of(progress)
+  live waiting = progress.modules.filter(
+    it => it.standing.status == :open and progress.record.planned(it.module.id) is none
+  )
+
+  <header>
+    <hgroup>
+      <h1>"Plan"</h1>
+      <p>"Try out which exams to take when. It changes none of your results or warnings."</p>
+    </hgroup>
+  </header>
+  if progress.modules.is_empty() {
+    <p class="empty">"You can plan your modules here once you've entered them under Rules."</p>
+  } else {
+    <div class="row tools">
+      <label class="load">
+        "Your load, in CP"
+        <input
+          required
+          inputmode="decimal"
+          value={TypedCredits { value: progress.record.load }}
+          on.change={set_load(value)}
+        />
+      </label>
+    </div>
+    <div class="plan">
+      <div class="stack terms" tabindex="-1">
+        for at in semesters(progress.now, @judged.exams) key at {
+          <Term progress={progress} exams={@judged.exams} semester={at}/>
+        }
+      </div>
+      <section class="card waiting" aria-label="Not planned">
+        <header><h2>"Not planned"</h2></header>
+        if @waiting.is_empty() { <p class="muted">"There's no open module left to plan."</p> }
+        <ul class="list">
+          for item in @waiting key item.module.id {
+            <UnplannedRow
+              progress={progress}
+              module={item.module}
+              is_needed={verdict.is_needed(progress, item)}
+            />
+          }
+        </ul>
+      </section>
+    </div>
+  }
+}
+
+fn set_load(typed: TypedCredits) {
+  load = typed.value
+  _ = state.change(it => it.load = load)
+}
+
+// A semester that's over is shown only while an exam is left in it.
+fn semesters(now: Semester, exams: [Exam]) -> List<Semester> {
+  planned = exams.map(it => it.planned.semester)
+  var shown = List<Semester>()
+  for at in min(now, planned.min() else now)..=max(now, planned.max() else now) {
+    if at >= now or planned.has(at) { shown.push(at) }
+  }
+
+  shown
+}
+
+view Term(progress: Progress, exams: [Exam], semester: Semester) {
+  live credits = planning.credits_in(progress, exams, semester)
+
+  <section class="card term" aria-label={semester.label()}>
+    <header>
+      <h2>{semester.label()}</h2>
+      if leave.approved(progress.record).has(semester) { <span class="badge">"On leave"</span> }
+      if @credits > progress.record.load { <span class="badge warning">"Over your load"</span> }
+      <span class="sum">{words.credits(@credits)}</span>
+    </header>
+    if @credits == 0 { <p class="muted">"Nothing is planned."</p> }
+    <ul class="list">
+      for item in progress.modules if item.passed_in() == semester key item.module.id {
+        <li class="done">
+          <div>
+            {item.module.name}<small>"{words.credits(item.module.credits)} · Passed"</small>
+          </div>
+        </li>
+      }
+      for exam in exams if exam.planned.semester == semester key exam.module.id {
+        <PlannedRow progress={progress} exam={exam}/>
+      }
+    </ul>
+  </section>
+}
