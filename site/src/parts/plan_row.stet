@@ -101,7 +101,7 @@ view SemesterChoice(module: Module, chosen: Semester?, now: Semester, disabled: 
   </select>
 }
 
-pub fn report(refusal: Refusal?) {
+fn report(refusal: Refusal?) {
   if refusal is some(reason) { toasts.show(reason.message, kind: :error) }
 }
 

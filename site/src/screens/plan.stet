@@ -1,7 +1,11 @@
 // Which exams she means to take when.
+import icons { Icon }
+import widgets/toasts
 import ../forms/typed { TypedCredits }
 import ../parts/plan_row { PlannedRow, UnplannedRow }
+import ../parts/plan_verdict { PlanVerdict }
 import ../parts/words
+import ../rules/filling
 import ../rules/leave
 import ../rules/planning { Exam }
 import ../rules/progress { Progress }
@@ -24,6 +28,8 @@ pub view Plan(progress: Progress) {
   if progress.modules.is_empty() {
     <p class="empty">"You can plan your modules here once you've entered them under Rules."</p>
   } else {
+    if not @judged.is_exhaustive { <p class="alert">{words.too_many_placements}</p> }
+    <PlanVerdict progress={progress} judged={@judged}/>
     <div class="row tools">
       <label class="load">
         "Your load, in CP"
@@ -34,6 +40,7 @@ pub view Plan(progress: Progress) {
           on.change={set_load(value)}
         />
       </label>
+      <button on.click={fill_in()}><Icon name={icons.wand_sparkles}/>"Fill in the rest"</button>
     </div>
     <div class="plan">
       <div class="stack terms" tabindex="-1">
@@ -57,6 +64,25 @@ pub view Plan(progress: Progress) {
     </div>
   }
 }
+
+fn fill_in() {
+  (before, today) = (plan_size(), state.today)
+  if state.change(it => filling.fill(edit it, today)) is some(refusal) {
+    toasts.show(refusal.message, kind: :error)
+    return
+  }
+
+  added = plan_size() - before
+  toasts.show(
+    if added > 0 {
+      "Planned {added.with_noun("exam", "exams")}."
+    } else {
+      "Nothing was added. This plans only modules that you need, where they can be sat."
+    }
+  )
+}
+
+fn plan_size() -> Int { state.current?.record.plan.size else 0 }
 
 fn set_load(typed: TypedCredits) {
   load = typed.value

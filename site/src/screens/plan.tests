@@ -1,8 +1,9 @@
-import test_tabs { BrowserTab, css }
-import ../rules/fixtures { chain, compulsory, log, one_area, plan, take_leave }
-import ../rules/program { Module }
+import test_tabs { BrowserTab, css, wait }
+import ../rules/fixtures {
+  chain, compulsory, elective, log, one_area, plan, pressed_for_time, take_leave,
+}
 import ../rules/record { Record }
-import ../visits { enter, go_to, log_exam, open_example, open_record, plan_for }
+import ../visits { enter, go_to, log_exam, open_example, open_record, plan_for, require_module }
 
 with test_tabs
 
@@ -16,6 +17,15 @@ fn flags_of(tab: BrowserTab, module: Str) -> List<Text> {
 
 fn reasons_of(tab: BrowserTab, module: Str) -> List<Text> {
   tab.texts(css("[data-module=\"{module}\"] .reason"))
+}
+
+fn finish_in(tab: BrowserTab) -> List<Text> { tab.texts(css(".finish dd")) }
+fn works(tab: BrowserTab) -> Bool { tab.is_visible("Your plan works") }
+
+fn filled_example() -> BrowserTab {
+  tab = open_example("Plan")
+  tab.click("Fill in the rest")
+  tab
 }
 
 test "an exam is planned, moved and removed, and each can be undone" {
@@ -113,4 +123,184 @@ test "two tabs plan at once, and neither loses the other's exam" {
   enter(first, "Expected grade for IT Law", "1.0")
   expect planned_in(second, "Summer 2027") == ["Robotics", "IT Law"]
   expect second.value("Expected grade for IT Law") == "1.0" and second.is_disabled("Undo")
+}
+
+test "leave that's only requested doesn't stop a plan from working" {
+  tab = open_record(planned_in_leave(false, each(false, true)), "Plan")
+  expect works(tab) and finish_in(tab)[0] == "Summer 2027"
+}
+
+test "the example is filled in, in one step of Undo" {
+  tab = filled_example()
+  expect tab.is_visible("Planned 8 exams.")
+  expect planned_in(tab, "Winter 2026/27")
+    == ["Theory of Computation", "Probability", "Computer Networks", "Compilers"]
+  expect planned_in(tab, "Summer 2027") == ["Robotics", "Bioinformatics", "IT Law"]
+  expect planned_in(tab, "Winter 2027/28") == ["Bachelor's Thesis"]
+  expect tab.texts(css(".sum")) == ["30 CP", "27 CP", "15 CP"] and tab.count(css(".badge")) == 0
+  expect works(tab) and finish_in(tab) == ["Winter 2027/28", "1.9 gut"]
+  tab.click("Fill in the rest")
+  tab.click("Undo")
+  expect tab.count(css(".term .exam")) == 0 and tab.is_visible("Nothing is planned yet")
+}
+
+test "a plan works even over her load" {
+  tab = filled_example()
+  plan_for(tab, "Bachelor's Thesis", "Summer 2027")
+  expect tab.texts(css(".term header"))[1] == "Summer 2027 Over your load 42 CP"
+  expect works(tab) and finish_in(tab)[0] == "Summer 2027"
+}
+
+test "the thesis has to wait for its credits" {
+  tab = filled_example()
+  plan_for(tab, "Bachelor's Thesis", "Winter 2026/27")
+  expect flags_of(tab, "Bachelor's Thesis") == ["Not admitted yet"]
+  expect reasons_of(tab, "Bachelor's Thesis")
+    == ["Before that semester, you have 108 of the 120 CP."]
+  expect finish_in(tab).is_empty() and tab.texts(css(".lacks li")) == ["Thesis lacks 15 CP"]
+  expect not works(tab)
+    and tab.texts(css(".problems li"))
+      == ["Bachelor's Thesis: Not admitted yet.", "The plan doesn't complete your degree."]
+}
+
+test "an exam gets each flag that applies" {
+  tab = filled_example()
+  plan_for(tab, "Probability", "Summer 2027")
+  expect flags_of(tab, "Probability") == ["No sitting then", "After its deadline"]
+  expect reasons_of(tab, "Probability")
+    == ["It isn't offered in summer.", "Repeat due by the end of Winter 2026/27."]
+  expect tab.texts(css(".lacks li")) == ["Mathematics lacks 6 CP"]
+}
+
+test "an exam after the finish can still better the final grade" {
+  var record = one_area(12, [elective(1, 9, [1]), elective(2, 9, [1]), elective(3, 3, [1])])
+  log(edit record, 1, 3, :passed, grade: 3.0)
+  tab = open_record(record, "Plan")
+  tab.click("Fill in the rest")
+  expect tab.is_disabled("Undo") and tab.texts(css(".lacks li")) == ["Area 1 lacks 3 CP"]
+  plan_for(tab, "Module 2", "Winter 2026/27")
+  enter(tab, "Expected grade for Module 2", "1,0")
+  expect works(tab) and finish_in(tab) == ["Winter 2026/27", "1.5 sehr gut"]
+  plan_for(tab, "Module 3", "Summer 2027")
+  enter(tab, "Expected grade for Module 3", "1.0")
+  expect works(tab) and finish_in(tab) == ["Winter 2026/27", "1.0 sehr gut"]
+  go_to(tab, "Grades")
+  expect tab.is_visible("An estimated 2.5 to 3.2 is still within reach")
+}
+
+test "a failure moves nothing, and requirements never refuse an entry" {
+  tab = open_record(chain(), "Rules")
+  tab.click("Edit Module 1")
+  require_module(tab, "Module 3")
+  tab.click("Save")
+  expect tab.has_text(css("dialog"), "circle of requirements")
+  tab.click("Cancel")
+  go_to(tab, "Plan")
+  tab.click("Fill in the rest")
+  expect works(tab)
+
+  log_exam(tab, "Module 1", "Failed")
+  expect ["Winter 2026/27", "Winter 2027/28", "Summer 2028"].map(it => planned_in(tab, it))
+    == [["Module 1"], ["Module 2"], ["Module 3"]]
+  expect tab.texts(css(".flag .badge"))
+    == ["No sitting then", "Not admitted yet", "Not admitted yet"]
+  expect tab.texts(css(".reason")) == [
+    "It already has an entry in that semester.",
+    "You have to pass Module 1 in an earlier semester.",
+    "You have to pass Module 2 in an earlier semester.",
+  ]
+  expect tab.texts(css(".lacks li")) == ["Area 1 lacks 18 CP"]
+
+  log_exam(tab, "Module 3", "Passed", grade: "2.0")
+  expect tab.texts(css(".exam strong")) == ["Module 1", "Module 2"]
+  expect tab.texts(css("[data-module='Module 2'] small"))
+    == ["6 CP · Winter only · Requires Module 1"]
+  go_to(tab, "Rules")
+  tab.click("Edit Module 1")
+  tab.click("Delete")
+  tab.click("Delete module")
+  go_to(tab, "Plan")
+  expect planned_in(tab, "Winter 2027/28") == ["Module 2"] and tab.count(css(".flag")) == 0
+  expect tab.texts(css(".exam small")) == ["6 CP · Winter only"]
+}
+
+test "a plan with no flag can still miss the time limit, a checkpoint or a repeat" {
+  tab = open_record(pressed_for_time(), "Plan")
+  plan_for(tab, "Module 2", "Summer 2027")
+  plan_for(tab, "Module 3", "Winter 2027/28")
+  expect tab.count(css(".flag")) == 0 and finish_in(tab)[0] == "Winter 2027/28" and not works(tab)
+  expect tab.texts(css(".problems li")) == [
+    "You'd finish after your time limit, which is the end of Summer 2027.",
+    "12 CP by semester 3: 6 CP missing at the end of Winter 2026/27.",
+  ]
+  plan_for(tab, "Module 2", "Winter 2026/27")
+  plan_for(tab, "Module 3", "Summer 2027")
+  expect works(tab) and tab.count(css(".problems li")) == 0
+
+  go_to(tab, "Rules")
+  tab.click("A failed elective must be repeated too")
+  go_to(tab, "Plan")
+  expect not works(tab) and tab.texts(css(".problems li")) == ["Needed, but not planned: Module 4."]
+  tab.click("Fill in the rest")
+  expect planned_in(tab, "Winter 2026/27") == ["Module 2", "Module 4"]
+  expect works(tab) and finish_in(tab)[0] == "Winter 2026/27"
+}
+
+test "repeats that can't wait, and a module that's too large, go over her load" {
+  var record = one_area(24, [compulsory(1, 12, 1), compulsory(2, 6, 1), compulsory(3, 6, 1)])
+  log(edit record, 2, 4, :failed)
+  log(edit record, 3, 4, :failed)
+  tab = open_record(record, "Plan")
+  enter(tab, "Your load, in CP", "10")
+  tab.click("Fill in the rest")
+  expect planned_in(tab, "Winter 2026/27") == ["Module 2", "Module 3"]
+  expect planned_in(tab, "Summer 2027") == ["Module 1"]
+  expect tab.count(css(".badge", text: "Over your load")) == 2 and works(tab)
+}
+
+test "the plan, its grades, the load and the requirements outlast a reload and a backup" {
+  tab = open_record(chain(), "Rules")
+  tab.click("Edit Module 3")
+  tab.type("Requires credits", "7,5")
+  tab.click("Save")
+  go_to(tab, "Plan")
+  tab.click("Fill in the rest")
+  enter(tab, "Expected grade for Module 2", "3,3")
+  enter(tab, "Your load, in CP", "22,5")
+  if each(false, true) {
+    go_to(tab, "Rules")
+    tab.click("Save a backup")
+    tab.click("Erase my record")
+    tab.click("Erase")
+    tab.add_file("backup.json", "application/json", tab.downloads()[0].body)
+    tab.type(css("input[type=file]"), "backup.json")
+    go_to(tab, "Plan")
+  }
+
+  tab.reload()
+  expect ["Winter 2026/27", "Winter 2027/28", "Summer 2028"].map(it => planned_in(tab, it))
+    == [["Module 1"], ["Module 2"], ["Module 3"]]
+  expect tab.value("Expected grade for Module 2") == "3.3"
+    and tab.value("Your load, in CP") == "22.5"
+  expect tab.texts(css("[data-module='Module 3'] small")) == ["6 CP · Requires Module 2, 7.5 CP"]
+}
+
+test "exams that she didn't log stay in the semester that's over, until she moves them" {
+  tab = filled_example()
+  wait(24h * 32)
+  left = planned_in(tab, "Winter 2026/27")
+  expect left.size == 4 and left.all(it => flags_of(tab, it) == ["No sitting then"])
+  expect reasons_of(tab, "Compilers") == ["That semester is over."]
+  expect tab.value("Semester for Compilers") == "{Int(fixtures.term(5))}"
+  plan_for(tab, "Compilers", "Summer 2027")
+  expect flags_of(tab, "Compilers").is_empty()
+}
+
+test "Plan warns if the passes to come would leave too many placements" {
+  var record = fixtures.settled_out_of_sight()
+  record.entries = []
+  tab = open_record(record, "Plan")
+  expect not tab.has_text(css("main"), "too many possible placements")
+  tab.click("Fill in the rest")
+  expect tab.has_text(css("main"), "too many possible placements")
 }
