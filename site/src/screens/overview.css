@@ -12,6 +12,7 @@
 .figures :is(dt, dd, small) { margin: 0; color: inherit }
 .figures .figure { color: white; font: 600 clamp(2rem, 3.4vw, 2.7rem) / 1.25 var(--font-heading) }
 .figure small { display: inline; font-size: 1.2rem; font-weight: 400 }
+.by-plan a { color: white; font-weight: 600; text-decoration: underline; outline-color: white }
 .attention { display: grid; gap: 0.6rem }
 .attention > p { max-width: none }
 

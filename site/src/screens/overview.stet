@@ -10,6 +10,7 @@ import ../rules/grading
 import ../rules/leave
 import ../rules/program { show_credits }
 import ../rules/progress { Progress }
+import ../rules/verdict
 
 pub view Overview(progress: Progress) {
   live expected = forecast.of(progress)
@@ -42,6 +43,8 @@ fn present(progress: Progress) -> Text {
 }
 
 view Figures(progress: Progress, expected: Forecast) {
+  live about_plan = plan_note(progress)
+
   <dl class="figures">
     <div>
       <dt>"Credits"</dt>
@@ -75,6 +78,9 @@ view Figures(progress: Progress, expected: Forecast) {
       </dt>
       <dd class="figure">{expected.graduation?.label() else "Not in sight"}</dd>
       <dd>{timing(progress, expected)}</dd>
+      if @about_plan is some(note) {
+        <dd class="by-plan"><a href="/?screen=plan">{note}</a></dd>
+      }
     </div>
   </dl>
 }
@@ -91,6 +97,16 @@ fn timing(progress: Progress, expected: Forecast) -> Text {
   }
 
   "Semester {leave.study_number(progress.record, end)}, {remark}"
+}
+
+fn plan_note(progress: Progress) -> Text? {
+  if progress.record.plan.is_empty() and not progress.is_complete() { return none }
+  judged = verdict.of(progress)
+  if judged.works() and judged.finish is some(finish) {
+    return "By your plan: {finish.semester.label()}"
+  }
+
+  if judged.exams.is_empty() { none } else { "Your plan needs attention" }
 }
 
 view Attention(progress: Progress) {

@@ -1,7 +1,7 @@
 import test_tabs { BrowserTab, css, wait }
 import ../rules/fixtures { compulsory, elective, log, pass, take_leave, term, with_areas }
 import ../rules/record { Record }
-import ../visits { go_to, log_exam, open_example, open_record }
+import ../visits { go_to, log_exam, open_example, open_record, plan_for }
 
 with test_tabs
 
@@ -107,7 +107,8 @@ test "a later, better elective doesn't move a finished degree past the time limi
   log(edit record, 3, 5, :passed, grade: 1.0)
   tab = open_record(record, "Overview")
   expect tab.texts(css(".figure"))[1] == "1.5 sehr gut"
-  expect graduation_in(tab) == ["Winter 2025/26", "Semester 2, within the standard period"]
+  expect graduation_in(tab)
+    == ["Winter 2025/26", "Semester 2, within the standard period", "By your plan: Winter 2025/26"]
 }
 
 test "an earlier semester's modules are placed as they would have been then" {
@@ -194,4 +195,23 @@ test "leave that's only requested, or that moves the repeat, brings no flag" {
   expect tab.count(css(".notice")) == 0 and flags_in_row(tab, "Module 1").is_empty()
   go_to(tab, "Modules")
   expect tab.texts(css(".module small")) == ["6 CP · 2 attempts left · Due {due}"]
+}
+
+test "a plan adds one line under her graduation, which links to it" {
+  tab = open_example("Overview")
+  (figures, notices) = (tab.texts(css(".figures dd")), tab.texts(css(".notice")))
+  expect not tab.has_text(css("main"), "plan")
+  go_to(tab, "Plan")
+  tab.click("Fill in the rest")
+  go_to(tab, "Overview")
+  expect tab.texts(css(".figures dd")) == figures + ["By your plan: Winter 2027/28"]
+  expect tab.texts(css(".notice")) == notices
+
+  tab.click("By your plan: Winter 2027/28")
+  plan_for(tab, "Bachelor's Thesis", "Winter 2026/27")
+  go_to(tab, "Overview")
+  expect tab.texts(css(".figures dd")) == figures + ["Your plan needs attention"]
+  expect tab.texts(css(".notice")) == notices
+  tab.click("Your plan needs attention")
+  expect tab.texts(css("h1")) == ["Plan"]
 }
