@@ -15,6 +15,9 @@ dialog:has(.fields) { width: 34rem }
 h1 { font-size: 2rem }
 h2 { font-size: 1.3rem; font-family: var(--font-heading) }
 
+/* A tablet's bar has no room for six links with their icons. */
+@media (48rem < width < 64rem) { .shell nav svg { display: none } }
+
 /* An area has the same color wherever it's drawn. */
 .area-1 { --tint: var(--tint-4); --ink: var(--ink-4) }
 .area-2 { --tint: var(--tint-5); --ink: var(--ink-5) }

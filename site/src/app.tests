@@ -34,6 +34,15 @@ test "every screen fits a phone" {
   }
 }
 
+test "the bar fits at every width" {
+  set_time_limit(120s)
+  tab = open_example("Plan")
+  for width in [360, 600, 768, 769, 800, 900, 1023, 1024] {
+    tab.resize(width, 740)
+    expect not tab.overflows_horizontally(css("html"))
+  }
+}
+
 test "two tabs can't both log a pass, and Undo can't erase the other tab's work" {
   first = open_example("Modules")
   first.click("Log Compilers")

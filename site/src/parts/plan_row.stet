@@ -24,7 +24,7 @@ pub view PlannedRow(progress: Progress, exam: Exam) {
     _ = state.change(it => it.unplan_exam(id))
   }
 
-  <li class="exam" data-module={exam.module.name}>
+  <li class="exam planned" data-module={exam.module.name}>
     <div class="about">
       <strong>{exam.module.name}</strong>
       <small>{details(exam.module, progress.record.program)}</small>
@@ -48,15 +48,15 @@ pub view PlannedRow(progress: Progress, exam: Exam) {
           />
         </label>
       }
-      <button
-        class="ghost icon"
-        aria-label="Remove {exam.module.name} from the plan"
-        data-tip="Remove"
-        on.click={remove()}
-      >
-        <Icon name={icons.x}/>
-      </button>
     </div>
+    <button
+      class="ghost icon remove"
+      aria-label="Remove {exam.module.name} from the plan"
+      data-tip="Remove"
+      on.click={remove()}
+    >
+      <Icon name={icons.x}/>
+    </button>
     for flag in flags(exam, progress.record.program) {
       <p class="flag"><span class="badge danger">{flag.label}</span> <span class="reason">{flag.reason}</span></p>
     }

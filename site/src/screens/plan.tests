@@ -304,3 +304,18 @@ test "Plan warns if the passes to come would leave too many placements" {
   tab.click("Fill in the rest")
   expect tab.has_text(css("main"), "too many possible placements")
 }
+
+test "a flagged plan with a long name fits a phone, and its fields aren't squeezed" {
+  set_time_limit(120s)
+  var record = chain()
+  record.program.modules[0].name = "Wahrscheinlichkeitstheorieundstatistikpraktikum"
+  for id in 1..=2 { plan(edit record, id, 6) }
+
+  tab = open_record(record, "Plan")
+  tab.resize(360, 740)
+  expect not tab.overflows_horizontally(css("html"))
+  row = tab.bounding_box(css("[data-module='Module 2']"))
+  field = tab.bounding_box("Expected grade for Module 2")
+  expect field.x + field.width <= row.x + row.width
+  expect tab.bounding_box("Semester for Module 2").width >= 160.0
+}
