@@ -4,7 +4,7 @@ import ./attempts { Grade, Tenths, usual_grades }
 import ./exact { Method, Places, Rounding }
 import ./fixtures { compulsory, elective, log, pass, take_leave, term, with_areas }
 import ./program {
-  AreaId, Averaging, Credits, Factor, GradeRules, ModuleId, Offered, Repeat, StatedCredits,
+  AreaId, Averaging, Checkpoint, Credits, Factor, GradeRules, ModuleId, Offered, Repeat, StatedCredits,
 }
 import ./record { Record }
 
@@ -92,6 +92,33 @@ pub fn over_time(kind: Kind, edit rng: random.Rng) -> Record {
   rules.leave.pauses_study = rng.chance(0.5)
   rules.leave.pauses_repeats = rng.chance(0.5)
   if rng.chance(0.3) { rules.leave.limit = 1 }
+  made
+}
+
+// Such a record in its fifth semester, with requirements, a checkpoint, a load and part of a plan.
+pub fn with_plan(kind: Kind, edit rng: random.Rng) -> Record {
+  var made = over_time(kind, edit rng)
+  count = made.program.modules.size
+  if made.program.max_semesters is some(last) { made.program.max_semesters = last + rng.below(6) }
+  made.save_checkpoint(Checkpoint { semester: 3 + rng.below(6), credits: Credits(1 + rng.below(3 * count)) })
+  made.load = Credits(3 + rng.below(18))
+  for id in 1..=count {
+    var module = copy made.program.modules[id - 1]
+    if rng.chance(0.3) { module.requires = [ModuleId(1 + rng.below(count))] }
+    if rng.chance(0.2) { module.requires_credits = Credits(1 + rng.below(3 * count)) }
+    if rng.chance(0.3) { module.pass_by = 4 + rng.below(6) }
+    made.save_module(module) catch :circle { continue }
+  }
+
+  share = rng.float()
+  for id in 1..=count {
+    if not rng.chance(share) { continue }
+
+    // She may have planned it a semester ago. One that isn't open is refused.
+    made.plan_exam(ModuleId(id), term(4 + rng.below(7)), term(4)) catch _ { continue }
+    made.expect_grade(ModuleId(id), grade(edit rng))
+  }
+
   made
 }
 
