@@ -37,7 +37,9 @@ pub fn log_exam(tab: BrowserTab, module: Str, outcome: Str, grade: Str = "") {
   tab.click("Save")
 }
 
-pub fn plan_for(tab: BrowserTab, module: Str, semester: Str) { tab.type("Semester for {module}", semester) }
+pub fn plan_for(tab: BrowserTab, module: Str, semester: Str) {
+  tab.type("Semester for {module}", semester)
+}
 
 // Types in a field that has no form, and so saves on Enter.
 pub fn enter(tab: BrowserTab, field: Str, text: Str) {

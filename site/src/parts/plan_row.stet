@@ -58,7 +58,9 @@ pub view PlannedRow(progress: Progress, exam: Exam) {
       <Icon name={icons.x}/>
     </button>
     for flag in flags(exam, progress.record.program) {
-      <p class="flag"><span class="badge danger">{flag.label}</span> <span class="reason">{flag.reason}</span></p>
+      <p class="flag">
+        <span class="badge danger">{flag.label}</span> <span class="reason">{flag.reason}</span>
+      </p>
     }
   </li>
 }
@@ -67,7 +69,9 @@ pub view UnplannedRow(progress: Progress, module: Module, is_needed: Bool) {
   <li class="exam" data-module={module.name}>
     <div class="about">
       <strong>{module.name}</strong>
-      <small>if is_needed { "Needed · " } {details(module, progress.record.program)}</small>
+      <small>
+        if is_needed { "Needed · " } {details(module, progress.record.program)}
+      </small>
     </div>
     <div class="choices"><SemesterChoice module={module} chosen={none} now={progress.now}/></div>
   </li>

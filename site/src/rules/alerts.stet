@@ -115,7 +115,9 @@ fn advice(item: ModuleProgress) -> Text {
   "{notice} Or list another elective in Rules."
 }
 
-pub fn demand_for(deadline: Deadline) -> Text { "{demand(deadline.reason)} {deadline.semester.label()}." }
+pub fn demand_for(deadline: Deadline) -> Text {
+  "{demand(deadline.reason)} {deadline.semester.label()}."
+}
 
 table demand(reason: Reason) -> Str {
   :repeat         => "Repeat due by the end of"

@@ -17,8 +17,31 @@ pub fn has_circle(modules: [Module]) -> Bool {
 
   var waiting: List<Module> = copy modules
   loop {
+    invariant every module in waiting { modules.has(module) }
+
+    // No module that's in a circle is ever set aside.
+    invariant every circle: List<ModuleId> {
+      if is_circle(circle, modules) { is_circle(circle, waiting) }
+    }
+
     ids = waiting.map(it => it.id)
     waiting.retain(it => it.requires.any(other => ids.has(other)))
     if waiting.size == ids.size { return not waiting.is_empty() }
+  }
+}
+
+// Each module of `after` is one of `before`, and requires nothing new.
+pub spec fn requires_no_more(after: [Module], before: [Module]) -> Bool {
+  every module in after {
+    before.any(it => it.id == module.id and module.requires.all(id => it.requires.has(id)))
+  }
+}
+
+pub proof fn none_is_added(after: [Module], before: [Module]) {
+  require requires_no_more(after, before) and not has_circle(before)
+  claim not has_circle(after)
+
+  prove every ids: List<ModuleId> {
+    if is_circle(ids, after) { is_circle(ids, before) }
   }
 }

@@ -4,7 +4,8 @@ import ./attempts { Grade, Tenths, usual_grades }
 import ./exact { Method, Places, Rounding }
 import ./fixtures { compulsory, elective, log, pass, take_leave, term, with_areas }
 import ./program {
-  AreaId, Averaging, Checkpoint, Credits, Factor, GradeRules, ModuleId, Offered, Repeat, StatedCredits,
+  AreaId, Averaging, Checkpoint, Credits, Factor, GradeRules, ModuleId, Offered, Repeat,
+  StatedCredits,
 }
 import ./record { Record }
 
@@ -100,7 +101,11 @@ pub fn with_plan(kind: Kind, edit rng: random.Rng) -> Record {
   var made = over_time(kind, edit rng)
   count = made.program.modules.size
   if made.program.max_semesters is some(last) { made.program.max_semesters = last + rng.below(6) }
-  made.save_checkpoint(Checkpoint { semester: 3 + rng.below(6), credits: Credits(1 + rng.below(3 * count)) })
+  made.save_checkpoint(Checkpoint {
+    semester: 3 + rng.below(6),
+    credits: Credits(1 + rng.below(3 * count)),
+  })
+
   made.load = Credits(3 + rng.below(18))
   for id in 1..=count {
     var module = copy made.program.modules[id - 1]

@@ -3,9 +3,16 @@ import ./planning
 import ./progress { ModuleProgress, Progress }
 import ./record { Planned, Record, Refusal, semesters_ahead }
 import ./semester { Semester }
+import ./soundness { is_sound }
 import ./verdict
 
 pub fn fill(edit record: Record, today: Semester) fails Refusal {
+  claim if is_sound(old record) { is_sound(record) }
+  claim identical(record, Record { ..old record, plan: record.plan })
+
+  // It moves nothing, and changes no grade that she expects.
+  claim every planned in old record.plan { record.plan.has(planned) }
+
   before = progress.of(record, today)
   waiting = verdict.unplanned(before)
     .sorted_by(it => (it.outlook?.deadline is none, it.outlook?.deadline?.semester else today))

@@ -214,6 +214,12 @@ pub fn Record.remove_area(edit self, id: AreaId) fails Refusal {
     module.areas.retain(area => area != id)
     if module.pinned == id or module.areas.size == 1 { module.pinned = none }
   }
+
+  proof if is_sound(old self) {
+    circles.none_is_added(@program.modules, old @program.modules)
+    prove soundness.are_sound_modules(@program.modules, @program.areas)
+    prove soundness.are_sound_requirements(@program.modules)
+  }
 }
 
 pub fn Record.save_module(edit self, module: Module) fails Refusal {
@@ -256,10 +262,25 @@ pub fn Record.remove_module(edit self, id: ModuleId) {
   claim every entry in old @entries { @entries.has(entry) == (entry.module != id) }
 
   @program.modules.retain(it => it.id != id)
-  for edit module in @program.modules { module.requires.retain(it => it != id) }
-
+  @program.modules = @program.modules.map(it => without_requirement(it, id))
   @entries.retain(it => it.module != id)
   @plan.retain(it => it.module != id)
+  proof if is_sound(old self) {
+    circles.none_is_added(@program.modules, old @program.modules)
+    prove soundness.are_sound_modules(@program.modules, @program.areas)
+    prove @program.modules.all(
+      module => module.requires.all(other => @program.modules.any(it => it.id == other))
+    )
+    prove soundness.are_sound_requirements(@program.modules)
+    prove soundness.are_sound_entries(@entries, @program.modules, @start)
+    prove soundness.is_sound_plan(@plan, @program.modules, @entries)
+  }
+}
+
+fn without_requirement(module: Module, id: ModuleId) -> Module {
+  claim is_freed_from(id, module, result)
+
+  Module { ..module, requires: module.requires.filter(it => it != id) }
 }
 
 spec fn is_freed_from(id: ModuleId, before: Module, after: Module) -> Bool {

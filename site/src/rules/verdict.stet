@@ -34,6 +34,33 @@ pub fn Verdict.works(self) -> Bool {
 }
 
 pub fn of(today: Progress) -> Verdict {
+  // A plan that works leaves out nothing that's compulsory or due, and none of it comes too late.
+  claim if result.works() {
+    every item in today.modules {
+      if item.outlook is some(outlook)
+          and (item.module.is_compulsory
+            or today.reach.is_settled
+            or outlook.deadline is not none) {
+        today.record.plan.any(it => it.module == item.module.id)
+      }
+    }
+  }
+
+  claim if result.works() {
+    every planned in today.record.plan {
+      any item in today.modules {
+        item.module.id == planned.module
+          and planning.can_sit(today, item, planned.semester)
+          and planning.meets(today, result.exams, item.module, planned.semester)
+          and not (item.outlook?.deadline is some(due) and planned.semester > due.semester)
+      }
+    }
+  }
+
+  claim if result.works() and today.record.program.max_semesters is some(number) {
+    result.finish is some(finish) and leave.studied(today.record, Int(finish.semester) - 1) < number
+  }
+
   record = today.record
   exams = planning.exams(today, record.plan)
   after = if exams.any(it => it.is_taken_as_passed()) {
