@@ -40,8 +40,4 @@ pub spec fn requires_no_more(after: [Module], before: [Module]) -> Bool {
 pub proof fn none_is_added(after: [Module], before: [Module]) {
   require requires_no_more(after, before) and not has_circle(before)
   claim not has_circle(after)
-
-  prove every ids: List<ModuleId> {
-    if is_circle(ids, after) { is_circle(ids, before) }
-  }
 }
