@@ -61,6 +61,15 @@ test "a grade or a load that's out of range isn't saved" {
   expect tab.is_disabled("Undo") and tab.value(field) == kept
 }
 
+test "an expected grade and the load take a comma or a point, in any language" {
+  tab = open_example("Plan", language: each("en", "de", "ar-EG"))
+  plan_for(tab, "Robotics", "Summer 2027")
+  field = each("Expected grade for Robotics", "Your load, in CP")
+  enter(tab, field, each("2,5", "2.5"))
+  tab.reload()
+  expect tab.value(field) == "2.5"
+}
+
 test "an ungraded module has no expected grade" {
   var record = chain()
   record.program.modules[0].is_graded = false
