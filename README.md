@@ -103,7 +103,7 @@ The rules are in site/src/rules, which has no vars or views, and progress.stet t
   first 30 CP, it's marked "Over your load". That's only advice.
 - A plan that completes the degree shows the finish and the final grade that logging all of it would
   give, so an exam after the finish can still change that grade. Any other shows what each area
-  lacks.
+  lacks, with the modules placed as they'd be if she logged it.
 - She *needs* the open compulsory modules, electives with a repeat due, and all open electives while
   what's left is settled. The plan *works* just when no exam is flagged, every needed module is
   planned, the degree is complete within any time limit, and every checkpoint that isn't past is
@@ -123,10 +123,10 @@ The rules are in site/src/rules, which has no vars or views, and progress.stet t
 The proofs are about calls that return, and stop at the values that the views are given.
 
 - **Her record stays sound,** which is what the next load asks of it: ids are distinct, nothing
-  points at what has gone, nothing follows a pass, and semesters are in range. The claim is on the
-  saved type, so it covers every form, setting and Undo, and any change that's added later. That
-  rests on Stet's experimental model of a page. Writing it as JSON and reading it back is only
-  tested.
+  points at what has gone, nothing follows a pass, semesters are in range, requirements have no
+  circle, and the plan has no module twice and none that's passed. The claim is on the saved type,
+  so it covers every form, setting and Undo, and any change that's added later. That rests on Stet's
+  experimental model of a page. Writing it as JSON and reading it back is only tested.
 - A refused change alters nothing. Saving or deleting an entry loses no other entry, and likewise
   for leave. A correction adds no entry. Saving or deleting an area or a module alters no result or
   leave, except that a deleted module takes its own entries with it. That the settings alter none
@@ -162,6 +162,17 @@ The proofs are about calls that return, and stop at the values that the views ar
 - Given a checkpoint, the credits that came in time are counted rightly, and it's called overdue
   just if some are missing and its semesters have passed. Putting that among the alerts is only
   tested.
+- **Planning, moving or removing an exam, expecting a grade and filling in change only the plan,**
+  and leave its other exams as they were. An exam is only ever put in the present semester that it's
+  given, or up to 20 after. Of the changes to entries, leave, areas and modules, only passing or
+  deleting a module alters the plan, by taking off just that one. That no figure or warning depends
+  on the plan or the load is only tested, and so is which exams are filled in.
+- A planned exam has each of the three flags just when its rule says so. Which reasons are given
+  for it, and each semester's sum, are only tested.
+- **If the plan works,** every needed module is in it, every exam has a sitting, meets its
+  requirements and is within its deadline, and the finish that's shown is within the time limit.
+  The finish itself, the final grade, the checkpoints, and that a plan with nothing wrong is said to
+  work are only tested.
 
 ## What's checked as it runs
 
@@ -182,8 +193,13 @@ the past alone and never puts off the graduation is tested by logging every open
 records. Whether what's left is settled is compared with logging the passes. Names in blocks are
 measured in Chromium.
 
+On drawn plans, the flags, the outcome and Fill in the rest are compared with a slow model. Those
+that work are also lived through, semester by semester, to see that no deadline is missed and that
+the finish and the grade come out as shown.
+
 ## Stet's parts
 
-It uses the look, data_table, undo, dialog, toasts, tooltips, uploads and icons. It leaves out sortable, as a
-module has no order and may go only to certain areas; combobox, as the lists are short enough for a
-select or checkboxes; and tabs, as screens are links so that Back works.
+It uses the look, data_table, undo, dialog, toasts, tooltips, uploads, icons, and combobox's
+MultiSelect for required modules. It leaves out tabs, as screens are links so that Back works, and
+sortable, as modules have no order within an area or a semester. A module may also go only to
+certain areas, and on Plan a select reaches any of 21 semesters without a long drag on a phone.
