@@ -163,8 +163,8 @@ The proofs are about calls that return, and stop at the values that the views ar
   just if some are missing and its semesters have passed. Putting that among the alerts is only
   tested.
 - **Planning, moving or removing an exam, expecting a grade and filling in change only the plan,**
-  and leave its other exams as they were. An exam is only ever put in the present semester that it's
-  given, or up to 20 after. Of the changes to entries, leave, areas and modules, only passing or
+  and leave its other exams as they were. Planning or moving one succeeds only from the present
+  semester to 20 ahead. Of the changes to entries, leave, areas and modules, only passing or
   deleting a module alters the plan, by taking off just that one. That no figure or warning depends
   on the plan or the load is only tested, and so is which exams are filled in.
 - A planned exam has each of the three flags just when its rule says so. Which reasons are given

@@ -45,7 +45,7 @@ spec fn is_logged_before(item: ModuleProgress, at: Semester) -> Bool {
 }
 
 spec fn is_passed_before(exam: Exam, at: Semester) -> Bool {
-  exam.planned.semester < at and exam.is_taken_as_passed()
+  exam.planned.semester < at and exam.has_sitting() and exam.is_admitted()
 }
 
 spec fn credits_before(progress: Progress, exams: [Exam], at: Semester) -> Int {
