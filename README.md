@@ -50,6 +50,17 @@ The rules are in site/src/rules, which has no vars or views, and progress.stet t
 - If leave doesn't pause a repeat, she may sit it during that leave. A module is flagged "Last
   sitting before leave" if it has two or more sittings left in time, and the first is the only one
   that isn't in approved leave. The flag moves no deadline.
+- A failure or an unexcused absence can have 1 to 10 **extra semesters for the repeat,** which count
+  whether or not the exam is offered in them. Only the latest attempt's extension counts, or the
+  largest if several share that semester. It adds no attempt, and doesn't move "Pass by semester", a
+  checkpoint or the time limit. If the repeat has no deadline, it's kept and does nothing. Correcting
+  the entry to a pass or an excused withdrawal drops it.
+- The extra semesters are part of the repeat's own time. So leave that pauses repeats doesn't use
+  them up, and a withdrawal carries the repeat only from the last sitting before the extended
+  deadline. They aren't added on top of what an earlier withdrawal had given her: if that carried
+  the repeat by one semester, it takes two extra ones to move it further.
+- **An extension never makes a deadline earlier, and changes no other module's deadline.** A record
+  with no extension has the deadlines and warnings that it had before there were any.
 - **Grades are exact fractions,** rounded at the end, and for each area only if the rules say so.
 - Grades, credits and weights take a comma or a point in any browser language.
 - A block on Overview shows its module's whole name, so it can be wider than its credits alone would
@@ -110,8 +121,10 @@ The rules are in site/src/rules, which has no vars or views, and progress.stet t
   met. Otherwise Plan lists each thing that's wrong.
 - **If the plan works, passing each exam as planned breaks no rule that's still ahead of her, and
   gives exactly the finish and final grade shown,** unless Plan warns of too many placements.
-- Overview gives the finish of a plan that works, and says so if one that has exams doesn't. An
-  empty plan can work too, once the degree is complete.
+- Each module under "Not planned" names the areas where it can count, or only her own choice if she
+  made one.
+- Overview gives the finish of a plan that works, and says so if one doesn't. It says nothing of a
+  plan that has no exams, though on Plan an empty one can work, once the degree is complete.
 - **Fill in the rest** plans the needed modules that aren't planned, as one step of Undo. It goes
   semester by semester, and through the modules by earliest deadline, those with none last, and then
   in the order she added them. It takes each that has a sitting, is admitted and fits her load, even
