@@ -5,6 +5,7 @@ import ./semester { Semester }
 
 pub type Tenths = Decimal(1)
 pub type Grade = Tenths where 1 <= it <= 4, "A passing grade is from 1.0 to 4.0."
+pub type Extension = Int where 1 <= it <= 10, "Enter a whole number from 1 to 10."
 
 pub const usual_grades: List<Grade> = [1.0, 1.3, 1.7, 2.0, 2.3, 2.7, 3.0, 3.3, 3.7, 4.0]
 
@@ -23,6 +24,7 @@ pub data Entry {
   outcome: Outcome,
   grade: Grade? = none,
   note: Text = "",
+  extension: Extension? = none,  // The extra semesters that she was granted for the repeat.
 }
 
 pub Entry is Json
@@ -35,6 +37,11 @@ pub data Standing { status: Status, used: Int, left: Int? }
 pub table uses_attempt(outcome: Outcome) -> Bool {
   :passed or :failed or :unexcused => true
   :excused                         => false
+}
+
+pub table can_be_extended(outcome: Outcome) -> Bool {
+  :failed or :unexcused => true
+  :passed or :excused   => false
 }
 
 // `entries` are those of one module. A pass stands even if the limit has since been lowered.

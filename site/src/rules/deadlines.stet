@@ -36,12 +36,18 @@ spec fn is_up(
   }
 }
 
-// Her time since the latest attempt is over, and so is a sitting after each withdrawal since then.
+// Her time since the latest attempt is over, with any extension from that semester, and so is a
+// sitting after each withdrawal since then.
 spec fn is_repeat_up(record: Record, module: Module, entries: [Entry], at: Semester) -> Bool {
   (module.is_compulsory or record.program.exams.repeats_electives) and any attempt in entries {
     attempt.outcome != :excused
       and entries.all(it => it.outcome == :excused or it.semester <= attempt.semester)
       and is_period_over(record, module, attempt.semester, at)
+      and entries.all(
+        it => it.outcome == :excused
+          or it.semester != attempt.semester
+          or is_extension_over(record, module, it, at)
+      )
       and entries.all(
         it => not (attempt.semester < it.semester <= at)
           or has_sitting(record, module, it.semester, at)
@@ -56,6 +62,16 @@ spec fn is_period_over(record: Record, module: Module, failed_in: Semester, at: 
     :next_offering => has_sitting(record, module, failed_in, at)
     :within => leave.elapsed(record, rules.leave.pauses_repeats, Int(failed_in) + 1, Int(at))
       >= rules.exams.repeat_within
+  }
+}
+
+// Its extra semesters are counted from the first semester by whose end the usual period is over.
+spec fn is_extension_over(record: Record, module: Module, attempt: Entry, at: Semester) -> Bool {
+  extra = attempt.extension else return true
+  any end in attempt.semester..=at {
+    is_period_over(record, module, attempt.semester, end)
+      and not is_period_over(record, module, attempt.semester, end - 1)
+      and leave.elapsed(record, record.program.leave.pauses_repeats, Int(end) + 1, Int(at)) >= extra
   }
 }
 
@@ -192,8 +208,8 @@ fn repeat_deadline(record: Record, module: Module, entries: [Entry]) -> Semester
 
   rules = record.program.exams
   if not module.is_compulsory and not rules.repeats_electives { return none }
-  failed_in =
-    try entries.filter(it => attempts.uses_attempt(it.outcome)).map(it => it.semester).max()
+  used = entries.filter(it => attempts.uses_attempt(it.outcome))
+  failed_in = try used.map(it => it.semester).max()
   paused = leave.pausing_repeats(record)
   end = match rules.repeat {
     :any_time => return none
@@ -202,9 +218,11 @@ fn repeat_deadline(record: Record, module: Module, entries: [Entry]) -> Semester
   }
 
   prove every at: Semester { is_period_over(record, module, failed_in, at) == (at >= end) }
+  extension = used.filter(it => it.semester == failed_in).filter_map(it => it.extension).max()
+  extended = if extension is some(extra) { leave.end_of_extension(record, end, extra) } else { end }
   excused =
     entries.filter(it => it.outcome == :excused and it.semester > failed_in).map(it => it.semester)
-  due = carried_forward(end, excused, module.offered, paused)
+  due = carried_forward(extended, excused, module.offered, paused)
   prove every since: Semester {
     every last: Semester {
       has_sitting(record, module, since, last) == can_sit_after(since, last, module.offered, paused)

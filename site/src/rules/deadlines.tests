@@ -1,4 +1,4 @@
-import ./fixtures { compulsory, log, take_leave, term, with_areas }
+import ./fixtures { compulsory, extend, log, take_leave, term, with_areas }
 
 // The one module was failed in the first semester, a winter.
 fn failed_once(offered: Offered) -> Record {
@@ -99,4 +99,82 @@ test "leave beyond the limit pauses no repeat, so the sitting before it is flagg
 
   expect due(record) == term(4) and seen_in(record, 2).next_sitting == term(3)
   expect seen_in(record, 2).urgency == :before_leave
+}
+
+test "extra semesters count whether or not the exam is offered in them" {
+  (offered, extra, number) =
+    each((Offered.always, 1, 3), (:always, 10, 12), (:winter, 1, 4), (:winter, 2, 5))
+  var record = failed_once(offered)
+  extend(edit record, extra)
+  expect due(record) == term(number)
+}
+
+test "only the latest attempt's extension counts, however they were logged" {
+  var record = failed_once(:always)
+  extend(edit record, 9)
+  log(edit record, 1, 3, :unexcused)
+  expect due(record) == term(4)
+  extend(edit record, 1)
+  log(edit record, 1, 2, :failed)
+  extend(edit record, 5)
+  expect due(record) == term(5)
+}
+
+test "of the attempts in one semester, the largest extension counts" {
+  var record = failed_once(:always)
+  (first, second) = each((some(3), some(1)), (some(1), some(3)), (some(3), none), (none, some(3)))
+  extend(edit record, first)
+  log(edit record, 1, 1, :failed)
+  extend(edit record, second)
+  expect due(record) == term(5)
+}
+
+test "leave uses up no extra semester, if it pauses repeats" {
+  var record = failed_once(:always)
+  extend(edit record, 2)
+  take_leave(edit record, 3, is_approved: false)
+  take_leave(edit record, 6)
+  expect due(record) == term(4)
+  take_leave(edit record, 3)
+  expect due(record) == term(5)
+  record.program.leave.pauses_repeats = false
+  expect due(record) == term(4)
+}
+
+test "a withdrawal carries an extended repeat only from its last sitting" {
+  var record = failed_once(:winter)
+  extend(edit record, 3)
+  log(edit record, 1, 3, :excused)
+  expect due(record) == term(6)
+  log(edit record, 1, 5, :excused)
+  expect due(record) == term(7)
+}
+
+test "extra semesters aren't added on top of what a withdrawal has given" {
+  var record = failed_once(:always)
+  (extra, number) = each((1, 3), (2, 4))
+  extend(edit record, extra)
+  log(edit record, 1, 2, :excused)
+  expect due(record) == term(number)
+}
+
+test "an extension moves neither the module's own semester nor the time limit" {
+  var record = failed_once(:always)
+  extend(edit record, 10)
+  record.program.max_semesters = 6
+  expect seen_in(record, 2).deadline == Deadline { semester: term(6), reason: :end_of_studies }
+  record.program.modules[0].pass_by = 4
+  expect seen_in(record, 2).deadline == Deadline { semester: term(4), reason: :pass_by }
+}
+
+test "an extension gives no deadline to a repeat that has none" {
+  var record = failed_once(:always)
+  extend(edit record, 2)
+  if each(false, true) {
+    record.program.exams.repeat = :any_time
+  } else {
+    record.program.modules[0].is_compulsory = false
+  }
+
+  expect due(record) is none
 }

@@ -1,5 +1,5 @@
 // Small records for tests, whose studies all begin in the winter of 2024.
-import ./attempts { Entry, Grade, Outcome, usual_grades }
+import ./attempts { Entry, Extension, Grade, Outcome, usual_grades }
 import ./placement { Earned }
 import ./program { Area, AreaId, Checkpoint, Module, ModuleId, Program, StatedCredits }
 import ./record { Leave, Record, unsaved }
@@ -39,6 +39,12 @@ pub fn log(edit record: Record, module: Int, number: Int, outcome: Outcome, grad
 
 pub fn pass(edit record: Record, module: Int, grade: Grade?) {
   log(edit record, module, 1, :passed, grade: grade)
+}
+
+// Corrects the entry that was logged last.
+pub fn extend(edit record: Record, extension: Extension?) {
+  last = copy record.entries.last() else panic("there's an entry")
+  record.save_entry(Entry { ..last, extension })
 }
 
 pub fn take_leave(edit record: Record, number: Int, is_approved: Bool = true) {

@@ -1,4 +1,5 @@
 // Which semesters of leave stop which clock.
+import ./attempts { Extension }
 import ./program { Semesters }
 import ./record { Record }
 import ./semester { Semester }
@@ -92,6 +93,11 @@ pub fn end_of_repeat_period(record: Record, first: Semester) -> Semester {
   end_of_period(
     record, record.program.leave.pauses_repeats, first, record.program.exams.repeat_within,
   )
+}
+
+// The last of a repeat's extra semesters, which follow its usual `end` on the same clock.
+pub fn end_of_extension(record: Record, end: Semester, extra: Extension) -> Semester {
+  end_of_period(record, record.program.leave.pauses_repeats, end + 1, extra)
 }
 
 fn end_of_period(record: Record, pauses: Bool, first: Semester, length: Semesters) -> Semester {

@@ -96,6 +96,8 @@ pub fn Record.save_entry(edit self, entry: Entry) fails Refusal {
         and kept.outcome == entry.outcome
         and kept.note == entry.note
         and (entry.outcome != :passed or kept.grade == entry.grade)
+        and kept.extension
+          == (if entry.outcome is :failed | :unexcused { entry.extension } else { none })
     }
   }
 
@@ -112,7 +114,12 @@ pub fn Record.save_entry(edit self, entry: Entry) fails Refusal {
   module = @program.module(entry.module) else fail Refusal.gone
   @check_semester(entry.semester)
   id = id_for(entry.id, @entries.map(it => it.id))
-  saved = Entry { ..entry, id, grade: if entry.outcome == :passed { entry.grade } else { none } }
+  saved = Entry {
+    ..entry,
+    id,
+    grade: if entry.outcome == :passed { entry.grade } else { none },
+    extension: if attempts.can_be_extended(entry.outcome) { entry.extension } else { none },
+  }
 
   before = @entries_for(module.id)
   var after = copy before

@@ -2,7 +2,7 @@ import json
 import random
 import ./attempts { Outcome }
 import ./example
-import ./fixtures { compulsory, elective, log, plan, take_leave, term, with_areas }
+import ./fixtures { compulsory, elective, extend, log, plan, take_leave, term, with_areas }
 import ./semester { summer, winter }
 import ./soundness
 import ./drawn
@@ -43,6 +43,25 @@ test "an earlier failure can be logged after the pass, but not a later one" {
   expect record.entries[1].grade is none
   expect log(edit record, 1, 3, :failed) fails Refusal.after_pass
   expect log(edit record, 1, 2, :passed) fails Refusal.passed_twice
+}
+
+test "only a failure or an unexcused absence keeps its extension" {
+  var record = small()
+  log(edit record, 1, 1, :failed)
+  extend(edit record, 2)
+  (outcome, kept) =
+    each((Outcome.failed, some(2)), (:unexcused, some(2)), (:passed, none), (:excused, none))
+  record.save_entry(Entry { ..record.entries[0], outcome })
+  expect record.entries[0].extension == kept
+}
+
+test "an entry from before there were extensions has none, and one out of range is refused" {
+  before = `{"id":1,"module":1,"semester":4049,"outcome":"failed","note":""}`
+  expect json.try_decode<Entry>(before)
+    == Entry { id: 1, module: ModuleId(1), semester: term(1), outcome: :failed, extension: none }
+  (extra, is_read) = each(("1", true), ("10", true), ("0", false), ("11", false), ("1.5", false))
+  text = before.replace("}", ",\"extension\":{extra}}")
+  expect (json.try_decode<Entry>(text) is not none) == is_read
 }
 
 test "nothing comes before the first semester" {
@@ -191,6 +210,7 @@ fn make(edit record: Record, change: Change, text: Str, edit rng: random.Rng) fa
       outcome: Outcome.all[rng.below(4)],
       grade: drawn.grade(edit rng),
       note: text,
+      extension: attempts.Extension.of(rng.below(20)),
     })
     :remove_entry => record.remove_entry(rng.below(25))
     :save_leave => record.save_leave(Leave { semester, is_approved: rng.chance(0.5) })
