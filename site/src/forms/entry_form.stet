@@ -31,6 +31,7 @@ view EntryForm(progress: Progress, entry: Entry) {
   var outcome = entry.outcome
   var grade = entry.grade.map(value => TypedGrade { value })
   var is_recognized = entry.id != unsaved and entry.outcome == :passed and entry.grade is none
+  var extension = entry.extension
   var note = entry.note
   var refusal: Refusal? = none
 
@@ -51,6 +52,7 @@ view EntryForm(progress: Progress, entry: Entry) {
       outcome: @outcome,
       grade: given,
       note: @note.trim(),
+      extension: @extension,
     }
 
     @refusal = state.change_from(:entry(entry), it => it.save_entry(saved))
@@ -114,6 +116,12 @@ view EntryForm(progress: Progress, entry: Entry) {
       if not @is_recognized { <GradeField grade={edit @grade}/> }
       <label>
         <input type="checkbox" checked={edit @is_recognized}/>"Recognized without a grade"
+      </label>
+    }
+    if attempts.can_be_extended(@outcome) {
+      <label>
+        "Extra semesters for the repeat"
+        <input inputmode="numeric" placeholder="None" value={edit @extension}/>
       </label>
     }
     <label>"Note" <input placeholder="Optional" value={edit @note}/></label>

@@ -64,6 +64,9 @@ view Term(progress: Progress, semester: Semester, on.edit_leave: Leave) {
           <button class="plain event {entry.outcome.name}" on.click={entry_form.correct(entry)}>
             <strong>{item.module.name}</strong>
             <small>"{words.outcome(entry)} · {which_attempt(item, entry)}"</small>
+            if entry.extension is some(extra) {
+              <small>"Repeat extended by {extra.with_noun("semester", "semesters")}"</small>
+            }
             if not entry.note.is_empty() { <em>{entry.note}</em> }
           </button>
         }
