@@ -3,10 +3,11 @@ import icons { Icon }
 import widgets/toasts
 import ../forms/typed { TypedGrade }
 import ../rules/alerts
+import ../rules/placement
 import ../rules/planning { Exam, Obstacle }
 import ../rules/program { Module, ModuleId, Program, show_credits }
 import ../rules/progress { Progress }
-import ../rules/record { Refusal, semesters_ahead }
+import ../rules/record { Record, Refusal, semesters_ahead }
 import ../rules/semester { Semester }
 import ../state
 import ./words
@@ -72,6 +73,7 @@ pub view UnplannedRow(progress: Progress, module: Module, is_needed: Bool) {
       <small>
         if is_needed { "Needed · " } {details(module, progress.record.program)}
       </small>
+      <small class="areas">{where_it_counts(module, progress.record)}</small>
     </div>
     <div class="choices"><SemesterChoice module={module} chosen={none} now={progress.now}/></div>
   </li>
@@ -117,6 +119,11 @@ fn details(module: Module, program: Program) -> Text {
   if module.requires_credits is some(credits) { required.push(words.credits(credits)) }
   if not required.is_empty() { parts.push("Requires {required.join(", ")}") }
   parts.join(" · ")
+}
+
+fn where_it_counts(module: Module, record: Record) -> Text {
+  areas = placement.open_areas(module, record).map(at => record.program.areas[at].name)
+  "Counts in {areas.join(" or ")}"
 }
 
 fn names(ids: [ModuleId], program: Program) -> List<Text> {

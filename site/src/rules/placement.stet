@@ -103,7 +103,7 @@ pub fn earned(record: Record) -> List<Earned> {
   found
 }
 
-fn open_areas(module: Module, record: Record) -> List<Int> {
+pub fn open_areas(module: Module, record: Record) -> List<Int> {
   claim every at in result { may_count_in(module, at, record) }
   claim if is_sound(record) {
     every at in 0..record.program.areas.size {

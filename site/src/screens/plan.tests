@@ -47,6 +47,32 @@ test "an exam is planned, moved and removed, and each can be undone" {
   expect planned_in(tab, "Winter 2036/37") == ["Robotics"]
 }
 
+test "each module that isn't planned names the areas where it can count" {
+  tab = open_example("Plan")
+  expect tab.texts(css(".waiting .about :is(strong, .areas)")).chunks(2).map(it => it.join(": "))
+    == [
+      "Theory of Computation: Counts in Foundations",
+      "Computer Networks: Counts in Foundations",
+      "Probability: Counts in Mathematics",
+      "Compilers: Counts in Specialization",
+      "Robotics: Counts in Specialization",
+      "Bioinformatics: Counts in Specialization or Minor and key skills",
+      "IT Law: Counts in Minor and key skills",
+      "Bachelor's Thesis: Counts in Thesis",
+    ]
+}
+
+test "a module that isn't planned names only her own choice of area, while she has one" {
+  var record = fixtures.with_areas([6, 6, 6], [elective(1, 6, [1, 3])])
+  record.pin(record.program.modules[0].id, record.program.areas[2].id)
+  tab = open_record(record, "Plan")
+  expect tab.texts(css(".waiting .areas")) == ["Counts in Area 3"]
+  go_to(tab, "Modules")
+  tab.type("Area for Module 1", "Placed automatically")
+  go_to(tab, "Plan")
+  expect tab.texts(css(".waiting .areas")) == ["Counts in Area 1 or Area 3"]
+}
+
 test "a grade or a load that's out of range isn't saved" {
   var record = chain()
   plan(edit record, 1, 5)
