@@ -100,13 +100,13 @@ fn timing(progress: Progress, expected: Forecast) -> Text {
 }
 
 fn plan_note(progress: Progress) -> Text? {
-  if progress.record.plan.is_empty() and not progress.is_complete() { return none }
+  if progress.record.plan.is_empty() { return none }
   judged = verdict.of(progress)
   if judged.works() and judged.finish is some(finish) {
     return "By your plan: {finish.semester.label()}"
   }
 
-  if judged.exams.is_empty() { none } else { "Your plan needs attention" }
+  "Your plan needs attention"
 }
 
 view Attention(progress: Progress) {

@@ -107,8 +107,7 @@ test "a later, better elective doesn't move a finished degree past the time limi
   log(edit record, 3, 5, :passed, grade: 1.0)
   tab = open_record(record, "Overview")
   expect tab.texts(css(".figure"))[1] == "1.5 sehr gut"
-  expect graduation_in(tab)
-    == ["Winter 2025/26", "Semester 2, within the standard period", "By your plan: Winter 2025/26"]
+  expect graduation_in(tab) == ["Winter 2025/26", "Semester 2, within the standard period"]
 }
 
 test "an earlier semester's modules are placed as they would have been then" {
@@ -214,4 +213,23 @@ test "a plan adds one line under her graduation, which links to it" {
   expect tab.texts(css(".notice")) == notices
   tab.click("Your plan needs attention")
   expect tab.texts(css("h1")) == ["Plan"]
+}
+
+test "a finished degree has no line about an empty plan, though Plan says that it works" {
+  tab = open_example("Plan")
+  open = tab.texts(css(".waiting strong"))
+  if each(false, true) { tab.click("Fill in the rest") }
+  for module in open { log_exam(tab, module, "Passed", grade: "2.0") }
+
+  expect tab.is_visible("Your plan works")
+  go_to(tab, "Overview")
+  expect tab.is_visible("Finished") and not tab.has_text(css("main"), "plan")
+}
+
+test "a finished degree still has the line while an exam is planned" {
+  var record = with_areas([6], [elective(1, 6, [1]), elective(2, 6, [1])])
+  pass(edit record, 1, 2.0)
+  fixtures.plan(edit record, 2, 6)
+  tab = open_record(record, "Overview")
+  expect tab.texts(css(".by-plan")) == ["By your plan: Winter 2024/25"]
 }
