@@ -354,3 +354,10 @@ test "a flagged plan with a long name fits a phone, and its fields aren't squeez
   expect field.x + field.width <= row.x + row.width
   expect tab.bounding_box("Semester for Module 2").width >= 160.0
 }
+
+test "the areas of a module that isn't planned show whole, on a desktop and on a phone" {
+  set_time_limit(120s)
+  tab = open_example("Plan")
+  tab.resize(each(1280, 360), 740)
+  expect not tab.overflows_horizontally(css("[data-module=Bioinformatics] .areas"))
+}
