@@ -121,7 +121,11 @@ view EntryForm(progress: Progress, entry: Entry) {
     if attempts.can_be_extended(@outcome) {
       <label>
         "Extra semesters for the repeat"
-        <input inputmode="numeric" placeholder="None" value={edit @extension}/>
+        <input
+          inputmode="numeric"
+          placeholder="1 to 10, or empty for none"
+          value={edit @extension}
+        />
       </label>
     }
     <label>"Note" <input placeholder="Optional" value={edit @note}/></label>
