@@ -57,6 +57,7 @@ test "saving a form as it was opened changes nothing" {
   set_time_limit(120s)
   var rng = random.new(each(1..=6)), record = drawn.record(:mixed, edit rng)
   take_leave(edit record, 2, is_approved: rng.chance(0.5))
+  drawn.extend_some(edit record, edit rng)
   tab = open_record(record, "Log")
   save_untouched(tab, css(".event.leave"))
   for entry in record.entries {

@@ -1,6 +1,6 @@
 // Records that are drawn at random, for tests that compare two ways to the same figure.
 import random
-import ./attempts { Grade, Tenths, usual_grades }
+import ./attempts { Extension, Grade, Tenths, usual_grades }
 import ./exact { Method, Places, Rounding }
 import ./fixtures { compulsory, elective, log, pass, take_leave, term, with_areas }
 import ./program {
@@ -96,7 +96,8 @@ pub fn over_time(kind: Kind, edit rng: random.Rng) -> Record {
   made
 }
 
-// Such a record in its fifth semester, with requirements, a checkpoint, a load and part of a plan.
+// Such a record in its fifth semester, with extended repeats, requirements, a checkpoint, a load
+// and part of a plan.
 pub fn with_plan(kind: Kind, edit rng: random.Rng) -> Record {
   var made = over_time(kind, edit rng)
   count = made.program.modules.size
@@ -106,6 +107,7 @@ pub fn with_plan(kind: Kind, edit rng: random.Rng) -> Record {
     credits: Credits(1 + rng.below(3 * count)),
   })
 
+  extend_some(edit made, edit rng)
   made.load = Credits(3 + rng.below(18))
   for id in 1..=count {
     var module = copy made.program.modules[id - 1]
@@ -125,6 +127,14 @@ pub fn with_plan(kind: Kind, edit rng: random.Rng) -> Record {
   }
 
   made
+}
+
+pub fn extend_some(edit made: Record, edit rng: random.Rng) {
+  for edit entry in made.entries {
+    if entry.outcome is :failed | :unexcused and rng.chance(0.5) {
+      entry.extension = Extension.of(1 + rng.below(if rng.chance(0.8) { 3 } else { 10 }))
+    }
+  }
 }
 
 const usual_sizes: List<Credits> = [3, 4, 5, 6, 6, 6, 8, 9]
