@@ -36,23 +36,37 @@ spec fn is_up(
   }
 }
 
-// Her time since the latest attempt is over, with any extension from that semester, and so is a
-// sitting after each withdrawal since then.
+// Her time since the latest attempt is over, and so is a sitting after each withdrawal since then.
 spec fn is_repeat_up(record: Record, module: Module, entries: [Entry], at: Semester) -> Bool {
   (module.is_compulsory or record.program.exams.repeats_electives) and any attempt in entries {
     attempt.outcome != :excused
       and entries.all(it => it.outcome == :excused or it.semester <= attempt.semester)
-      and is_period_over(record, module, attempt.semester, at)
-      and entries.all(
-        it => it.outcome == :excused
-          or it.semester != attempt.semester
-          or is_extension_over(record, module, it, at)
-      )
+      and is_time_over(record, module, entries, attempt.semester, at)
       and entries.all(
         it => not (attempt.semester < it.semester <= at)
           or has_sitting(record, module, it.semester, at)
       )
   }
+}
+
+// The usual period is over, and so is the extension of every attempt in that semester.
+spec fn is_time_over(
+  record: Record,
+  module: Module,
+  entries: [Entry],
+  failed_in: Semester,
+  at: Semester,
+) -> Bool {
+  is_period_over(record, module, failed_in, at)
+    and entries.all(
+      it => it.outcome == :excused
+        or it.semester != failed_in
+        or if it.extension is some(extra) {
+          is_extension_over(record, module, failed_in, extra, at)
+        } else {
+          true
+        }
+    )
 }
 
 spec fn is_period_over(record: Record, module: Module, failed_in: Semester, at: Semester) -> Bool {
@@ -66,12 +80,18 @@ spec fn is_period_over(record: Record, module: Module, failed_in: Semester, at: 
 }
 
 // Its extra semesters are counted from the first semester by whose end the usual period is over.
-spec fn is_extension_over(record: Record, module: Module, attempt: Entry, at: Semester) -> Bool {
-  extra = attempt.extension else return true
-  any end in attempt.semester..=at {
-    is_period_over(record, module, attempt.semester, end)
-      and not is_period_over(record, module, attempt.semester, end - 1)
-      and leave.elapsed(record, record.program.leave.pauses_repeats, Int(end) + 1, Int(at)) >= extra
+spec fn is_extension_over(
+  record: Record,
+  module: Module,
+  failed_in: Semester,
+  extra: Int,
+  at: Semester,
+) -> Bool {
+  pauses = record.program.leave.pauses_repeats
+  any end in failed_in..=at {
+    is_period_over(record, module, failed_in, end)
+      and leave.elapsed(record, pauses, Int(end) + 1, Int(at)) >= extra
+      and every earlier in failed_in..end { not is_period_over(record, module, failed_in, earlier) }
   }
 }
 
@@ -208,8 +228,8 @@ fn repeat_deadline(record: Record, module: Module, entries: [Entry]) -> Semester
 
   rules = record.program.exams
   if not module.is_compulsory and not rules.repeats_electives { return none }
-  used = entries.filter(it => attempts.uses_attempt(it.outcome))
-  failed_in = try used.map(it => it.semester).max()
+  failed_in =
+    try entries.filter(it => attempts.uses_attempt(it.outcome)).map(it => it.semester).max()
   paused = leave.pausing_repeats(record)
   end = match rules.repeat {
     :any_time => return none
@@ -218,8 +238,7 @@ fn repeat_deadline(record: Record, module: Module, entries: [Entry]) -> Semester
   }
 
   prove every at: Semester { is_period_over(record, module, failed_in, at) == (at >= end) }
-  extension = used.filter(it => it.semester == failed_in).filter_map(it => it.extension).max()
-  extended = if extension is some(extra) { leave.end_of_extension(record, end, extra) } else { end }
+  extended = with_extension(record, module, entries, failed_in, end)
   excused =
     entries.filter(it => it.outcome == :excused and it.semester > failed_in).map(it => it.semester)
   due = carried_forward(extended, excused, module.offered, paused)
@@ -230,6 +249,34 @@ fn repeat_deadline(record: Record, module: Module, entries: [Entry]) -> Semester
   }
 
   due
+}
+
+// Where her time ends, if the usual period since `failed_in` ends with `end`.
+fn with_extension(
+  record: Record,
+  module: Module,
+  entries: [Entry],
+  failed_in: Semester,
+  end: Semester,
+) -> Semester {
+  proved require end > failed_in
+  proved require every at: Semester { is_period_over(record, module, failed_in, at) == (at >= end) }
+  claim every at: Semester {
+    is_time_over(record, module, entries, failed_in, at) == (at >= result)
+  }
+
+  latest = entries.filter(it => attempts.uses_attempt(it.outcome) and it.semester == failed_in)
+  extra = latest.filter_map(it => it.extension).max() else return end
+  extended = leave.end_of_extension(record, end, extra)
+  prove any it in entries {
+    it.outcome != :excused and it.semester == failed_in and it.extension == extra
+  }
+
+  prove every at: Semester {
+    if is_extension_over(record, module, failed_in, extra, at) { at >= extended }
+  }
+
+  extended
 }
 
 // Someone who's excused from the last sitting in time gets the one after it.
