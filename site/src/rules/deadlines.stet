@@ -5,6 +5,8 @@ import ./program { Module, Offered }
 import ./record { Record }
 import ./semester { Semester }
 
+part proofs/deadlines
+
 pub type Reason = repeat | pass_by | end_of_studies
 pub data Deadline { semester: Semester, reason: Reason }
 
@@ -188,6 +190,43 @@ pub fn outlook(record: Record, module: Module, now: Semester, is_settled: Bool) 
   Outlook { next_sitting: first_sitting(from, module.offered, away), deadline, urgency }
 }
 
+// The second record is the first with an extension on one entry that had none.
+spec fn is_extended(record: Record, extended: Record, position: Int) -> Bool {
+  identical(extended, Record { ..record, entries: extended.entries })
+    and extended.entries.size == record.entries.size
+    and every i, entry in extended.entries {
+      identical(
+        record.entries[i],
+        if i == position { Entry { ..entry, extension: none } } else { entry },
+      )
+    }
+}
+
+// An extension never brings a deadline forward or makes a new one, and moves no other module's.
+pub proof fn extension_takes_nothing(
+  record: Record,
+  extended: Record,
+  position: Int,
+  module: Module,
+  now: Semester,
+  is_settled: Bool,
+) {
+  require 0 <= position < record.entries.size and is_extended(record, extended, position)
+
+  spec before = outlook(record, module, now, is_settled).deadline?.semester
+  spec after = outlook(extended, module, now, is_settled).deadline?.semester
+  claim if after is some(later) { before is some(due) and due <= later }
+  claim module.id == record.entries[position].module or after == before
+
+  prove every reason: Reason {
+    every at: Semester {
+      keeps_time(record, extended, position, module, is_settled, reason, at)
+    }
+  } by {
+    time_is_kept(record, extended, position, module, is_settled, reason, at)
+  }
+}
+
 // Whether her leave keeps her from sitting this module in that semester.
 pub fn is_kept_away(record: Record, module: Module, at: Semester) -> Bool {
   claim result == is_away(record, module, at)
@@ -248,6 +287,10 @@ fn repeat_deadline(record: Record, module: Module, entries: [Entry]) -> Semester
     }
   }
 
+  prove is_time_over(record, module, entries, failed_in, due)
+  prove entries.all(
+    it => not (failed_in < it.semester <= due) or has_sitting(record, module, it.semester, due)
+  )
   due
 }
 
