@@ -310,16 +310,11 @@ fn with_extension(
 
   latest = entries.filter(it => attempts.uses_attempt(it.outcome) and it.semester == failed_in)
   extra = latest.filter_map(it => it.extension).max() else return end
-  extended = leave.end_of_extension(record, end, extra)
   prove any it in entries {
     it.outcome != :excused and it.semester == failed_in and it.extension == extra
   }
 
-  prove every at: Semester {
-    if is_extension_over(record, module, failed_in, extra, at) { at >= extended }
-  }
-
-  extended
+  leave.end_of_extension(record, end, extra)
 }
 
 // Someone who's excused from the last sitting in time gets the one after it.

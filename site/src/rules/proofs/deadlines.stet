@@ -29,27 +29,12 @@ proof fn time_is_kept(
   require 0 <= position < record.entries.size and is_extended(record, extended, position)
   claim keeps_time(record, extended, position, module, is_settled, reason, at)
 
-  clocks_agree(record, extended, module)
   spec own = record.entries.filter(it => it.module == module.id)
   spec own_extended = extended.entries.filter(it => it.module == module.id)
-  prove every entry in own {
-    any other in own_extended { is_as_long(entry, other) }
-  }
-
-  prove every other in own_extended {
-    any entry in own { is_as_long(entry, other) }
-  }
-
   repeat_is_no_sooner(record, extended, module, own, own_extended, at)
+
+  // Another module has the same entries in both, so its repeat is no later either.
   if module.id != record.entries[position].module {
-    prove every entry in own {
-      any other in own_extended { is_as_long(other, entry) }
-    }
-
-    prove every other in own_extended {
-      any entry in own { is_as_long(other, entry) }
-    }
-
     repeat_is_no_sooner(extended, record, module, own_extended, own, at)
   }
 }
@@ -81,11 +66,6 @@ proof fn repeat_is_no_sooner(
   claim if is_repeat_up(longer, module, others, at) { is_repeat_up(record, module, entries, at) }
 
   clocks_agree(record, longer, module)
-  prove every failed_in: Semester {
-    if is_time_over(longer, module, others, failed_in, at) {
-      is_time_over(record, module, entries, failed_in, at)
-    }
-  }
 }
 
 // No clock goes by the entries.
