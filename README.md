@@ -18,6 +18,12 @@ The end of **Rules** saves or opens a backup.
 
 The rules are in site/src/rules, which has no vars or views, and progress.stet there joins them up.
 
+## An open question
+
+Should extra semesters for a repeat come on top of an excused withdrawal that has already carried
+it? The page doesn't know which was granted first, so it takes the earlier deadline, and they don't.
+If a withdrawal carried the repeat by one semester, it takes two extra ones to move it further.
+
 ## Limits
 
 - Free attempts (Freiversuch), retaking a pass and modules with several exams aren't modeled. For
@@ -57,8 +63,7 @@ The rules are in site/src/rules, which has no vars or views, and progress.stet t
   the entry to a pass or an excused withdrawal drops it.
 - The extra semesters are part of the repeat's own time. So leave that pauses repeats doesn't use
   them up, and a withdrawal carries the repeat only from the last sitting before the extended
-  deadline. They aren't added on top of what an earlier withdrawal had given her: if that carried
-  the repeat by one semester, it takes two extra ones to move it further.
+  deadline.
 - **An extension never makes a deadline earlier, and changes no other module's deadline.** A record
   with no extension has the deadlines and warnings that it had before there were any.
 - **Grades are exact fractions,** rounded at the end, and for each area only if the rules say so.
@@ -164,6 +169,11 @@ The proofs are about calls that return, and stop at the values that the views ar
   time is up: for a repeat, for its own semester, or for the time limit. That limit binds an
   elective just while what's left is found to be settled, and finding that is only tested. The
   forecast's standard period and time limit go by the same count.
+- **A repeat's time includes its extension,** by the rules above. Giving one to an entry that had
+  none never makes a deadline earlier or makes a new one, and leaves every other module's as it was.
+  That takes it as given that the extension doesn't change whether what's left is settled, which is
+  only tested, as is that it changes no credits, grade or checkpoint. Saving an entry keeps its
+  extension just if it's a failure or an unexcused absence.
 - An exam with a deadline is taken as able to wait just when it has two sittings left in time. Such
   an exam is flagged before leave just when the first is the only one that isn't in approved leave.
   One that has that flag, can't wait, is overdue, is a last attempt or has none left is always among
@@ -205,6 +215,8 @@ Each semester's credits are compared with those of the record as it stood then. 
 the past alone and never puts off the graduation is tested by logging every open module of drawn
 records. Whether what's left is settled is compared with logging the passes. Names in blocks are
 measured in Chromium.
+
+On drawn histories, with extensions and without, a repeat's deadline is compared with a slow model.
 
 On drawn plans, the flags, the outcome and Fill in the rest are compared with a slow model. Those
 that work are also lived through, semester by semester, to see that no deadline is missed and that
