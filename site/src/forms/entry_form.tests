@@ -58,6 +58,16 @@ test "two extra semesters take Probability's notice away, until they're undone" 
     == ["6 CP · 2 attempts left · Due Winter 2026/27", "Must take next time"]
 }
 
+// With its notice gone, its row is the only place that gives the new deadline.
+test "an extended deadline shows whole on Modules, on a desktop and on a phone" {
+  set_time_limit(120s)
+  tab = open_example("Log")
+  extend(tab, "Probability", "2")
+  go_to(tab, "Modules")
+  tab.resize(each(1280, 360), 740)
+  expect not tab.overflows_horizontally(css("[data-module=Probability] small"))
+}
+
 test "an extra semester with no sitting in it leaves the exam urgent" {
   tab = open_example("Log")
   extend(tab, "Probability", "1")
