@@ -138,64 +138,71 @@ If a withdrawal carried the repeat by one semester, it takes two extra ones to m
 
 ## What's proved
 
-The proofs are about calls that return, and stop at the values that the views are given.
+The proofs are about the figures that the screens are given, whenever working them out comes to an
+end. What the screens show, and the wording and dates in a notice, are only tested. So are three
+things that the rules below rely on: **which semester it is today, whether what's left is settled,
+and whether the degree is complete.**
 
-- **Her record stays sound,** which is what the next load asks of it: ids are distinct, nothing
-  points at what has gone, nothing follows a pass, semesters are in range, requirements have no
-  circle, and the plan has no module twice and none that's passed. The claim is on the saved type,
-  so it covers every form, setting and Undo, and any change that's added later. That rests on Stet's
-  experimental model of a page. Writing it as JSON and reading it back is only tested.
-- A refused change alters nothing. Saving or deleting an entry loses no other entry, and likewise
-  for leave. A correction adds no entry. Saving or deleting an area or a module alters no result or
-  leave, except that a deleted module takes its own entries with it. That the settings alter none
-  isn't proved. That a valid change is accepted is proved for changing a leave, and only tested for
-  the rest.
-- **Credits, for any sound record.** A module has one seat if it's passed, and otherwise none. It's
-  in an area that the module is allowed, and in her own choice if she made one. Each area's total is
-  that of its seats, and never more than it needs. Compulsory modules count in full, and an
-  elective's credit is left out only if its area is full. That the placement is the best is only
+Her record:
+
+- **It stays sound,** so that the next load accepts it: ids are distinct, nothing points at what has
+  gone, nothing follows a pass, semesters are in range, requirements have no circle, and the plan has
+  no module twice and none that's passed. This covers every form, setting and Undo, but rests on
+  Stet's experimental model of a page. That it reads back as it was saved is only tested.
+- Saving or deleting an entry loses no other entry, and likewise for leave. A correction adds no
+  entry. A saved entry keeps its extension only if it's a failure or an unexcused absence.
+- Saving or deleting an area or a module alters no result or leave, except that a deleted module
+  takes its own entries with it. That the settings alter none isn't proved.
+- A form that's refused changes nothing. That a valid one is accepted is only tested, except for
+  changing a leave.
+
+Credits and grades:
+
+- **A passed module counts in exactly one area,** and any other module in none. It's an area that
+  the module is allowed, and her own choice if she made one.
+- An area's total is what its modules count there, and never more than it needs. Compulsory modules
+  count in full, and an elective loses credits only if its area has no more room for electives.
+  Which elective loses them, and that the placement is the best, are only tested.
+- **The grade so far** is the exact weighted mean of the logged grades for that placement, averaged
+  and rounded as her rules say. It's never better than her best logged grade, or worse than her
+  worst. The table of working on Grades is only tested.
+- The chart's earned credits never fall, and end at today's count. That the earlier figures are
+  right is only tested.
+
+Attempts and deadlines:
+
+- **Every entry uses an attempt, except an excused withdrawal,** which can be logged even with none
+  left. The limit is the module's own, or else the program's. Refusing an attempt too many is only
   tested.
-- Passed modules are put in the order given above, and placing a list gives room in the list's
-  order. That it's given that same list is only tested.
-- **The grade so far** is exactly the weighted mean of the areas' grades, in each way of averaging.
-  Those come from the logged grades and the counted credits, and are rounded just where and how the
-  rules say. It's never better than her best logged grade, or worse than her worst. Printing it,
-  and the table of working on Grades, are only tested.
-- **Attempts** used are a module's entries other than excused withdrawals, under its own limit or
-  else the program's. Such a withdrawal changes nothing about its tries, and is never refused for
-  want of one. Refusing an attempt too many is only tested.
-- **Leave** pauses a clock just if it's approved, the rules say so for that clock, and it's among
-  the earliest up to the limit. An open module's deadline is the first semester by whose end its
-  time is up: for a repeat, for its own semester, or for the time limit. That limit binds an
-  elective just while what's left is found to be settled, and finding that is only tested. The
-  forecast's standard period and time limit go by the same count.
-- **A repeat's time includes its extension,** by the rules above. Giving one to an entry that had
-  none never makes a deadline earlier or makes a new one, and leaves every other module's as it was.
-  That takes it as given that the extension doesn't change whether what's left is settled, which is
-  only tested, as is that it changes no credits, grade or checkpoint. Saving an entry keeps its
-  extension just if it's a failure or an unexcused absence.
-- An exam with a deadline is taken as able to wait just when it has two sittings left in time. Such
-  an exam is flagged before leave just when the first is the only one that isn't in approved leave.
-  One that has that flag, can't wait, is overdue, is a last attempt or has none left is always among
-  the alerts.
-- **The chart's earned credits never fall, and end at today's count,** however many placements were
-  dropped. That the earlier figures are right is only tested.
+- **Leave pauses a deadline exactly when her rules say so:** it's approved, it applies to that kind
+  of deadline, and it's within any limit on leave. That goes for the standard period too.
+- **An open module's deadline is the earliest that applies:** its repeat's, its "Pass by semester"
+  or the time limit. A repeat's includes its extension and any withdrawal that carries it, as above.
+- Giving an extension to an entry that had none never makes a deadline earlier, makes a new one or
+  moves another module's. That it changes no credits, grade or checkpoint, nor whether what's left is
+  settled, is only tested.
+- **No urgent module is left off the notices.** That's one that's on its last attempt, has none
+  left, is overdue, has fewer than two sittings left in time, or is at its last sitting before leave.
+  A module gets each of those flags only if it applies.
+- A checkpoint counts exactly the credits that came in time. Given how many are missing, it's called
+  overdue exactly when some are and its time is over. That its notice appears is only tested.
 - A projected graduation is never before the next sitting of an open compulsory module, or of an
-  open elective while what's left is found to be settled. The rest of that date is only tested.
-- Given a checkpoint, the credits that came in time are counted rightly, and it's called overdue
-  just if some are missing and its semesters have passed. Putting that among the alerts is only
-  tested.
+  open elective while what's left is settled. The rest of that date is only tested.
+
+The plan:
+
 - **Planning, moving or removing an exam, expecting a grade and filling in change only the plan,**
-  and leave its other exams as they were. Planning or moving one succeeds only from the present
-  semester to 20 ahead. Of the changes to entries, leave, areas and modules, only passing or
-  deleting a module alters the plan, by taking off just that one. That no figure or warning depends
-  on the plan or the load is only tested, and so is which exams are filled in.
-- A planned exam has each of the three flags just when its rule says so. Which reasons are given
-  for it, and each semester's sum, are only tested.
-- **If the plan works,** every needed module is in it, every exam has a sitting, meets its
-  requirements and is within its deadline, and the finish that's shown is within the time limit.
-  The finish itself, the final grade, the checkpoints, and that a plan with nothing wrong is said to
-  work are only tested.
+  and leave its other exams as they were. An exam can be put only from the present semester to 20
+  ahead. That no figure or warning depends on the plan or the load is only tested, and so is which
+  exams are filled in.
+- Passing or deleting a module takes just that one off the plan. No other change to an entry, leave,
+  area or module alters it.
+- A planned exam gets each of the three flags exactly when its rule says so. The reasons given, and
+  each semester's sum, are only tested.
+- **If the plan is said to work,** every needed module is in it, every exam has a sitting, meets its
+  requirements and is within its deadline, and the finish shown is within the time limit. The rest is
+  only tested: that it completes the degree and meets the checkpoints, that its finish and grade
+  are right, and that a plan with nothing wrong is said to work.
 
 ## What's checked as it runs
 
