@@ -18,12 +18,6 @@ The end of **Rules** saves or opens a backup.
 
 The rules are in site/src/rules, which has no vars or views, and progress.stet there joins them up.
 
-## An open question
-
-Should extra semesters for a repeat come on top of an excused withdrawal that has already carried
-it? The page doesn't know which was granted first, so it takes the earlier deadline, and they don't.
-If a withdrawal carried the repeat by one semester, it takes two extra ones to move it further.
-
 ## Limits
 
 - Free attempts (Freiversuch), retaking a pass and modules with several exams aren't modeled. For
@@ -64,6 +58,8 @@ If a withdrawal carried the repeat by one semester, it takes two extra ones to m
 - The extra semesters are part of the repeat's own time. So leave that pauses repeats doesn't use
   them up, and a withdrawal carries the repeat only from the last sitting before the extended
   deadline.
+- Extra semesters don't come on top of a withdrawal that has already carried the repeat. If it was
+  carried by one semester, it takes two extra ones to move it further.
 - **An extension never makes a deadline earlier, and changes no other module's deadline.** A record
   with no extension has the deadlines and warnings that it had before there were any.
 - **Grades are exact fractions,** rounded at the end, and for each area only if the rules say so.
