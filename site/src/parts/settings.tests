@@ -21,6 +21,31 @@ test "a limit that makes no sense isn't saved" {
   expect tab.value("Attempts for each exam") == "3"
 }
 
+test "a limit that she has typed applies after Back, with the cursor still in it" {
+  tab = open_example("Rules")
+  tab.type("Attempts for each exam", "2")
+  tab.back()
+  expect tab.texts(css(".notice h2"))[..2] == ["Theory of Computation", "Probability"]
+  expect tab.texts(css(".notice .badge"))[..2] == ["No attempts left", "Last attempt"]
+}
+
+test "a reload keeps a limit that she has typed, or the old one if that isn't valid" {
+  tab = open_example("Rules")
+  (typed, kept) = each(("2", "2"), ("2x", "3"))
+  tab.type("Attempts for each exam", typed)
+  tab.reload()
+  expect tab.value("Attempts for each exam") == kept
+}
+
+test "a time limit of two digits is one step of Undo" {
+  tab = open_example("Rules")
+  field = "Most semesters allowed Höchststudiendauer"
+  tab.type(field, "12")
+  tab.press("tab")
+  tab.click("Undo")
+  expect tab.value(field) == "9"
+}
+
 test "a semester has one checkpoint at most" {
   tab = open_example("Rules")
   tab.type("Credits due", "45")

@@ -179,6 +179,15 @@ test "the example is filled in, in one step of Undo" {
   expect tab.count(css(".term .exam")) == 0 and tab.is_visible("Nothing is planned yet")
 }
 
+test "an expected grade is kept after Back, with the cursor still in it" {
+  tab = filled_example()
+  tab.type("Expected grade for Bachelor's Thesis", "1,0")
+  tab.back()
+  go_to(tab, "Plan")
+  expect tab.value("Expected grade for Bachelor's Thesis") == "1.0"
+  expect finish_in(tab)[1] == "1.7 gut"
+}
+
 test "a plan works even over her load" {
   tab = filled_example()
   plan_for(tab, "Bachelor's Thesis", "Summer 2027")
