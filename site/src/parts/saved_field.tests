@@ -1,0 +1,89 @@
+// What has to hold for every field that saves by itself.
+import json
+import test_tabs { BrowserTab, css, open_tab, role }
+import ../rules/fixtures { compulsory, plan, with_areas }
+import ../rules/record { Record }
+import ../visits { enter, go_to, open_record }
+
+with test_tabs
+
+// Both texts begin with one that's valid, or else empty the field.
+table Field | screen: Str | label: Str                                  | before: Str     | valid: Str | shown: Str | invalid: Str {
+  program   | "Rules"     | "Degree program"                            | "B.Sc. Testing" | "M. A. "   | "M. A."    | " "
+  tries     | "Rules"     | "Attempts for each exam"                    | "3"             | "12"       | "12"       | "2x"
+  repeat    | "Rules"     | "Semesters allowed for a repeat"            | "2"             | "10"       | "10"       | ""
+  standard  | "Rules"     | "Standard semesters Regelstudienzeit"       | "6"             | "40"       | "40"       | "41"
+  most      | "Rules"     | "Most semesters allowed Höchststudiendauer" | "9"             | ""         | ""         | "1,5"
+  leave     | "Rules"     | "Most semesters of leave that count"        | ""              | "11"       | "11"       | "100"
+  load      | "Plan"      | "Your load, in CP"                          | "30.0"          | "22,5"     | "22.5"     | "601"
+  grade     | "Plan"      | "Expected grade for Module 1"               | "2.0"           | "1,3"      | "1.3"      | "1,35"
+}
+
+fn with_every_field() -> Record {
+  var record = with_areas([6], [compulsory(1, 6, 1)])
+  record.program.exams.repeat = :within
+  record.program.max_semesters = 9
+  plan(edit record, 1, 5)
+  record
+}
+
+fn saved_in(tab: BrowserTab) -> Record? {
+  json.try_decode<Stored>(try tab.stored(:local, "degree"))?.record
+}
+
+data Stored { record: Record }
+Stored is json.Json
+
+test "every field that's in no form has a row in the table" {
+  screen = each("Overview", "Modules", "Grades", "Plan", "Log", "Rules")
+  tab = open_record(with_every_field(), screen)
+  others = "form *, [type=checkbox], [type=file], [type=range], [type=search]"
+  expect tab.count(css("input:not({others}), textarea"))
+    == Field.all.count(it => it.screen == screen)
+}
+
+type Exit = tab_key | enter | link | back | reload | close
+
+// Leaves the field, and gives a tab that shows it.
+fn after_leaving(tab: BrowserTab, field: Field, exit: Exit) -> BrowserTab {
+  match exit {
+    :tab_key => tab.press("tab")
+    :enter => tab.press("enter")
+    :link => go_to(tab, "Log")
+    :back => tab.back()
+    :reload => tab.reload()
+    :close => tab.close()
+  }
+
+  shown = if exit == :close { open_tab("/") } else { tab }
+  go_to(shown, "Overview")
+  go_to(shown, field.screen)
+  shown
+}
+
+test "a valid value is kept as one step of Undo, however she leaves" {
+  set_time_limit(120s)
+  (field, exit) = (Field.all[each(0..Field.all.size)], Exit.all[each(0..Exit.all.size)])
+  first = open_record(with_every_field(), field.screen)
+  first.type(field.label, field.valid)
+  tab = after_leaving(first, field, exit)
+  expect tab.value(field.label) == field.shown
+  if exit is :reload | :close { return }
+  tab.click("Undo")
+  expect saved_in(tab) == with_every_field() and tab.is_disabled("Undo")
+  tab.click("Redo")
+  expect tab.value(field.label) == field.shown
+}
+
+test "an invalid value changes nothing, and she's told so before she can leave" {
+  set_time_limit(120s)
+  (field, exit) = (Field.all[each(0..Field.all.size)], Exit.all[each(0..Exit.all.size)])
+  first = open_record(with_every_field(), field.screen)
+  first.type(field.label, field.valid)
+  expect not first.has_text(css("body"), "wasn't saved")
+  first.type(field.label, field.invalid)
+  expect first.has_text(role(:alert), "wasn't saved")
+  tab = after_leaving(first, field, exit)
+  expect tab.value(field.label) == field.before
+  expect saved_in(tab) == with_every_field() and tab.is_disabled("Undo")
+}
