@@ -18,14 +18,18 @@ type Saved { record: Record? = none }
 Saved is Json
 
 var history = undo.History<Saved>.new(max_steps: 100)
+
+// Where the step of Undo began that's still being added to, as it is while she types in a field.
+var step_start: Saved? = none
+
 pub var today = present_semester()
 
-// Undoing across another tab's change would erase that tab's work.
-live saved = storage.slot("degree", Saved {}, on.outside_change: @history.clear())
+live saved = storage.slot("degree", Saved {}, on.outside_change: forget_history())
+live has_open_step = @step_start is some(before) and before != @saved.value
 
 pub live current = derive(@saved.value.record, @today)
-pub live can_undo = @history.can_undo()
-pub live can_redo = @history.can_redo()
+pub live can_undo = @history.can_undo() or @has_open_step
+pub live can_redo = @history.can_redo() and not @has_open_step
 pub live is_unreadable = @saved.is_unreadable
 
 task follow_calendar {
@@ -42,17 +46,37 @@ fn present_semester() -> Semester {
 
 fn derive(record: Record?, now: Semester) -> progress.Progress? { progress.of(try record, now) }
 
+// Undoing across another tab's change would erase that tab's work.
+fn forget_history() {
+  @history.clear()
+  @step_start = none
+}
+
 // Returns the reason if the change is refused.
 pub fn change(make_change: pure fn(edit Record) fails Refusal) -> Refusal? {
-  before = copy @saved.value
-  @saved.change(it => {
+  end_step()
+  refusal = add_to_step(make_change)
+  end_step()
+  refusal
+}
+
+// The change is saved at once, but all those until `end_step` are undone together.
+pub fn add_to_step(make_change: pure fn(edit Record) fails Refusal) -> Refusal? {
+  // This tab may not have heard of the newest value yet, and Undo mustn't go back past that.
+  before = @saved.change(it => {
+    newest = copy it
     if edit it.record is some(record) { make_change(edit record) }
+    newest
   }) catch refusal {
     return refusal
   }
 
-  if before != @saved.value { @history.record(before) }
+  if @step_start is none { @step_start = before }
   none
+}
+
+pub fn end_step() {
+  if @step_start.take() is some(before) and before != @saved.value { @history.record(before) }
 }
 
 // A form may have been open for hours, and mustn't undo what another tab has done since.
@@ -73,17 +97,21 @@ pub fn change_rules(make_change: pure fn(edit Program)) {
 pub fn replace_record(record: Record?) {
   proved require if record is some(given) { is_sound(given) }
 
+  end_step()
+
   // The first screen has only one way back, so Undo mustn't stop there between two records.
   if @saved.value.record is not none or not @history.can_undo() { @history.record(@saved.value) }
   @saved.set(Saved { record })
 }
 
 pub fn undo_change() {
+  end_step()
   var value = copy @saved.value
   if @history.undo(edit value) { @saved.set(value) }
 }
 
 pub fn redo_change() {
+  end_step()
   var value = copy @saved.value
   if @history.redo(edit value) { @saved.set(value) }
 }

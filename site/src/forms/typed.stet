@@ -39,8 +39,14 @@ pub TypedWeight is FromText {
   }
 }
 
-// As in a plain field, her own script's digits and the Arabic decimal mark will do too.
+pub fn whole_number(typed: Str) -> Int? { respelled(typed).to_int() }
+
 fn number<D: Decimal>(typed: Str) -> D? {
+  D.units(try decimal.read_entered(respelled(typed), D.places))
+}
+
+// As in a plain field, her own script's digits and the Arabic decimal mark will do too.
+fn respelled(typed: Str) -> Text {
   var plain = ""
   for char in typed.chars {
     if unicode.digit_value(char) is some(digit) {
@@ -50,5 +56,5 @@ fn number<D: Decimal>(typed: Str) -> D? {
     }
   }
 
-  D.units(try decimal.read_entered(plain, D.places))
+  plain
 }

@@ -1,25 +1,20 @@
 // One module on Plan, with the fields that plan it and the reasons for its flags.
 import icons { Icon }
 import widgets/toasts
-import ../forms/typed { TypedGrade }
 import ../rules/alerts
 import ../rules/placement
 import ../rules/planning { Exam, Obstacle }
 import ../rules/program { Module, ModuleId, Program, show_credits }
 import ../rules/progress { Progress }
-import ../rules/record { Record, Refusal, semesters_ahead }
+import ../rules/record { Record, semesters_ahead }
 import ../rules/semester { Semester }
 import ../state
+import ./saved_field { SavedField }
 import ./words
 
 pub data Flag { key label: Text, reason: Text }
 
 pub view PlannedRow(progress: Progress, exam: Exam) {
-  fn expect_grade(typed: TypedGrade) {
-    (id, grade) = (exam.module.id, typed.value)
-    report(state.change(it => it.expect_grade(id, grade)))
-  }
-
   fn remove() {
     id = exam.module.id
     _ = state.change(it => it.unplan_exam(id))
@@ -38,16 +33,16 @@ pub view PlannedRow(progress: Progress, exam: Exam) {
         disabled={exam.obstacles.has(:no_attempts)}
       />
       if exam.module.is_graded {
-        <label class="expected">
-          "Expect"
-          <input
+        <div class="expected">
+          <SavedField
+            record={progress.record}
+            setting={:expected_grade(exam.module.id)}
+            label="Expect"
             required
             inputmode="decimal"
             aria-label="Expected grade for {exam.module.name}"
-            value={TypedGrade { value: exam.planned.grade }}
-            on.change={expect_grade(value)}
           />
-        </label>
+        </div>
       }
     </div>
     <button
@@ -82,7 +77,9 @@ pub view UnplannedRow(progress: Progress, module: Module, is_needed: Bool) {
 view SemesterChoice(module: Module, chosen: Semester?, now: Semester, disabled: Bool = false) {
   fn move(to: Semester?) {
     (id, at, present) = (module.id, to else return, now)
-    report(state.change(it => it.plan_exam(id, at, present)))
+    if state.change(it => it.plan_exam(id, at, present)) is some(refusal) {
+      toasts.show(refusal.message, kind: :error)
+    }
 
     // The row is drawn afresh under its new semester.
     Window.focus("semester-of-{Int(id)}")
@@ -105,10 +102,6 @@ view SemesterChoice(module: Module, chosen: Semester?, now: Semester, disabled: 
       <option value="{number}">{Semester(number).label()}</option>
     }
   </select>
-}
-
-fn report(refusal: Refusal?) {
-  if refusal is some(reason) { toasts.show(reason.message, kind: :error) }
 }
 
 fn details(module: Module, program: Program) -> Text {

@@ -87,3 +87,56 @@ test "an invalid value changes nothing, and she's told so before she can leave" 
   expect tab.value(field.label) == field.before
   expect saved_in(tab) == with_every_field() and tab.is_disabled("Undo")
 }
+
+const tries = "Attempts for each exam"
+
+test "the message about an invalid value follows her to the next screen" {
+  tab = open_record(with_every_field(), "Rules")
+  tab.type(tries, "2x")
+  if each(false, true) { tab.back() } else { go_to(tab, "Log") }
+  expect tab.is_visible(
+    "{tries}: What you typed isn't valid, and wasn't saved. Enter a number from 1 to 20, or leave it empty."
+  )
+}
+
+test "each typed value has its own step, and an invalid one leaves Redo alone" {
+  tab = open_record(with_every_field(), "Rules")
+  enter(tab, tries, "12")
+  enter(tab, tries, "14")
+  enter(tab, tries, "2x")
+  expect tab.value(tries) == "14"
+  tab.click("Undo")
+  expect tab.value(tries) == "12" and not tab.has_text(css("main"), "wasn't saved")
+  enter(tab, tries, "2x")
+  tab.click("Redo")
+  expect tab.value(tries) == "14"
+}
+
+test "a whole number can have spaces round it, a sign or her own script's digits" {
+  tab = open_record(with_every_field(), "Rules")
+  tab.type(tries, each(" 2 ", "+2", "02", "٢"))
+  expect saved_in(tab)?.program.exams.tries == 2
+}
+
+test "neither an invalid value nor Undo erases what another tab did while she typed" {
+  tab = open_record(with_every_field(), "Rules")
+  tab.type(tries, "1")
+  var other = saved_in(tab) else panic("it's saved")
+  other.load = 12
+  tab.store(:local, "degree", json.encode(Stored { record: other }), is_heard: each(true, false))
+  (key, kept) = each(("2", 12), ("x", 3))
+  tab.press(key)
+  tab.press("tab")
+  expect saved_in(tab)?.program.exams.tries == kept and saved_in(tab)?.load == 12
+  if tab.is_enabled("Undo") { tab.click("Undo") }
+  expect saved_in(tab)?.load == 12
+}
+
+test "a field that she's typing in takes the value that another tab gives it" {
+  first = open_record(with_every_field(), "Rules")
+  first.type(tries, "1")
+  enter(open_tab("/?screen=rules"), tries, "5")
+  expect first.value(tries) == "5"
+  enter(first, tries, "2x")
+  expect first.value(tries) == "5"
+}

@@ -2,33 +2,33 @@
 import icons { Icon }
 import ../forms/typed { TypedCredits }
 import ../rules/exact { Method, Places, Rounding }
-import ../rules/program {
-  Averaging, Checkpoint, ExamRules, GradeRules, LeaveRules, Program, Repeat, Semesters,
-}
+import ../rules/program { Averaging, Checkpoint, GradeRules, Repeat, Semesters }
+import ../rules/record { Record }
 import ../state { change_rules }
+import ./saved_field { SavedField }
 import ./words
 
-pub view Settings(program: Program) {
+pub view Settings(record: Record) {
   <div class="settings">
-    <ExamSettings rules={program.exams}/>
-    <GradeSettings rules={program.grades}/>
-    <TimeSettings program={program}/>
-    <LeaveSettings rules={program.leave}/>
+    <ExamSettings record={record}/>
+    <GradeSettings rules={record.program.grades}/>
+    <TimeSettings record={record}/>
+    <LeaveSettings record={record}/>
   </div>
 }
 
-view ExamSettings(rules: ExamRules) {
+view ExamSettings(record: Record) {
+  rules = record.program.exams
+
   <section class="card stack">
     <h2>"Attempts and repeats"</h2>
-    <label>
-      "Attempts for each exam"
-      <input
-        inputmode="numeric"
-        placeholder="No limit"
-        value={rules.tries}
-        on.change={change_rules(it => it.exams.tries = value)}
-      />
-    </label>
+    <SavedField
+      record={record}
+      setting={:tries}
+      label="Attempts for each exam"
+      inputmode="numeric"
+      placeholder="No limit"
+    />
     <label>
       "A failed exam is repeated"
       <select value={rules.repeat} on.change={change_rules(it => it.exams.repeat = value)}>
@@ -36,14 +36,12 @@ view ExamSettings(rules: ExamRules) {
       </select>
     </label>
     if rules.repeat == :within {
-      <label>
-        "Semesters allowed for a repeat"
-        <input
-          inputmode="numeric"
-          value={rules.repeat_within}
-          on.change={change_rules(it => it.exams.repeat_within = value)}
-        />
-      </label>
+      <SavedField
+        record={record}
+        setting={:repeat_within}
+        label="Semesters allowed for a repeat"
+        inputmode="numeric"
+      />
     }
     if rules.repeat != :any_time {
       <Switch
@@ -103,31 +101,27 @@ view RoundingFields(subject: Str, rounding: Rounding, on.change: Rounding) {
   </div>
 }
 
-view TimeSettings(program: Program) {
+view TimeSettings(record: Record) {
   <section class="card stack">
     <h2>"Time limits"</h2>
     <div class="fields">
-      <label>
-        "Standard semesters"
-        <input
-          inputmode="numeric"
-          value={program.standard_semesters}
-          on.change={change_rules(it => it.standard_semesters = value)}
-        />
-        <small>"Regelstudienzeit"</small>
-      </label>
-      <label>
-        "Most semesters allowed"
-        <input
-          inputmode="numeric"
-          placeholder="No limit"
-          value={program.max_semesters}
-          on.change={change_rules(it => it.max_semesters = value)}
-        />
-        <small>"Höchststudiendauer"</small>
-      </label>
+      <SavedField
+        record={record}
+        setting={:standard_semesters}
+        label="Standard semesters"
+        hint="Regelstudienzeit"
+        inputmode="numeric"
+      />
+      <SavedField
+        record={record}
+        setting={:max_semesters}
+        label="Most semesters allowed"
+        hint="Höchststudiendauer"
+        inputmode="numeric"
+        placeholder="No limit"
+      />
     </div>
-    <Checkpoints checkpoints={program.checkpoints}/>
+    <Checkpoints checkpoints={record.program.checkpoints}/>
   </section>
 }
 
@@ -169,7 +163,9 @@ view Checkpoints(checkpoints: [Checkpoint]) {
   </form>
 }
 
-view LeaveSettings(rules: LeaveRules) {
+view LeaveSettings(record: Record) {
+  rules = record.program.leave
+
   <section class="card stack">
     <h2>"Approved leave"</h2>
     <Switch
@@ -184,15 +180,13 @@ view LeaveSettings(rules: LeaveRules) {
     >
       "Moves deadlines for repeats"
     </Switch>
-    <label>
-      "Most semesters of leave that count"
-      <input
-        inputmode="numeric"
-        placeholder="No limit"
-        value={rules.limit}
-        on.change={change_rules(it => it.leave.limit = value)}
-      />
-    </label>
+    <SavedField
+      record={record}
+      setting={:leave_limit}
+      label="Most semesters of leave that count"
+      inputmode="numeric"
+      placeholder="No limit"
+    />
   </section>
 }
 

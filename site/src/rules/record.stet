@@ -31,6 +31,7 @@ pub data Record {
 pub Record is Json
 
 pub table Refusal | message: Str {
+  invalid         | "What you typed isn't valid, and wasn't saved."
   no_name         | "Give it a name."
   name_taken      | "That name is already in use."
   no_area         | "Choose at least one area where it can count."

@@ -1,6 +1,6 @@
-.tools { justify-content: space-between }
-.load { display: flex; gap: 0.6rem; align-items: center }
-.load input { width: 4.5rem }
+.tools { justify-content: space-between; align-items: start }
+.load :global(label) { display: flex; gap: 0.6rem; align-items: center }
+.load :global(input) { width: 4.5rem }
 
 .plan { display: grid; grid-template-columns: minmax(0, 3fr) minmax(0, 2fr); gap: 1.25rem; align-items: start }
 .plan .card { margin: 0; padding: 0 1.25rem 0.4rem; overflow: clip }

@@ -1,9 +1,9 @@
 // Which exams she means to take when.
 import icons { Icon }
 import widgets/toasts
-import ../forms/typed { TypedCredits }
 import ../parts/plan_row { PlannedRow, UnplannedRow }
 import ../parts/plan_verdict { PlanVerdict }
+import ../parts/saved_field { SavedField }
 import ../parts/words
 import ../rules/filling
 import ../rules/leave
@@ -31,15 +31,15 @@ pub view Plan(progress: Progress) {
     if not @judged.is_exhaustive { <p class="alert">{words.too_many_placements}</p> }
     <PlanVerdict progress={progress} judged={@judged}/>
     <div class="row tools">
-      <label class="load">
-        "Your load, in CP"
-        <input
+      <div class="load">
+        <SavedField
+          record={progress.record}
+          setting={:load}
+          label="Your load, in CP"
           required
           inputmode="decimal"
-          value={TypedCredits { value: progress.record.load }}
-          on.change={set_load(value)}
         />
-      </label>
+      </div>
       <button on.click={fill_in()}><Icon name={icons.wand_sparkles}/>"Fill in the rest"</button>
     </div>
     <div class="plan">
@@ -83,11 +83,6 @@ fn fill_in() {
 }
 
 fn plan_size() -> Int { state.current?.record.plan.size else 0 }
-
-fn set_load(typed: TypedCredits) {
-  load = typed.value
-  _ = state.change(it => it.load = load)
-}
 
 // A semester that's over is shown only while an exam is left in it.
 fn semesters(now: Semester, exams: [Exam]) -> List<Semester> {

@@ -1,8 +1,8 @@
 // Where the student enters her program's examination regulations.
-import unicode
 import widgets/toasts
 import ../parts/backup { Backup }
 import ../parts/catalog { AreaList, ModuleTable }
+import ../parts/saved_field { SavedField }
 import ../parts/semester_options { SemesterOptions }
 import ../parts/settings { Settings }
 import ../rules/progress { Progress }
@@ -19,7 +19,7 @@ pub view Rules(progress: Progress) {
     </hgroup>
   </header>
   <div class="fields">
-    <label>"Degree program" <input value={record.program.name} on.change={rename(value)}/></label>
+    <SavedField record={record} setting={:name} label="Degree program"/>
     <label>
       "First semester"
       <select value={record.start} on.change={move_start(value)}>
@@ -29,13 +29,8 @@ pub view Rules(progress: Progress) {
   </div>
   <AreaList program={record.program}/>
   <ModuleTable record={record}/>
-  <Settings program={record.program}/>
+  <Settings record={record}/>
   <Backup record={record}/>
-}
-
-fn rename(typed: Str) {
-  name: Text = unicode.trim(typed)
-  if not name.is_empty() { state.change_rules(it => it.name = copy name) }
 }
 
 fn move_start(start: Semester) {
