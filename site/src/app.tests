@@ -70,6 +70,32 @@ test "a form that was left open doesn't replace a pass that another tab has logg
   expect second.texts(css(".present .event")) == ["Robotics Passed with 1.0 · attempt 1"]
 }
 
+test "a form for a module that another tab deletes doesn't log the one that it adds" {
+  first = open_example("Modules")
+  first.click("Log Bachelor's Thesis")
+  first.type("Grade", "1,3")
+
+  second = open_tab("/?screen=rules")
+  is_deleted = each(true, false)
+  if is_deleted {
+    second.click("Edit Bachelor's Thesis")
+    second.click("Delete")
+  }
+
+  second.click("Add module")
+  second.type("Name", "Seminar")
+  second.click("Save")
+
+  first.click("Save")
+  visits.go_to(second, "Log")
+  if is_deleted {
+    expect second.count(css(".present .event")) == 0
+    expect first.has_text(css("dialog [role=alert]"), "has been deleted in another tab")
+  } else {
+    expect second.texts(css(".present .event")) == ["Bachelor's Thesis Passed with 1.3 · attempt 1"]
+  }
+}
+
 test "clicking and typing at random breaks nothing" {
   set_time_limit(120s)
   open_example(each("Overview", "Modules", "Plan", "Log", "Rules")).run_random_steps(40)
