@@ -236,6 +236,15 @@ pub fn Record.save_module(edit self, module: Module) fails Refusal {
   claim every other in old @program.modules { other.id == module.id or @program.modules.has(other) }
   claim if fails { identical(self, old self) }
 
+  // It's saved with just the areas and the requirements that she chose, or not at all.
+  claim if succeeds {
+    any kept in @program.modules {
+      kept.name == unicode.trim(module.name)
+        and kept.requires == module.requires
+        and every area: AreaId { kept.areas.has(area) == module.areas.has(area) }
+    }
+  }
+
   others = @program.modules.filter(it => it.id != module.id)
   name = checked_name(module.name, others.map(it => it.name))
   areas = @program.areas.map(it => it.id).filter(area => module.areas.has(area))

@@ -1,0 +1,138 @@
+// A form never takes one module or area for another, whatever another tab does while it's open.
+import json
+import test_tabs { BrowserTab, css, open_tab }
+import ../rules/fixtures { elective, log, with_areas }
+import ../rules/program { Area, AreaId, Module }
+import ../rules/record { Record }
+import ../visits { go_to, open_record, require_module }
+
+with test_tabs
+
+// Each way in which a form can name a module or an area.
+table Use           | is_module: Bool {
+  new_entry         | true
+  moved_entry       | true
+  own_module        | true
+  new_requirement   | true
+  added_requirement | true
+  own_area          | false
+  new_module_in     | false
+  added_area        | false
+}
+
+// Opens a form that names the module or the area called Target, and fills it in.
+fn fill_in(tab: BrowserTab, use: Use) {
+  match use {
+    :new_entry => {
+      go_to(tab, "Modules")
+      tab.click("Log Target")
+      tab.type("Grade", "1,3")
+    }
+    :moved_entry => {
+      go_to(tab, "Log")
+      tab.click(css(".event.failed"))
+      tab.type(css("dialog select[required]"), "Target")
+    }
+    :own_module => {
+      tab.click("Edit Target")
+      tab.type("Credit points", "9")
+    }
+    :own_area => {
+      tab.click("Edit the area Target")
+      tab.type("Credits needed", "9")
+    }
+    :new_requirement | :new_module_in => {
+      tab.click("Add module")
+      tab.type("Name", "Logic")
+    }
+    :added_requirement | :added_area => tab.click("Edit Module 1")
+  }
+
+  if use is :new_requirement | :added_requirement { require_module(tab, "Target") }
+  if use is :new_module_in | :added_area { tab.click(css("dialog label", text: "Target")) }
+}
+
+fn add(tab: BrowserTab, use: Use, name: Str) {
+  tab.click(if use.is_module { "Add module" } else { "Add area" })
+  tab.type("Name", name)
+  tab.click("Save")
+}
+
+fn edit_target(tab: BrowserTab, use: Use) {
+  tab.click(if use.is_module { "Edit Target" } else { "Edit the area Target" })
+}
+
+fn without_target() -> Record {
+  var record = with_areas([6], [elective(1, 6, [1])])
+  log(edit record, 1, 1, :failed)
+  record
+}
+
+fn with_second(name: Str) -> Record {
+  var record = without_target()
+  record.program.areas.push(Area { id: AreaId(2), name, credits: 6 })
+  record.program.modules.push(Module { ..elective(2, 6, [1]), name })
+  record
+}
+
+type Removal = delete | undo | open_backup
+
+test "a form is refused if what it names has gone, whatever has been added since" {
+  set_time_limit(120s)
+  use = Use.all[each(0..Use.all.size)]
+  (removal, added) = each<(Removal, Text?)>(
+    (:delete, none),
+    (:delete, some("Other")),
+    (:delete, some("Target")),
+    (:undo, some("Target")),
+    (:open_backup, none),
+  )
+
+  other =
+    open_record(if removal == :undo { without_target() } else { with_second("Target") }, "Rules")
+  if removal == :undo { add(other, use, "Target") }
+  tab = open_tab("/?screen=rules")
+  fill_in(tab, use)
+  match removal {
+    :delete => {
+      edit_target(other, use)
+      other.click("Delete")
+    }
+    :undo => other.click("Undo")
+    :open_backup => {
+      other.add_file("backup.json", "application/json", json.encode(with_second("Other")))
+      other.type(css("input[type=file]"), "backup.json")
+      other.click("Replace")
+    }
+  }
+
+  if added is some(name) { add(other, use, name) }
+  before = other.stored(:local, "degree")
+  tab.click("Save")
+  expect other.stored(:local, "degree") == before
+  expect tab.has_text(
+    css("dialog [role=alert]"),
+    if removal == :open_backup { "replaced" } else { "deleted" },
+  )
+}
+
+test "a form is saved if what it names is still there, or is back" {
+  set_time_limit(120s)
+  use = Use.all[each(0..Use.all.size)]
+  other = open_record(with_second("Target"), "Rules")
+  tab = open_tab("/?screen=rules")
+  fill_in(tab, use)
+  edit_target(other, use)
+  if use is :own_module | :own_area or each(false, true) {
+    other.click("Delete")
+    other.click("Undo")
+  } else {
+    other.type("Name", "Renamed")
+    other.click("Save")
+  }
+
+  add(other, use, "Other")
+  before = other.stored(:local, "degree")
+  tab.click("Save")
+  expect tab.count(css("dialog")) == 0 and other.stored(:local, "degree") != before
+}
