@@ -73,6 +73,9 @@ The rules are in site/src/rules, which has no vars or views, and progress.stet t
 - A record's semesters lie between Summer 1900 and Summer 2200. Any other is refused.
 - A form is refused if another tab has changed what it was opened on, and so is adding leave to a
   semester that has some. Adding a checkpoint replaces that semester's.
+- A form is also refused, and says why, if another tab has deleted a module or an area that it names,
+  whatever has been added since, or has replaced the record. It shows a "Deleted module" or a
+  "Deleted area" in that place. Undoing the deletion makes the form good again.
 - A checkpoint counts every credit earned in time, even one that no area has room for.
 - **A semester's credits are those that would count if no later pass had been logged,** under
   today's rules and her own choices of area. The chart, both paces and the projection go by these,

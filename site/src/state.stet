@@ -1,4 +1,5 @@
 // The record as it's saved in the browser. Every change goes through here, and can be undone.
+import clock { random_id }
 import json { Json }
 import locale
 import storage
@@ -6,13 +7,16 @@ import time
 import extra/undo
 import ./rules/program { Program }
 import ./rules/progress
-import ./rules/record { Original, Record, Refusal }
+import ./rules/record { NewId, Original, Record, Refusal, most_ids }
 import ./rules/semester { Semester }
 import ./rules/soundness { is_sound }
 
 // Whatever is saved or can be undone to is sound, so the next load won't refuse it. Every change
 // has to prove this, even one that's added later, and saved text is tested for it as it's read.
-type Saved { record: Record? = none }
+type Saved {
+  record: Record? = none,
+  edition: NewId? = none,  // This tells records apart, as two of them can have the same ids.
+}
   claim if @record is some(record) { is_sound(record) }
 
 Saved is Json
@@ -28,6 +32,7 @@ live saved = storage.slot("degree", Saved {}, on.outside_change: forget_history(
 live has_open_step = @step_start is some(before) and before != @saved.value
 
 pub live current = derive(@saved.value.record, @today)
+pub live edition = @saved.value.edition
 pub live can_undo = @history.can_undo() or @has_open_step
 pub live can_redo = @history.can_redo() and not @has_open_step
 pub live is_unreadable = @saved.is_unreadable
@@ -43,6 +48,8 @@ fn present_semester() -> Semester {
   now = Clock.now()
   semester.containing(locale.local_date(now) else time.date(now))
 }
+
+pub fn draw_id() -> NewId { 1 + random_id(most_ids) }
 
 fn derive(record: Record?, now: Semester) -> progress.Progress? { progress.of(try record, now) }
 
@@ -80,10 +87,14 @@ pub fn end_step() {
 }
 
 // A form may have been open for hours, and mustn't undo what another tab has done since.
+// `opened_in` is the edition from when it was opened.
 pub fn change_from(
+  opened_in: NewId?,
   original: Original,
   make_change: pure fn(edit Record) fails Refusal,
 ) -> Refusal? {
+  @saved.read_again()  // A tab that was frozen may not have heard.
+  if @edition != opened_in { return :replaced }
   change(it => {
     it.check_unchanged(original)
     make_change(edit it)
@@ -101,7 +112,7 @@ pub fn replace_record(record: Record?) {
 
   // The first screen has only one way back, so Undo mustn't stop there between two records.
   if @saved.value.record is not none or not @history.can_undo() { @history.record(@saved.value) }
-  @saved.set(Saved { record })
+  @saved.set(Saved { record, edition: draw_id() })
 }
 
 pub fn undo_change() {

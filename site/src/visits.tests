@@ -1,5 +1,5 @@
 // Ways for page tests to open the page.
-import json
+import json { Json }
 import test_tabs { BrowserTab, css, open_blank_tab }
 import ./rules/record { Record }
 
@@ -15,10 +15,22 @@ pub fn open_example(screen: Str, language: Str = "en") -> BrowserTab {
 pub fn open_record(record: Record, screen: Str, language: Str = "en") -> BrowserTab {
   tab = open_blank_tab()
   tab.set_language(language)
-  tab.store(:local, "degree", json.fill(`{"record": ?}`, record))
+  store(tab, record)
   tab.visit("/")
   go_to(tab, screen)
   tab
+}
+
+// Saves a record as another tab would. A tab that's frozen doesn't hear of that.
+pub fn store(tab: BrowserTab, record: Record, is_heard: Bool = true) {
+  tab.store(:local, "degree", json.fill(`{"record": ?}`, record), is_heard: is_heard)
+}
+
+data Stored { record: Record }
+Stored is Json
+
+pub fn record_in(tab: BrowserTab) -> Record? {
+  json.try_decode<Stored>(try tab.stored(:local, "degree"))?.record
 }
 
 pub fn go_to(tab: BrowserTab, screen: Str) { tab.click(css("nav a", text: screen)) }

@@ -9,16 +9,18 @@ pub view AreaForm(area: Area, on.close) {
   var credits = TypedCredits { value: area.credits }
   var weight = TypedWeight { value: area.weight }
   var refusal: Refusal? = none
+  var edition = state.edition
 
   fn save() {
     entered = Area { ..@draft, credits: @credits.value, weight: @weight.value }
-    @refusal = state.change_from(:area(area), it => it.save_area(entered))
+    new_id = state.draw_id()
+    @refusal = state.change_from(@edition, :area(area), it => it.save_area(entered, new_id: new_id))
     if @refusal is none { on.close() }
   }
 
   fn delete() {
     id = area.id
-    @refusal = state.change_from(:area(area), it => it.remove_area(id))
+    @refusal = state.change_from(@edition, :area(area), it => it.remove_area(id))
     if @refusal is none { on.close() }
   }
 

@@ -4,7 +4,7 @@ import test_tabs { BrowserTab, css, open_tab }
 import ../rules/fixtures { elective, log, with_areas }
 import ../rules/program { Area, AreaId, Module }
 import ../rules/record { Record }
-import ../visits { go_to, open_record, require_module }
+import ../visits { go_to, open_record, record_in, require_module, store }
 
 with test_tabs
 
@@ -135,4 +135,35 @@ test "a form is saved if what it names is still there, or is back" {
   before = other.stored(:local, "degree")
   tab.click("Save")
   expect tab.count(css("dialog")) == 0 and other.stored(:local, "degree") != before
+}
+
+test "a form is refused even if its tab hasn't heard of the deletion or the other record" {
+  tab = open_record(with_second("Target"), "Rules")
+  fill_in(tab, :new_entry)
+  if each(false, true) {
+    store(tab, without_target(), is_heard: false)
+  } else {
+    text = json.fill(`{"record": ?, "edition": 7}`, with_second("Other"))
+    tab.store(:local, "degree", text, is_heard: false)
+  }
+
+  tab.click("Save")
+  expect tab.has_text(css("dialog [role=alert]"), "in another tab")
+  expect record_in(tab)?.entries.size == 1
+}
+
+test "a form shows what has been deleted, and is saved once she has taken that out" {
+  use = each(Use.new_entry, Use.added_requirement, Use.added_area)
+  tab = open_record(with_second("Target"), "Rules")
+  fill_in(tab, use)
+  store(tab, without_target())
+  expect tab.has_text(css("dialog"), if use.is_module { "Deleted module" } else { "Deleted area" })
+  match use {
+    :new_entry => tab.type(css("dialog select[required]"), "Module 1")
+    :added_requirement => tab.click("Remove: Deleted module")
+    else => tab.click("Deleted area")
+  }
+
+  tab.click("Save")
+  expect tab.count(css("dialog")) == 0
 }

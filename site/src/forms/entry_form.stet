@@ -5,19 +5,22 @@ import ../parts/words
 import ../rules/attempts { Entry, Grade, Outcome, usual_grades }
 import ../rules/program { ModuleId }
 import ../rules/progress { Progress }
-import ../rules/record { Refusal, unsaved }
+import ../rules/record { NewId, Refusal, unsaved }
 import ../rules/semester { Semester }
 import ../state
 import ./form_dialog { FormDialog }
 import ./typed { TypedGrade }
 
 var opened: Entry? = none
+var edition: NewId? = none
 
 pub fn add(semester: Semester, module: ModuleId = ModuleId(unsaved)) {
-  @opened = Entry { id: unsaved, module, semester, outcome: :passed }
+  open(Entry { id: unsaved, module, semester, outcome: :passed })
 }
 
-pub fn correct(entry: Entry) { @opened = entry }
+pub fn correct(entry: Entry) { open(entry) }
+
+fn open(entry: Entry) { (@opened, @edition) = (entry, state.edition) }
 
 pub view EntryDialog(progress: Progress) {
   if @opened is some(entry) {
@@ -55,7 +58,7 @@ view EntryForm(progress: Progress, entry: Entry) {
       extension: @extension,
     }
 
-    @refusal = state.change_from(:entry(entry), it => it.save_entry(saved))
+    @refusal = state.change_from(@edition, :entry(entry), it => it.save_entry(saved))
     if @refusal is not none { return }
     toasts.show("{@chosen?.module.name else ""}: {words.outcome(saved)}")
     @opened = none
@@ -63,7 +66,7 @@ view EntryForm(progress: Progress, entry: Entry) {
 
   fn delete() {
     id = entry.id
-    @refusal = state.change_from(:entry(entry), it => it.remove_entry(id))
+    @refusal = state.change_from(@edition, :entry(entry), it => it.remove_entry(id))
     if @refusal is none { @opened = none }
   }
 
@@ -80,6 +83,9 @@ view EntryForm(progress: Progress, entry: Entry) {
         "Module"
         <select required value={edit @module}>
           <option value="">"Choose a module"</option>
+          if @module is some(id) and @chosen is none {
+            <option value="{id}">"Deleted module"</option>
+          }
           for item in progress.modules key item.module.id {
             <option value="{item.module.id}">
               {item.module.name} if item.seat is not none { " (passed)" }

@@ -10,11 +10,12 @@ const semesters_ahead = 8
 pub view LeaveForm(progress: Progress, saved: Leave?, on.close) {
   var draft = saved else Leave { semester: progress.now + 1, is_approved: false }
   var refusal: Refusal? = none
+  var edition = state.edition
 
   fn save() {
     leave = @draft
     @refusal = match saved {
-      some(original) => state.change_from(:leave(original), it => it.save_leave(leave))
+      some(original) => state.change_from(@edition, :leave(original), it => it.save_leave(leave))
       none => state.change(it => it.add_leave(leave))
     }
 
@@ -23,7 +24,8 @@ pub view LeaveForm(progress: Progress, saved: Leave?, on.close) {
 
   fn delete() {
     original = saved else return
-    @refusal = state.change_from(:leave(original), it => it.remove_leave(original.semester))
+    @refusal =
+      state.change_from(@edition, :leave(original), it => it.remove_leave(original.semester))
     if @refusal is none { on.close() }
   }
 

@@ -13,6 +13,7 @@ pub view ModuleForm(record: Record, module: Module, on.close) {
   var weight = TypedWeight { value: module.weight }
   var required_credits = module.requires_credits.map(value => TypedCredits { value })
   var refusal: Refusal? = none
+  var edition = state.edition
 
   fn allow(area: AreaId, is_allowed: Bool) {
     @draft.areas.retain(it => it != area)
@@ -27,7 +28,9 @@ pub view ModuleForm(record: Record, module: Module, on.close) {
       requires_credits: @required_credits?.value,
     }
 
-    @refusal = state.change_from(:module(module), it => it.save_module(entered))
+    new_id = state.draw_id()
+    @refusal =
+      state.change_from(@edition, :module(module), it => it.save_module(entered, new_id: new_id))
     if @refusal is none { on.close() }
   }
 
@@ -47,7 +50,7 @@ pub view ModuleForm(record: Record, module: Module, on.close) {
       return
     }
 
-    @refusal = state.change_from(:module(module), it => it.remove_module(id))
+    @refusal = state.change_from(@edition, :module(module), it => it.remove_module(id))
     if @refusal is none { await on.close() }
   }
 
@@ -76,6 +79,11 @@ pub view ModuleForm(record: Record, module: Module, on.close) {
               on.change={allow(area.id, checked)}
             />
             {area.name}
+          </label>
+        }
+        for id in @draft.areas if record.program.area(id) is none key id {
+          <label>
+            <input type="checkbox" checked={true} on.change={allow(id, checked)}/>"Deleted area"
           </label>
         }
       </div>
@@ -132,8 +140,10 @@ view RequiredModules(others: [Module], edit required: List<ModuleId>) {
     <label for="required-modules">"Requires modules"</label>
     <MultiSelect
       id="required-modules"
-      chosen={@required.flat_map(id => others.filter(it => it.id == id)).map(option_for)}
-      options={others.filter(it => text_search.contains(it.name, @search)).map(option_for)}
+      chosen={@required.map(id => option_for(id, others))}
+      options={others
+        .filter(it => text_search.contains(it.name, @search))
+        .map(it => option_for(it.id, others))}
       no_options="No other module has that name."
       on.search={@search = value}
       on.change={choose(value)}
@@ -141,4 +151,9 @@ view RequiredModules(others: [Module], edit required: List<ModuleId>) {
   </div>
 }
 
-fn option_for(module: Module) -> Option { Option { value: "{module.id}", label: module.name } }
+fn option_for(id: ModuleId, modules: [Module]) -> Option {
+  Option {
+    value: "{id}",
+    label: modules.first_where(it => it.id == id)?.name else "Deleted module",
+  }
+}

@@ -1,6 +1,6 @@
 import test_tabs { BrowserTab, css }
 import ../rules/fixtures { elective, with_areas }
-import ../visits { go_to, log_exam, open_example, open_record }
+import ../visits { go_to, log_exam, open_example, open_record, record_in }
 
 with test_tabs
 
@@ -11,13 +11,13 @@ fn open_file(tab: BrowserTab, content: [u8]) {
 
 test "a backup brings back all that was erased" {
   tab = open_example("Rules")
-  before = tab.stored(:local, "degree")
+  before = record_in(tab) else panic("the example is saved")
   tab.click("Save a backup")
   tab.click("Erase my record")
   tab.click("Erase")
   expect tab.is_visible("Start your own record")
   open_file(tab, tab.downloads()[0].body)
-  expect tab.is_visible("Save a backup") and tab.stored(:local, "degree") == before
+  expect tab.is_visible("Save a backup") and record_in(tab) == before
 }
 
 test "a damaged file is refused" {

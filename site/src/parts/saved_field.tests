@@ -1,9 +1,8 @@
 // What has to hold for every field that saves by itself.
-import json
 import test_tabs { BrowserTab, css, open_tab, role }
 import ../rules/fixtures { compulsory, plan, with_areas }
 import ../rules/record { Record }
-import ../visits { enter, go_to, open_record }
+import ../visits { enter, go_to, open_record, record_in, store }
 
 with test_tabs
 
@@ -26,13 +25,6 @@ fn with_every_field() -> Record {
   plan(edit record, 1, 5)
   record
 }
-
-fn saved_in(tab: BrowserTab) -> Record? {
-  json.try_decode<Stored>(try tab.stored(:local, "degree"))?.record
-}
-
-data Stored { record: Record }
-Stored is json.Json
 
 test "every field that's in no form has a row in the table" {
   screen = each("Overview", "Modules", "Grades", "Plan", "Log", "Rules")
@@ -70,7 +62,7 @@ test "a valid value is kept as one step of Undo, however she leaves" {
   expect tab.value(field.label) == field.shown
   if exit is :reload | :close { return }
   tab.click("Undo")
-  expect saved_in(tab) == with_every_field() and tab.is_disabled("Undo")
+  expect record_in(tab) == with_every_field() and tab.is_disabled("Undo")
   tab.click("Redo")
   expect tab.value(field.label) == field.shown
 }
@@ -85,7 +77,7 @@ test "an invalid value changes nothing, and she's told so before she can leave" 
   expect first.has_text(role(:alert), "wasn't saved")
   tab = after_leaving(first, field, exit)
   expect tab.value(field.label) == field.before
-  expect saved_in(tab) == with_every_field() and tab.is_disabled("Undo")
+  expect record_in(tab) == with_every_field() and tab.is_disabled("Undo")
 }
 
 const tries = "Attempts for each exam"
@@ -115,21 +107,21 @@ test "each typed value has its own step, and an invalid one leaves Redo alone" {
 test "a whole number can have spaces round it, a sign or her own script's digits" {
   tab = open_record(with_every_field(), "Rules")
   tab.type(tries, each(" 2 ", "+2", "02", "٢"))
-  expect saved_in(tab)?.program.exams.tries == 2
+  expect record_in(tab)?.program.exams.tries == 2
 }
 
 test "neither an invalid value nor Undo erases what another tab did while she typed" {
   tab = open_record(with_every_field(), "Rules")
   tab.type(tries, "1")
-  var other = saved_in(tab) else panic("it's saved")
+  var other = record_in(tab) else panic("it's saved")
   other.load = 12
-  tab.store(:local, "degree", json.encode(Stored { record: other }), is_heard: each(true, false))
+  store(tab, other, is_heard: each(true, false))
   (key, kept) = each(("2", 12), ("x", 3))
   tab.press(key)
   tab.press("tab")
-  expect saved_in(tab)?.program.exams.tries == kept and saved_in(tab)?.load == 12
+  expect record_in(tab)?.program.exams.tries == kept and record_in(tab)?.load == 12
   if tab.is_enabled("Undo") { tab.click("Undo") }
-  expect saved_in(tab)?.load == 12
+  expect record_in(tab)?.load == 12
 }
 
 test "a field that she's typing in takes the value that another tab gives it" {

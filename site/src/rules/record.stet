@@ -10,6 +10,11 @@ import ./soundness { is_sound }
 // A form gives this id to something new, and saving gives it one of its own.
 pub const unsaved = 0
 
+// A new area's or module's id is drawn at random, so that it's never that of one which has been
+// deleted or undone. A form in another tab may still name that one.
+pub const most_ids = 1 << 50
+pub type NewId = Int where 1 <= it <= most_ids
+
 pub data Leave { key semester: Semester, is_approved: Bool }
 
 // She can plan an exam for the present semester, or for one of this many after it.
@@ -39,6 +44,9 @@ pub table Refusal | message: Str {
   circle          | "That would make a circle of requirements, so that none of those modules could come first."
   area_in_use     | "Some modules can count only in this area. Move or delete them first."
   gone            | "That has been deleted in the meantime."
+  module_gone     | "A module that this form names has been deleted in another tab."
+  area_gone       | "An area that this form names has been deleted in another tab."
+  replaced        | "Your record has been replaced in another tab. Cancel, and look at it again."
   outdated        | "That has been changed in another tab. Cancel, and look at it again."
   leave_taken     | "That semester already has a leave. Choose it in the log to change it."
   before_start    | "That would put a result or a leave before your first semester."
@@ -53,7 +61,7 @@ pub table Refusal | message: Str {
 // What a form was opened on.
 pub type Original = entry(Entry) | leave(Leave) | area(Area) | module(Module)
 
-// This compares whole values, since the id of something that's deleted can be given out again.
+// This compares whole values, since the id of an entry that's deleted can be given out again.
 pub fn Record.check_unchanged(self, original: Original) fails Refusal {
   is_unchanged = match original {
     :entry(entry) => entry.id == unsaved or @entries.has(entry)
@@ -62,7 +70,22 @@ pub fn Record.check_unchanged(self, original: Original) fails Refusal {
     :module(module) => Int(module.id) == unsaved or @program.modules.has(module)
   }
 
-  if not is_unchanged { fail Refusal.outdated }
+  if is_unchanged { return }
+
+  // If a deletion is what changed it, she's told that.
+  match original {
+    :entry(entry) => @check_present([entry.module], [])
+    :leave(_) => {}
+    :area(area) => @check_present([], [area.id])
+    :module(module) => @check_present(module.requires + [module.id], module.areas)
+  }
+
+  fail Refusal.outdated
+}
+
+fn Record.check_present(self, modules: [ModuleId], areas: [AreaId]) fails Refusal {
+  if modules.any(it => @program.module(it) is none) { fail Refusal.module_gone }
+  if areas.any(it => @program.area(it) is none) { fail Refusal.area_gone }
 }
 
 pub fn Record.entries_for(self, module: ModuleId) -> List<Entry> {
@@ -112,9 +135,9 @@ pub fn Record.save_entry(edit self, entry: Entry) fails Refusal {
   // An excused withdrawal can be logged even when there's no attempt left.
   claim if entry.outcome == :excused { never fails :no_tries_left }
 
-  module = @program.module(entry.module) else fail Refusal.gone
+  module = @program.module(entry.module) else fail Refusal.module_gone
   @check_semester(entry.semester)
-  id = id_for(entry.id, @entries.map(it => it.id))
+  id = id_for(entry.id, @entries.map(it => it.id), NewId.of(@entries.size + 1))
   saved = Entry {
     ..entry,
     id,
@@ -200,14 +223,14 @@ pub fn Record.set_start(edit self, start: Semester) fails Refusal {
   @start = start
 }
 
-pub fn Record.save_area(edit self, area: Area) fails Refusal {
+pub fn Record.save_area(edit self, area: Area, new_id: NewId? = none) fails Refusal {
   claim if is_sound(old self) { is_sound(self) }
   claim identical(self, Record { ..old self, program: @program })
   claim if fails { identical(self, old self) }
 
   others = @program.areas.filter(it => it.id != area.id)
   name = checked_name(area.name, others.map(it => it.name))
-  id = AreaId(id_for(Int(area.id), @program.areas.map(it => Int(it.id))))
+  id = AreaId(id_for(Int(area.id), @program.areas.map(it => Int(it.id)), new_id))
   put(edit @program.areas, Area { ..area, id, name }, it => it.id == id)
 }
 
@@ -230,7 +253,7 @@ pub fn Record.remove_area(edit self, id: AreaId) fails Refusal {
   }
 }
 
-pub fn Record.save_module(edit self, module: Module) fails Refusal {
+pub fn Record.save_module(edit self, module: Module, new_id: NewId? = none) fails Refusal {
   claim if is_sound(old self) { is_sound(self) }
   claim identical(self, Record { ..old self, program: @program })
   claim every other in old @program.modules { other.id == module.id or @program.modules.has(other) }
@@ -245,22 +268,18 @@ pub fn Record.save_module(edit self, module: Module) fails Refusal {
     }
   }
 
+  @check_present(module.requires, module.areas)
   others = @program.modules.filter(it => it.id != module.id)
   name = checked_name(module.name, others.map(it => it.name))
   areas = @program.areas.map(it => it.id).filter(area => module.areas.has(area))
   if areas.is_empty() { fail Refusal.no_area }
   if module.is_compulsory and areas.size > 1 { fail Refusal.several_areas }
 
-  id = ModuleId(id_for(Int(module.id), @program.modules.map(it => Int(it.id))))
+  id = ModuleId(id_for(Int(module.id), @program.modules.map(it => Int(it.id)), new_id))
   pinned = areas.first_where(area => areas.size > 1 and module.pinned == area)
   pass_by = if module.is_compulsory { module.pass_by } else { none }
-  requires = module.requires.filter(it => @program.module(it) is not none)
   var modules = copy @program.modules
-  put(
-    edit modules,
-    Module { ..module, id, name, areas, pinned, pass_by, requires },
-    it => it.id == id,
-  )
+  put(edit modules, Module { ..module, id, name, areas, pinned, pass_by }, it => it.id == id)
   if circles.has_circle(modules) { fail Refusal.circle }
   @program.modules = modules
 }
@@ -371,17 +390,20 @@ fn put<T: Copy + Owned>(edit items: List<T>, item: T, is_replaced: fn(T) -> Bool
   if items.find_where(is_replaced) is some(at) { items[at] = item } else { items.push(item) }
 }
 
-fn id_for(id: Int, taken: [Int]) -> Int fails Refusal {
-  if id == unsaved { return free_id(taken) }
+fn id_for(id: Int, taken: [Int], new_id: NewId?) -> Int fails Refusal {
+  if id == unsaved {
+    return free_id(taken, new_id else panic("something new is given an id"))
+  }
+
   if not taken.has(id) { fail Refusal.gone }
   id
 }
 
-// A backup can have any ids, so there may be none above the largest.
-fn free_id(taken: [Int]) -> Int {
+// A backup can have any ids, even the one that's wanted.
+fn free_id(taken: [Int], wanted: NewId) -> Int {
   claim result > unsaved and not taken.has(result)
 
-  var id: Int = taken.size + 1
+  var id: Int = wanted
   while taken.has(id) { id += 1 }
 
   id

@@ -92,9 +92,11 @@ test "a module needs a name of its own, and an area" {
   new = elective(unsaved, 6, [2])
   expect record.save_module(Module { ..new, name: " " }) fails Refusal.no_name
   expect record.save_module(Module { ..new, name: "MODULE 1 " }) fails Refusal.name_taken
-  expect record.save_module(elective(unsaved, 6, [9])) fails Refusal.no_area
+  expect record.save_module(elective(unsaved, 6, [])) fails Refusal.no_area
+  expect record.save_module(elective(unsaved, 6, [1, 9])) fails Refusal.area_gone
+  expect record.save_module(Module { ..new, requires: [ModuleId(9)] }) fails Refusal.module_gone
   expect record.save_module(elective(9, 6, [1])) fails Refusal.gone
-  record.save_module(new)
+  record.save_module(new, new_id: 2)
   expect record.program.modules.map(it => Int(it.id)) == [1, 2, 3]
 }
 
@@ -176,9 +178,9 @@ test "a backup with the largest id can still be added to" {
   expect record.entries.size == 2
 }
 
-test "something new gets an id of its own, whichever are taken" (taken: List<Int>) {
-  id = id_for(unsaved, taken)
-  expect id > unsaved and not taken.has(id)
+test "something new gets an id of its own, whichever are taken" (taken: List<Int>, wanted: NewId) {
+  id = id_for(unsaved, taken, wanted)
+  expect id > unsaved and not taken.has(id) and (id == wanted or taken.has(wanted))
 }
 
 type Change =
@@ -202,6 +204,7 @@ fn make(edit record: Record, change: Change, text: Str, edit rng: random.Rng) fa
   (area, module, semester) = (AreaId(rng.below(7)), ModuleId(rng.below(25)), term(rng.below(9) - 1))
   credits = program.Credits.units(1 + rng.below(300))
   is_new = rng.chance(0.5)
+  new_id = NewId.of(1 + rng.below(25))
   match change {
     :save_entry => record.save_entry(Entry {
       id: if is_new { unsaved } else { rng.below(25) },
@@ -216,17 +219,21 @@ fn make(edit record: Record, change: Change, text: Str, edit rng: random.Rng) fa
     :save_leave => record.save_leave(Leave { semester, is_approved: rng.chance(0.5) })
     :remove_leave => record.remove_leave(semester)
     :set_start => record.set_start(semester)
-    :save_area => record.save_area(Area { id: area, name: "{text}{rng.below(9)}", credits })
+    :save_area =>
+      record.save_area(Area { id: area, name: "{text}{rng.below(9)}", credits }, new_id: new_id)
     :remove_area => record.remove_area(area)
-    :save_module => record.save_module(Module {
-      id: if is_new { ModuleId(unsaved) } else { module },
-      name: "{text}{rng.below(9)}",
-      credits,
-      areas: [area, AreaId(rng.below(7))],
-      is_compulsory: rng.chance(0.3),
-      pinned: AreaId(rng.below(7)),
-      requires: List.filled_by(rng.below(3), _ => ModuleId(rng.below(25))),
-    })
+    :save_module => record.save_module(
+      Module {
+        id: if is_new { ModuleId(unsaved) } else { module },
+        name: "{text}{rng.below(9)}",
+        credits,
+        areas: [area, AreaId(rng.below(7))],
+        is_compulsory: rng.chance(0.3),
+        pinned: AreaId(rng.below(7)),
+        requires: List.filled_by(rng.below(3), _ => ModuleId(rng.below(25))),
+      },
+      new_id: new_id,
+    )
     :remove_module => record.remove_module(module)
     :pin => record.pin(module, area)
     :save_checkpoint => record.save_checkpoint(Checkpoint { semester: 1 + rng.below(8), credits })
