@@ -2,6 +2,8 @@ import test_tabs { BrowserTab, css }
 import ../rules/fixtures {
   bound_to_move, compulsory, elective, many_electives, pass, settled_out_of_sight, with_areas,
 }
+import ../rules/program { Module }
+import ../rules/record { Record }
 import ../visits { go_to, log_exam, open_example, open_record }
 
 with test_tabs
@@ -88,6 +90,48 @@ test "a range is called an estimate if her only open elective could beat it" {
   log_exam(tab, "Module 2", "Passed", grade: "1.0")
   go_to(tab, "Overview")
   expect tab.texts(css(".figure"))[1] == "1.5 sehr gut"
+}
+
+// Her 1.0 fills the first area, and an ungraded elective can count in either other.
+fn with_shared_elective() -> Record {
+  open = Module { ..elective(2, 6, [2, 3]), is_graded: false }
+  var record = with_areas([6, 6, 6], [compulsory(1, 6, 1), open])
+  pass(edit record, 1, 1.0)
+  record
+}
+
+fn expect_estimate(tab: BrowserTab, range: Str) {
+  for screen in ["Overview", "Grades"] {
+    go_to(tab, screen)
+    expect tab.is_visible("An estimated {range} is still within reach")
+  }
+}
+
+test "an open elective stands in only one area, whether or not she has chosen it" {
+  tab = open_record(with_shared_elective(), "Grades")
+  expect_estimate(tab, "1.0 to 2.5")
+  log_exam(tab, "Module 2", "Passed")
+  go_to(tab, "Modules")
+  tab.type("Area for Module 2", "Keep in Area 2")
+  go_to(tab, "Log")
+  tab.click(css(".present .event"))
+  tab.type("What happened", "Failed")
+  tab.click("Save")
+  expect_estimate(tab, "1.0 to 2.5")
+}
+
+test "an open elective's weight counts in only one area" {
+  var record = with_shared_elective()
+  record.program.modules[1] = Module { ..elective(2, 6, [2, 3]), weight: 3 }
+  expect_estimate(open_record(record, "Grades"), "1.0 to 3.4")
+}
+
+test "an open elective doesn't stand in an area that's full" {
+  var record = with_shared_elective()
+  record.program.areas[2].credits = 12
+  record.program.modules.push(elective(3, 6, [2]))
+  pass(edit record, 3, 1.0)
+  expect_estimate(open_record(record, "Grades"), "1.0 to 2.0")
 }
 
 test "the note doesn't deny that what's left is settled if the search couldn't tell" {
