@@ -216,6 +216,52 @@ test "with the electives unknown, the figure is the best of all the fullest plac
   }
 }
 
+// The room that a listed elective fills has no weight if they're all ungraded, and other room
+// has 1.
+fn listed_credits(to_come: Tally) -> Int { to_come.credits.units - to_come.weight / 100 }
+
+fn with_ungraded_electives(kind: Kind, edit rng: random.Rng) -> Record {
+  var record = drawn.record(kind, edit rng)
+  open = reach_of(record).open_electives.map(it => it.id)
+  for edit module in record.program.modules {
+    if open.has(module.id) { module.is_graded = false }
+  }
+
+  record
+}
+
+test "no estimate fills more room with her open electives than they have credits" (seed: u32) {
+  var rng = random.new(seed)
+  for kind in small_kinds(5) {
+    reach = reach_of(with_ungraded_electives(kind, edit rng))
+    listed = reach.open_electives.sum(it => it.credits.units)
+    expect reach.endings.all(it => it.to_come.sum(listed_credits) <= listed)
+  }
+}
+
+test "her only open elective stands in one area that's open to it, if any has room" (seed: u32) {
+  var rng = random.new(seed)
+  for kind in small_kinds(5) {
+    var record = with_ungraded_electives(kind, edit rng)
+    open = reach_of(record).open_electives
+    kept = open.first() else continue
+    for other in open[1..] { record.remove_module(other.id) }
+
+    for ending in reach_of(record).endings {
+      var with_room = 0, stood_in = 0
+      for at, area in record.program.areas {
+        is_open = kept.areas.has(area.id) and (kept.pinned else area.id) == area.id
+        if is_open and ending.to_come[at].credits > 0 { with_room += 1 }
+        if listed_credits(ending.to_come[at]) == 0 { continue }
+        expect is_open
+        stood_in += 1
+      }
+
+      expect stood_in == min(with_room, 1)
+    }
+  }
+}
+
 test "deleting the electives that have no attempt left changes no figure" (seed: u32) {
   var rng = random.new(seed)
   for kind in small_kinds(5) {
