@@ -97,8 +97,13 @@ The rules are in site/src/rules, which has no vars or views, and progress.stet t
   own choices. **That's an estimate, and even the range's worse end is no guarantee.** Real
   electives have their own sizes, weights and areas, so one can push a passed module to an area
   where it does less for her, or push out a weaker one. The free room has weight 1, except that if
-  an area's open electives all weigh the same or are all ungraded, it's like them as far as their
-  credits go. Overview and Grades call the range an estimate unless it's known to be settled.
+  the open electives that stand in an area all weigh the same or are all ungraded, it's like them as
+  far as their credits go. Overview and Grades call the range an estimate unless it's known to be
+  settled.
+- **In an estimate, an open elective stands in one area at most:** her own choice if she made one,
+  and never an area that has no room for electives. Those with only one area open to them go first,
+  and then the others in the order she added them. Each takes the area where those before it have
+  left the most room, or the first listed if that's a tie.
 
 ### The plan
 

@@ -5,7 +5,7 @@ import ./attempts { Entry, Grade, Tenths }
 import ./exact { Exact }
 import ./grading { Tally }
 import ./placement { Earned }
-import ./program { Area, Credits, Module, ModuleId, Program, Weight }
+import ./program { Area, Credits, Module, ModuleId, Program, StatedCredits, Weight }
 import ./record { Record, unsaved }
 import ./search { Found, Layout }
 
@@ -48,8 +48,8 @@ pub fn Reach.new(record: Record, open: [Module], exhausted: [Module], found: Fou
 
   is_settled = not endings.is_empty()
   if not is_settled {
-    supplies = rules.areas.map(it => supply_for(it, open_electives))
-    endings = found.layouts.map(it => with_room_filled(it, supplies))
+    listed = open_electives.map(it => listed_for(it, record)).sorted_by(it => it.areas.size > 1)
+    endings = found.layouts.map(it => with_room_filled(it, listed))
   }
 
   has_every_ending = found.is_exhaustive and has_every_pair
@@ -172,30 +172,55 @@ fn matched(passed: Found, open: Found) -> (List<Ending>, Bool) {
   (endings, open.is_exhaustive and endings.size == pairs)
 }
 
-// The first `credits` of an area's free room are taken to have this weight, and the others 1.
-data Supply { credits: Credits = 0, weight: Weight = 1 }
+// An open elective, with the positions of the areas that are open to it. Ungraded is weight 0.
+data Listed { credits: StatedCredits, weight: Weight, areas: List<Int> }
 
-fn with_room_filled(layout: Layout, supplies: [Supply]) -> Ending {
-  var to_come = List.filled(supplies.size, Tally {})
-  for at, edit tally in to_come {
-    known = min(layout.left[at], supplies[at].credits)
-    tally.add(known, placeholder, supplies[at].weight)
-    tally.add(layout.left[at] - known, placeholder, 1)
+fn listed_for(module: Module, record: Record) -> Listed {
+  claim every at in result.areas { placement.may_count_in(module, at, record) }
+
+  Listed {
+    credits: module.credits,
+    weight: if module.is_graded { module.weight } else { 0 },
+    areas: placement.open_areas(module, record),
+  }
+}
+
+// Nobody knows which electives she'll choose. If all that stand in an area weigh the same, as when
+// they're all ungraded, as much of its free room as they could fill is taken to be like them.
+fn with_room_filled(layout: Layout, listed: [Listed]) -> Ending {
+  var to_come = List.filled(layout.left.size, Tally {})
+  for at, standing in by_area(listed, layout.left) {
+    var known: Credits = 0
+    if standing.first() is some(first) and standing.all(it => it.weight == first.weight) {
+      known = min(layout.left[at], standing.sum(it => it.credits))
+      to_come[at].add(known, placeholder, first.weight)
+    }
+
+    to_come[at].add(layout.left[at] - known, placeholder, 1)
   }
 
   Ending { passed: layout.tallies, to_come }
 }
 
-// Nobody knows which electives she'll choose. If all of an area's open ones weigh the same, as when
-// they're all ungraded, as much of its free room as they could fill is taken to be like them.
-fn supply_for(area: Area, open_electives: [Module]) -> Supply {
-  var supply = Supply {}
-  for module in open_electives {
-    if not module.areas.has(area.id) { continue }
-    weight: Weight = if module.is_graded { module.weight } else { 0 }
-    if supply.credits > 0 and supply.weight != weight { return Supply {} }
-    supply = Supply { credits: supply.credits + module.credits, weight }
+// Each in turn stands where those before it have left the most room, or in the first such area.
+fn by_area(listed: [Listed], rooms: [Credits]) -> List<List<Listed>> {
+  // No elective stands twice, or where it can't count.
+  claim every elective: Listed {
+    result.sum(standing => standing.count(it => it == elective))
+      <= listed.count(it => it == elective)
   }
 
-  supply
+  claim every at, standing in result {
+    every elective in standing { elective.areas.has(at) and rooms[at] > 0 }
+  }
+
+  var areas = List.filled(rooms.size, List<Listed>()), free: List<Credits> = copy rooms
+  for elective in listed {
+    best =
+      elective.areas.filter(at => rooms[at] > 0).min_by(at => (-free[at].units, at)) else continue
+    areas[best].push(elective)
+    free[best] -= elective.credits
+  }
+
+  areas
 }

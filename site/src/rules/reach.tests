@@ -7,7 +7,7 @@ import ./fixtures {
 }
 import ./grading { Tally }
 import ./placement
-import ./program { Credits }
+import ./program { AreaId, Credits }
 import ./progress
 import ./record { Record }
 
@@ -100,6 +100,13 @@ test "a small ungraded elective doesn't make all the free room ungraded" {
   expect range_of(record) == (110, 370)
 }
 
+test "an elective with a choice of area leaves the room that another needs" {
+  open = [elective(2, 6, [2, 3]), elective(3, 6, [2])].map(it => Module { ..it, is_graded: false })
+  var record = with_areas([6, 6, 6, 6], [compulsory(1, 6, 1)] + open)
+  pass(edit record, 1, 1.0)
+  expect range_of(record) == (100, 250)
+}
+
 test "an elective with no attempt left says nothing about those to come" {
   var record =
     with_areas([12], [compulsory(1, 6, 1), Module { ..elective(2, 6, [1]), is_graded: false }])
@@ -157,6 +164,32 @@ fn settles(record: Record) -> Bool {
     and end.modules.all(it => it.seat is none or it.seat?.counted == it.module.credits)
 }
 
+// The area of each open elective that has one with room, beside these passed modules.
+fn where_they_stand(record: Record, seats: [placement.Seat]) -> Map<ModuleId, AreaId> {
+  rules = record.program
+  var stands = Map<ModuleId, AreaId>()
+  for has_choice in [false, true] {
+    for module in rules.modules {
+      status = attempts.standing(record.entries_for(module.id), rules.tries_for(module)).status
+      if module.is_compulsory or status != :open { continue }
+      if has_choice != (module.pinned is none and module.areas.size > 1) { continue }
+      var most: Credits? = none
+      for at, area in rules.areas {
+        passed = seats.filter(it => it.area == at and not it.earned.is_compulsory)
+        room = rules.elective_credits(area) - passed.sum(it => it.counted)
+        is_open = module.areas.has(area.id) and (module.pinned else area.id) == area.id
+        others = rules.modules.filter(it => it.id != module.id and stands.get(it.id) == area.id)
+        free = room - others.sum(it => it.credits)
+        if not is_open or room == 0 or (most is some(other) and other >= free) { continue }
+        most = free
+        stands[module.id] = area.id
+      }
+    }
+  }
+
+  stands
+}
+
 // The slow way to the figure for unknown electives, which tries each placement in turn.
 fn best_with_room_filled(record: Record, rest: Grade, guesses: Map<ModuleId, Grade>) -> Int? {
   rules = record.program
@@ -173,14 +206,14 @@ fn best_with_room_filled(record: Record, rest: Grade, guesses: Map<ModuleId, Gra
       tallies[it.area].add(it.counted, it.earned.grade, it.earned.weight)
     }
 
+    stands = where_they_stand(record, seats)
     for at, area in rules.areas {
       var weights = List<program.Weight>(), listed: Credits = 0
       for module in open.filter(it => it.areas.has(area.id)) {
         weight: program.Weight = if module.is_graded { module.weight } else { 0 }
         if module.is_compulsory {
           tallies[at].add(module.credits, guesses.get(module.id) else rest, weight)
-        } else if attempts.standing(record.entries_for(module.id), rules.tries_for(module)).left
-            != 0 {
+        } else if stands.get(module.id) == area.id {
           weights.push(weight)
           listed += module.credits
         }
