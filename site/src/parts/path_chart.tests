@@ -1,5 +1,7 @@
 import test_tabs { css }
-import ../rules/fixtures { compulsory, log, pass, take_leave, with_areas }
+import ../rules/fixtures { compulsory, log, pass, take_leave, term, with_areas }
+import ../rules/program { Module }
+import ../rules/record { Record }
 import ../visits { open_example, open_record }
 
 test "the chart has the credits so far, and then the projection" with test_tabs {
@@ -18,4 +20,32 @@ test "during leave, the needed pace is for the semesters after it" with test_tab
   take_leave(edit record, 5)
   log(edit record, 2, 5, :passed)
   expect open_record(record, "Overview").has_text(css(".pace"), "3 CP a semester, once you're back")
+}
+
+// She has 12 of 24 CP after one semester, and her last module is offered only in summer.
+fn waiting_for_summer() -> Record {
+  modules = [
+    compulsory(1, 12, 1),
+    compulsory(2, 6, 1),
+    Module { ..compulsory(3, 6, 1), offered: :summer },
+  ]
+  var record = Record { ..with_areas([24], modules), start: term(4) }
+  log(edit record, 1, 4, :passed, grade: 2.0)
+  record
+}
+
+test "the bars wait for an exam that's offered later, and go on to the finish" with test_tabs {
+  tab = open_record(waiting_for_summer(), "Overview")
+  expect tab.texts(css(".chart li"))[..3] == ["12 S26", "18 W26 now", "24 S27 finish"]
+}
+
+test "no pace is given for a standard period in which an exam has no sitting left" with test_tabs {
+  var record = waiting_for_summer()
+  (semesters, remark) = each(
+    (3, "Finishing in the standard period takes 6 CP a semester, starting with this one."),
+    (2, "Module 3 has no sitting left in the standard period."),
+  )
+  record.program.standard_semesters = semesters
+  expect open_record(record, "Overview").texts(css(".pace"))
+    == ["You've averaged 12 CP a semester. {remark}"]
 }
