@@ -17,6 +17,19 @@ pub data Forecast {
   is_exhaustive: Bool,    // Otherwise these figures rest on a search that had to drop placements.
 }
 
+// The credits of the exams that she needs, and can't have sat by the end of this semester.
+spec fn out_of_reach(progress: Progress, at: Semester) -> Int {
+  progress.modules.sum(
+    item => if item.outlook is some(outlook)
+        and (item.module.is_compulsory or progress.reach.is_settled)
+        and outlook.next_sitting > at {
+      item.module.credits.units
+    } else {
+      0
+    }
+  )
+}
+
 pub fn of(progress: Progress) -> Forecast {
   claim leave.is_study_semester(
     progress.record, progress.record.program.standard_semesters, result.standard_end,
@@ -39,6 +52,19 @@ pub fn of(progress: Progress) -> Forecast {
       }
     }
   }
+
+  // The projection reaches the degree's credits at the graduation, and no sooner.
+  claim if not progress.is_complete() { result.graduation == result.ahead.last()?.semester }
+  claim every point in result.ahead {
+    (point.credits == progress.needed()) == (result.graduation == point.semester)
+  }
+
+  // Neither a bar nor the needed pace counts on an exam before its next sitting.
+  claim every point in result.ahead {
+    point.credits.units + out_of_reach(progress, point.semester) <= progress.needed().units
+  }
+
+  claim if result.needed_pace is not none { out_of_reach(progress, result.standard_end) == 0 }
 
   record = progress.record
   away = leave.approved(record)

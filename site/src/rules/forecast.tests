@@ -125,6 +125,17 @@ test "a pass now never changes an earlier semester, or puts off the graduation" 
   }
 }
 
+test "the chart never falls, and first has the degree's credits at the finish" (seed: u32) {
+  var rng = random.new(seed)
+  for kind in [Kind.plain, Kind.mixed] {
+    shown = progress.of(drawn.over_time(kind, edit rng), term(5), width: [2, wide][rng.below(2)])
+    forecast = of(shown)
+    bars = forecast.past + forecast.ahead
+    expect bars == bars.sorted_by(it => it.credits)
+    expect bars.first_where(it => it.credits >= shown.needed())?.semester == forecast.graduation
+  }
+}
+
 test "a narrow search either warns or gives the full search's forecast" (seed: u32) {
   var rng = random.new(seed)
   for kind in [Kind.plain, Kind.mixed] {
