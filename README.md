@@ -88,6 +88,10 @@ The rules are in site/src/rules, which has no vars or views, and progress.stet t
   elective is due by the time limit too, and its notice then adds that she can list another. If a
   repeat is due no later, the notice gives that instead, as listing another wouldn't lift it.
   Overview warns of too many placements if it couldn't tell whether what's left is settled.
+- **The chart first reaches the degree's credits in the column marked "finish".** A projected bar is
+  the lesser of what her pace brings, and the degree's credits without the exams that she needs
+  whose next sitting is later. If any has no sitting left in the standard period, the chart names them all, and gives no
+  needed pace. Once that period is over, it does neither.
 - **If what's left is settled, a grade within reach is the one that she'd get** by logging those
   passes, unless Grades says that there are too many placements. It's settled if passing every open
   module that still has an attempt would complete the degree with no credit left out. The note under

@@ -55,12 +55,21 @@ fn height(credits: Credits, progress: Progress) -> F64 {
 
 fn describe_pace(progress: Progress, expected: Forecast) -> Text {
   rate = words.credits(expected.pace.per_semester())
-  if expected.pace.is_assumed {
-    return "Until you've finished a semester, this assumes {rate} in each."
+  so_far = if expected.pace.is_assumed {
+    "Until you've finished a semester, this assumes {rate} in each."
+  } else {
+    "You've averaged {rate} a semester."
   }
 
-  needed = expected.needed_pace else return "You've averaged {rate} a semester."
+  var late = expected.too_late.map(it => it.name)
+  if late.pop() is some(last) {
+    subject = if late.is_empty() { "{last} has" } else { "{late.join(", ")} and {last} have" }
+    return "{so_far} {subject} no sitting left in the standard period."
+  }
+
+  if expected.pace.is_assumed { return so_far }
+  needed = expected.needed_pace else return so_far
   is_away = leave.approved(progress.record).has(progress.now)
   from = if is_away { "once you're back" } else { "starting with this one" }
-  "You've averaged {rate} a semester. Finishing in the standard period takes {words.credits(needed)} a semester, {from}."
+  "{so_far} Finishing in the standard period takes {words.credits(needed)} a semester, {from}."
 }

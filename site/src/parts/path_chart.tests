@@ -49,3 +49,19 @@ test "no pace is given for a standard period in which an exam has no sitting lef
   expect open_record(record, "Overview").texts(css(".pace"))
     == ["You've averaged 12 CP a semester. {remark}"]
 }
+
+test "every such exam is named, until the standard period is over" with test_tabs {
+  var record = waiting_for_summer()
+  record.program.modules[1].offered = :summer
+  (semesters, remark) =
+    each((2, " Module 2 and Module 3 have no sitting left in the standard period."), (1, ""))
+  record.program.standard_semesters = semesters
+  expect open_record(record, "Overview").texts(css(".pace"))
+    == ["You've averaged 12 CP a semester.{remark}"]
+}
+
+test "such an exam is named even before she has a pace" with test_tabs {
+  var record = Record { ..waiting_for_summer(), start: term(5), entries: [] }
+  record.program.standard_semesters = 1
+  expect open_record(record, "Overview").has_text(css(".pace"), "Module 3 has no sitting left")
+}

@@ -2,7 +2,7 @@
 import ./history
 import ./leave
 import ./pace { Pace, Point }
-import ./program { Credits }
+import ./program { Credits, Module }
 import ./progress { Progress }
 import ./semester { Semester }
 
@@ -13,8 +13,9 @@ pub data Forecast {
   graduation: Semester?,
   standard_end: Semester,
   limit: Semester?,
-  needed_pace: Credits?,  // This much in each semester would finish in the standard period.
-  is_exhaustive: Bool,    // Otherwise these figures rest on a search that had to drop placements.
+  needed_pace: Credits?,   // This much in each semester would finish in the standard period.
+  too_late: List<Module>,  // She needs these, and what's left of that period has no sitting.
+  is_exhaustive: Bool,     // Otherwise these figures rest on a search that had to drop placements.
 }
 
 // The credits of the exams that she needs, and can't have sat by the end of this semester.
@@ -81,19 +82,26 @@ pub fn of(progress: Progress) -> Forecast {
   ahead: List<Point> = if is_over {
     []
   } else {
-    pace.project(gains, measured, away, progress.needed())
+    held_back(pace.project(gains, measured, away, progress.needed()), progress)
   }
 
   standard_end = leave.study_semester(record, record.program.standard_semesters)
+  has_time = not is_over and progress.now <= standard_end
+  too_late: List<Module> = if has_time { waiting(progress, standard_end) } else { [] }
 
   Forecast {
     past: past.totals,
-    graduation: graduation(progress, gains, ahead),
+    graduation: if progress.is_complete() { finished_in(gains) } else { ahead.last()?.semester },
     ahead,
     pace: measured,
     standard_end,
     limit: record.program.max_semesters.map(number => leave.study_semester(record, number)),
-    needed_pace: if is_over { none } else { needed_pace(progress, gains, standard_end) },
+    needed_pace: if has_time and too_late.is_empty() {
+      needed_pace(progress, gains, standard_end)
+    } else {
+      none
+    },
+    too_late,
     is_exhaustive: progress.is_exhaustive
       and past.is_exhaustive
       and not progress.reach.is_undecided,
@@ -109,14 +117,39 @@ fn while_studying(progress: Progress, gains: [Point]) -> List<Point> {
 
 fn finished_in(gains: [Point]) -> Semester? { gains.last_where(it => it.credits > 0)?.semester }
 
-// No pace can bring the end before an exam that she needs is next offered.
-fn graduation(progress: Progress, gains: [Point], ahead: [Point]) -> Semester? {
-  if progress.is_complete() { return finished_in(gains) }
-  by_pace = (try ahead.last()).semester
-  sittings = progress.modules
+// No pace can bring an exam's credits, or the end, before that exam is next offered.
+fn held_back(by_pace: [Point], progress: Progress) -> List<Point> {
+  claim every point in result {
+    point.credits.units + out_of_reach(progress, point.semester) <= progress.needed().units
+      and (point.credits == progress.needed()) == (result.last()?.semester == point.semester)
+  }
+
+  if by_pace.is_empty() { return [] }
+  goal = progress.needed()
+  var points = List<Point>(), at = progress.now
+  loop {
+    invariant every point in points {
+      point.semester < at
+        and point.credits != goal
+        and point.credits.units + out_of_reach(progress, point.semester) <= goal.units
+    }
+
+    possible = goal - waiting(progress, at).sum(it => it.credits)
+    credits = min(by_pace.get(points.size)?.credits else goal, possible)
+    points.push(Point { semester: at, credits })
+    if credits == goal { return points }
+    at += 1
+  }
+}
+
+// The exams that can hold up her graduation, and whose next sitting is after this semester.
+fn waiting(progress: Progress, at: Semester) -> List<Module> {
+  claim result.sum(it => it.credits.units) == out_of_reach(progress, at)
+
+  progress.modules
     .filter(it => it.module.is_compulsory or progress.reach.is_settled)
-    .filter_map(it => it.outlook?.next_sitting)
-  max(by_pace, sittings.max() else by_pace)
+    .filter(it => it.outlook is some(outlook) and outlook.next_sitting > at)
+    .map(it => it.module)
 }
 
 fn needed_pace(progress: Progress, gains: [Point], end: Semester) -> Credits? {

@@ -136,6 +136,26 @@ test "the chart never falls, and first has the degree's credits at the finish" (
   }
 }
 
+test "a bar is the lesser of her pace's credits and those that needn't wait" (seed: u32) {
+  var rng = random.new(seed)
+  shown = progress.of(drawn.over_time(Kind.all[rng.below(2)], edit rng), term(5))
+  forecast = of(shown)
+  away = leave.approved(shown.record)
+  by_pace = pace.project(history.of(shown).gains(), forecast.pace, away, shown.needed())
+  for index, bar in forecast.ahead {
+    var possible = shown.needed()
+    for item in shown.modules {
+      is_needed = item.module.is_compulsory or shown.reach.is_settled
+      if is_needed and item.outlook is some(it) and it.next_sitting > bar.semester {
+        possible -= item.module.credits
+      }
+    }
+
+    expect bar.semester == term(5 + index)
+    expect bar.credits == min(by_pace.get(index)?.credits else shown.needed(), possible)
+  }
+}
+
 test "a narrow search either warns or gives the full search's forecast" (seed: u32) {
   var rng = random.new(seed)
   for kind in [Kind.plain, Kind.mixed] {
