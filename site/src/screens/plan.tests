@@ -370,3 +370,27 @@ test "the areas of a module that isn't planned show whole, on a desktop and on a
   tab.resize(each(1280, 360), 740)
   expect not tab.overflows_horizontally(css("[data-module=Bioinformatics] .areas"))
 }
+
+test "what a module requires shows whole, whether or not it's planned" {
+  set_time_limit(120s)
+  tab = open_example("Rules")
+  var required = "120 CP"
+  if each(false, true) {
+    tab.click("Edit Bachelor's Thesis")
+    for module in ["Algorithms", "Software Project"] { require_module(tab, module) }
+
+    tab.click("Save")
+    required = "Algorithms, Software Project, 120 CP"
+  }
+
+  go_to(tab, "Plan")
+  expect tab.is_visible("Needed · 15 CP · Requires {required}")
+  expect tab.is_visible("Needed · 6 CP · Winter only")
+  for is_filled in [false, true] {
+    if is_filled { tab.click("Fill in the rest") }
+    for width in [360, 390, 1280] {
+      tab.resize(width, 740)
+      expect not tab.overflows_horizontally(css("html, .exam small"))
+    }
+  }
+}
