@@ -1,5 +1,9 @@
 import clock { FakeClock }
 import test_tabs { css, open_tab }
+import ./rules/example
+import ./rules/fixtures { log, plan, term }
+import ./rules/program { ModuleId }
+import ./rules/record { Record }
 import ./visits { open_example }
 
 with test_tabs
@@ -31,6 +35,38 @@ test "every screen fits a phone" {
   for screen in Screen.all {
     tab.visit("/?screen={screen.name}")
     expect not tab.overflows_horizontally(css("html"))
+  }
+}
+
+// The example with long names, a requirement, a pass in this semester and an exam with every flag.
+fn with_long_rows() -> Record {
+  var record = example.at(term(5))
+  for edit area in record.program.areas { area.name += " und Querschnittskompetenzen" }
+
+  for edit module in record.program.modules {
+    module.name += " Wahrscheinlichkeitstheorieundstatistikpraktikum"
+    if module.is_compulsory and Int(module.id) > 8 {
+      module.requires = [5, 6, 7].map(id => ModuleId(id))
+    }
+  }
+
+  log(edit record, 16, 5, :passed, grade: 2.0)
+  plan(edit record, 11, 6)
+  record
+}
+
+test "no row of a list cuts off any of its text, at any width" {
+  set_time_limit(120s)
+  tab = visits.open_record(with_long_rows(), "Overview")
+  for screen in Screen.all {
+    tab.visit("/?screen={screen.name}")
+    if tab.count(css(".list")) == 0 { continue }
+    for width in [360, 390, 641, 961, 1280] {
+      tab.resize(width, 740)
+      expect not tab.overflows_horizontally(
+        css("html, .list, .list :not(option, .expected, .expected > div)")
+      )
+    }
   }
 }
 
