@@ -70,6 +70,7 @@ The rules are in site/src/rules, which has no vars or views, and progress.stet t
 - Grades, credits and weights take a comma or a point in any browser language.
 - A block on Overview shows its module's whole name, so it can be wider than its credits alone would
   make it, and an area's blocks can take several lines.
+- Every row on Modules and Plan shows all its text, from 360 pixels wide.
 - A record's semesters lie between Summer 1900 and Summer 2200. Any other is refused.
 - A form is refused if another tab has changed what it was opened on, and so is adding leave to a
   semester that has some. Adding a checkpoint replaces that semester's.

@@ -18,6 +18,9 @@ h2 { font-size: 1.3rem; font-family: var(--font-heading) }
 /* A tablet's bar has no room for six links with their icons. */
 @media (48rem < width < 64rem) { .shell nav svg { display: none } }
 
+/* A list's small print is otherwise cut short at one line. */
+.list small { white-space: normal }
+
 /* An area has the same color wherever it's drawn. */
 .area-1 { --tint: var(--tint-4); --ink: var(--ink-4) }
 .area-2 { --tint: var(--tint-5); --ink: var(--ink-5) }

@@ -1,7 +1,6 @@
 .module { flex-wrap: nowrap; align-items: center; padding-block: 0.6rem }
 .about { flex: 1; min-width: 0; overflow-wrap: anywhere }
 .about strong { font-weight: 550 }
-.about small { white-space: normal }
 .about select { width: auto; max-width: 100%; min-height: 0; height: 1.9rem; margin-top: 0.3rem; padding-block: 0; font-size: 0.85rem; justify-self: start }
 .flags { display: flex; flex-wrap: wrap; gap: 0.3rem; margin-top: 0.25rem }
 .grade { min-width: 2.4rem; font: 600 1.1rem var(--font-heading); text-align: end }

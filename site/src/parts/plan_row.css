@@ -14,9 +14,6 @@
 .flag { flex: 1 0 100%; max-width: none; margin: 0; font-size: 0.9rem; overflow-wrap: anywhere }
 .flag .badge { margin-inline-end: 0.5rem }
 
-/* A list's small print is otherwise cut short at one line. */
-.about .areas { white-space: normal }
-
 /* On a phone the fields get a line of their own, under the name and its Remove. */
 @media (max-width: 40rem) {
   .planned .choices { flex-basis: 100%; order: 1 }
