@@ -60,6 +60,26 @@ test "a finished degree shows its final grade" {
   expect tab.texts(css(".figure")) == ["6 of 6", "1.3 sehr gut", "Winter 2024/25"]
 }
 
+test "a finished degree isn't asked for another elective" {
+  var record = with_areas([6], [elective(1, 6, [1]), elective(2, 6, [1])])
+  for number in 1..=3 { log(edit record, 1, number, :failed) }
+
+  notices: List<Text> = ["Another elective will have to take its place."]
+  tab = open_record(record, "Overview")
+  expect tab.texts(css(".notice p")) == notices
+  tab.click(css("button.log-exam"))
+  tab.type(css("dialog select[required]"), "Module 2")
+  tab.type("Semester", "Summer 2026")
+  tab.type("Grade", "2,0")
+  tab.click("Save")
+  expect tab.is_visible("All done. Herzlichen Glückwunsch!") and tab.count(css(".notice")) == 0
+  go_to(tab, "Modules")
+  expect tab.texts(css("[data-module='Module 1'] .badge")) == ["No attempts left"]
+  go_to(tab, "Overview")
+  tab.click("Undo")
+  expect tab.texts(css(".notice p")) == notices
+}
+
 test "no final grade is promised while a spare elective could change it" {
   var record = with_areas([6, 6], [elective(1, 6, [1]), elective(2, 6, [1]), compulsory(3, 6, 2)])
   record.program.modules[2].is_graded = false
