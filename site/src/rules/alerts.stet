@@ -47,6 +47,13 @@ pub fn of(progress: Progress) -> List<Alert> {
       and (item.outlook?.urgency != :overdue or flags_module(result, item, :overdue))
   }
 
+  // A finished degree is never told of an elective that has no attempts left.
+  claim every alert in result {
+    if progress.is_complete() and alert.flags.has(:exhausted) {
+      progress.modules.any(it => alert.module == it.module.id and it.module.is_compulsory)
+    }
+  }
+
   rules = progress.record.program
   var alerts = progress.modules.filter_map(it => for_module(it))
   for checkpoint in rules.checkpoints {
