@@ -50,6 +50,8 @@ The rules are in site/src/rules, which has no vars or views, and progress.stet t
 - If leave doesn't pause a repeat, she may sit it during that leave. A module is flagged "Last
   sitting before leave" if it has two or more sittings left in time, and the first is the only one
   that isn't in approved leave. The flag moves no deadline.
+- Once the degree is complete, an elective with no attempts left gets no notice on Overview. Modules
+  still flags it.
 - A failure or an unexcused absence can have 1 to 10 **extra semesters for the repeat,** which count
   whether or not the exam is offered in them. Only the latest attempt's extension counts, or the
   largest if several share that semester. It adds no attempt, and doesn't move "Pass by semester", a
@@ -196,7 +198,8 @@ Attempts and deadlines:
   settled, is only tested.
 - **No urgent module is left off the notices.** That's one that's on its last attempt, has none
   left, is overdue, has fewer than two sittings left in time, or is at its last sitting before leave.
-  A module gets each of those flags only if it applies.
+  The one exception is an elective with no attempts left, which never gets that notice once the
+  degree is complete. A module gets each of those flags only if it applies.
 - A checkpoint counts exactly the credits that came in time. Given how many are missing, it's called
   overdue exactly when some are and its time is over. That its notice appears is only tested.
 - A projected graduation is never before the next sitting of an open compulsory module, or of an

@@ -24,6 +24,14 @@ spec fn flags_module(alerts: [Alert], item: ModuleProgress, flag: Flag) -> Bool 
   alerts.any(it => it.module == item.module.id and it.flags.has(flag))
 }
 
+spec fn only_compulsory_are_exhausted(alerts: [Alert], progress: Progress) -> Bool {
+  every alert in alerts {
+    if alert.flags.has(:exhausted) {
+      progress.modules.any(it => alert.module == it.module.id and it.module.is_compulsory)
+    }
+  }
+}
+
 // What she passed in her first `number` semesters of study, or in leave between them.
 spec fn credits_in_time(progress: Progress, number: Int) -> Int {
   progress.modules.sum(
@@ -37,10 +45,13 @@ spec fn credits_in_time(progress: Progress, number: Int) -> Int {
 }
 
 pub fn of(progress: Progress) -> List<Alert> {
-  // No module that's on its last attempt, is out of attempts or can't wait is left off the list.
+  // No module that's on its last attempt, is out of attempts or can't wait is left off the list,
+  // except as below.
   claim every item in progress.modules {
     (not item.standing.is_last_attempt() or flags_module(result, item, :last_attempt))
-      and (item.standing.status != :exhausted or flags_module(result, item, :exhausted))
+      and (item.standing.status != :exhausted
+        or (progress.is_complete() and not item.module.is_compulsory)
+        or flags_module(result, item, :exhausted))
       and (item.outlook?.urgency != :next_time or flags_module(result, item, :next_time))
       and (item.outlook?.urgency != :before_leave or flags_module(result, item, :before_leave))
       and (item.outlook?.urgency != :no_sitting or flags_module(result, item, :no_sitting))
@@ -48,15 +59,14 @@ pub fn of(progress: Progress) -> List<Alert> {
   }
 
   // A finished degree is never told of an elective that has no attempts left.
-  claim every alert in result {
-    if progress.is_complete() and alert.flags.has(:exhausted) {
-      progress.modules.any(it => alert.module == it.module.id and it.module.is_compulsory)
-    }
-  }
+  claim if progress.is_complete() { only_compulsory_are_exhausted(result, progress) }
 
   rules = progress.record.program
-  var alerts = progress.modules.filter_map(it => for_module(it))
+  is_complete = progress.is_complete()
+  var alerts = progress.modules.filter_map(it => for_module(it, is_complete))
   for checkpoint in rules.checkpoints {
+    invariant if is_complete { only_compulsory_are_exhausted(alerts, progress) }
+
     missing = checkpoint.credits - earned_by(progress, checkpoint.semester)
     title = "{show_credits(checkpoint.credits)} CP by semester {checkpoint.semester}"
     if for_credits(progress, title, missing, checkpoint.semester) is some(alert) {
@@ -93,8 +103,9 @@ pub fn flags_for(item: ModuleProgress) -> List<Flag> {
   flags
 }
 
-fn for_module(item: ModuleProgress) -> Alert? {
-  flags = flags_for(item)
+fn for_module(item: ModuleProgress, is_complete: Bool) -> Alert? {
+  var flags = flags_for(item)
+  if is_complete and not item.module.is_compulsory { flags.retain(it => it != :exhausted) }
   if flags.is_empty() { return none }
   Alert { title: item.module.name, flags, detail: advice(item), module: item.module.id }
 }

@@ -42,6 +42,16 @@ test "only an elective's time limit can be lifted by listing another" {
   expect of(progress.of(record, term(2)))[1].detail == "Repeat due by the end of Summer 2025."
 }
 
+test "a finished degree keeps every notice but that of an elective with no attempts left" {
+  var record = with_areas([6], [1, 2, 3].map(id => elective(id, 6, [1])))
+  record.program.exams.tries = 2
+  for (id, number) in [(1, 1), (1, 2), (2, 1)] { log(edit record, id, number, :failed) }
+
+  expect flags_in(record, 3) == [:exhausted, :last_attempt]
+  log(edit record, 3, 3, :passed)
+  expect flags_in(record, 3) == [:last_attempt]
+}
+
 test "an elective has a compulsory module's time limit just while what's left is settled" (
   seed: u32,
 ) {
