@@ -168,8 +168,11 @@ Her record:
   entry. A saved entry keeps its extension only if it's a failure or an unexcused absence.
 - Saving or deleting an area or a module alters no result or leave, except that a deleted module
   takes its own entries with it. That the settings alter none isn't proved.
+- A module is saved with just the areas and required modules that she chose, or not at all. That a
+  new module or area is never taken for a deleted one is only tested, and rests on ids that are drawn
+  from 2^50.
 - A form that's refused changes nothing. That a valid one is accepted is only tested, except for
-  changing a leave.
+  changing a leave. So is all that a field on Rules or Plan keeps as she types.
 
 Credits and grades:
 
@@ -181,6 +184,8 @@ Credits and grades:
 - **The grade so far** is the exact weighted mean of the logged grades for that placement, averaged
   and rounded as her rules say. It's never better than her best logged grade, or worse than her
   worst. The table of working on Grades is only tested.
+- Where an estimate puts the open electives, none stands twice, in an area that isn't open to it, or
+  in one with no room. Which area each takes, and the estimate that follows, are only tested.
 - The chart's earned credits never fall, and end at today's count. That the earlier figures are
   right is only tested.
 
@@ -204,6 +209,10 @@ Attempts and deadlines:
   overdue exactly when some are and its time is over. That its notice appears is only tested.
 - A projected graduation is never before the next sitting of an open compulsory module, or of an
   open elective while what's left is settled. The rest of that date is only tested.
+- **The projected bars reach the degree's credits at the graduation, and no sooner.** No bar is more
+  than the degree's credits without the needed exams whose next sitting is later, and no needed pace
+  is given if one has no sitting left in the standard period. That a bar is no less than it should
+  be, which exams are named, and the chart of a finished degree are only tested.
 
 The plan:
 
@@ -236,8 +245,11 @@ only against logging the passes, or against each other if the search narrows.
 
 Each semester's credits are compared with those of the record as it stood then. That a pass leaves
 the past alone and never puts off the graduation is tested by logging every open module of drawn
-records. Whether what's left is settled is compared with logging the passes. Names in blocks are
-measured in Chromium.
+records. Whether what's left is settled is compared with logging the passes. Names in blocks, and
+the rows on Modules and Plan, are measured in Chromium.
+
+Every field that saves by itself is tried with each way of leaving it. Every way in which a form can
+name a module or an area is tried with another tab deleting it, undoing it or opening a backup.
 
 On drawn histories, with extensions and without, a repeat's deadline is compared with a slow model.
 
