@@ -68,7 +68,7 @@ The rules are in site/src/rules, which has no vars or views, and progress.stet t
 - **What she enters is saved as she entered it, or she's told that it wasn't.** A field on Rules or
   Plan that's in no form saves at each key, so it doesn't matter how she leaves. While its text is
   invalid, it keeps the value from before she began typing, and says so. All that she types before
-  pressing Enter or leaving the field is one step of Undo.
+  pressing Enter or leaving the field is one step of Undo, and the figures follow it then.
 - Grades, credits and weights take a comma or a point in any browser language.
 - A block on Overview shows its module's whole name, so it can be wider than its credits alone would
   make it, and an area's blocks can take several lines.

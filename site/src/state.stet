@@ -31,7 +31,11 @@ pub var today = present_semester()
 live saved = storage.slot("degree", Saved {}, on.outside_change: forget_history())
 live has_open_step = @step_start is some(before) and before != @saved.value
 
-pub live current = derive(@saved.value.record, @today)
+// A large record's figures take too long to work out at each key, so they wait for the step's end.
+live shown = if @step_start is some(before) { before.record } else { @saved.value.record }
+
+pub live current = derive(@shown, @today)
+pub live latest = @saved.value.record
 pub live edition = @saved.value.edition
 pub live can_undo = @history.can_undo() or @has_open_step
 pub live can_redo = @history.can_redo() and not @has_open_step

@@ -35,7 +35,6 @@ pub view PlannedRow(progress: Progress, exam: Exam) {
       if exam.module.is_graded {
         <div class="expected">
           <SavedField
-            record={progress.record}
             setting={:expected_grade(exam.module.id)}
             label="Expect"
             required

@@ -2,17 +2,17 @@
 // later chance.
 import widgets/toasts
 import ../forms/setting { Setting, advice }
-import ../rules/record { Record, Refusal }
+import ../rules/record { Refusal }
 import ../state
 
 // `saved` is the setting's text after her last key.
 data Typed { text: Text, saved: Text, refusal: Refusal? }
 
-pub view SavedField(record: Record, setting: Setting, label: Str, hint: Str = "", ...input) {
+pub view SavedField(setting: Setting, label: Str, hint: Str = "", ...input) {
   var last: Typed? = none
   var before: Text? = none  // While she's typing, this is the setting's text from when she began.
 
-  live saved = setting.text_in(record)
+  live saved = state.latest.map(it => setting.text_in(it)) else ""
 
   // Undo or another tab may have changed the setting since.
   live typed: Typed? = if @last?.saved == @saved { @last } else { none }
@@ -29,7 +29,7 @@ pub view SavedField(record: Record, setting: Setting, label: Str, hint: Str = ""
 
     // The "2" of "2x" has been saved already.
     if refusal is not none { _ = state.add_to_step(it => target.enter(edit it, fallback)) }
-    @last = Typed { text, saved: target.text_in(state.current?.record else return), refusal }
+    @last = Typed { text, saved: @saved, refusal }
   }
 
   fn leave() {
@@ -38,9 +38,13 @@ pub view SavedField(record: Record, setting: Setting, label: Str, hint: Str = ""
     if edit @last is some(it) and it.refusal is not none { it.text = copy it.saved }
   }
 
-  task repeat_problem_on_leaving {
-    _exit =
-      on_exit(() => if @problem is some(text) { toasts.show("{label}: {text}", kind: :error) })
+  // A field that goes with the cursor in it isn't blurred.
+  task leave_with_screen {
+    _exit = on_exit(() => {
+      state.end_step()
+      if @problem is some(text) { toasts.show("{label}: {text}", kind: :error) }
+    })
+
     await sleep(forever)
   }
 

@@ -91,6 +91,14 @@ test "the message about an invalid value follows her to the next screen" {
   )
 }
 
+test "the figures follow a typed value once she has finished it, and not at each key" {
+  tab = open_record(with_every_field(), "Plan")
+  tab.type("Expected grade for Module 1", "1,3")
+  expect record_in(tab)?.plan[0].grade == 1.3 and tab.texts(css(".finish dd"))[1] == "2.0 gut"
+  tab.press(each("enter", "tab"))
+  expect tab.texts(css(".finish dd"))[1] == "1.3 sehr gut"
+}
+
 test "each typed value has its own step, and an invalid one leaves Redo alone" {
   tab = open_record(with_every_field(), "Rules")
   enter(tab, tries, "12")

@@ -2,28 +2,26 @@
 import icons { Icon }
 import ../forms/typed { TypedCredits }
 import ../rules/exact { Method, Places, Rounding }
-import ../rules/program { Averaging, Checkpoint, GradeRules, Repeat, Semesters }
-import ../rules/record { Record }
+import ../rules/program {
+  Averaging, Checkpoint, ExamRules, GradeRules, LeaveRules, Program, Repeat, Semesters,
+}
 import ../state { change_rules }
 import ./saved_field { SavedField }
 import ./words
 
-pub view Settings(record: Record) {
+pub view Settings(program: Program) {
   <div class="settings">
-    <ExamSettings record={record}/>
-    <GradeSettings rules={record.program.grades}/>
-    <TimeSettings record={record}/>
-    <LeaveSettings record={record}/>
+    <ExamSettings rules={program.exams}/>
+    <GradeSettings rules={program.grades}/>
+    <TimeSettings program={program}/>
+    <LeaveSettings rules={program.leave}/>
   </div>
 }
 
-view ExamSettings(record: Record) {
-  rules = record.program.exams
-
+view ExamSettings(rules: ExamRules) {
   <section class="card stack">
     <h2>"Attempts and repeats"</h2>
     <SavedField
-      record={record}
       setting={:tries}
       label="Attempts for each exam"
       inputmode="numeric"
@@ -37,7 +35,6 @@ view ExamSettings(record: Record) {
     </label>
     if rules.repeat == :within {
       <SavedField
-        record={record}
         setting={:repeat_within}
         label="Semesters allowed for a repeat"
         inputmode="numeric"
@@ -101,19 +98,17 @@ view RoundingFields(subject: Str, rounding: Rounding, on.change: Rounding) {
   </div>
 }
 
-view TimeSettings(record: Record) {
+view TimeSettings(program: Program) {
   <section class="card stack">
     <h2>"Time limits"</h2>
     <div class="fields">
       <SavedField
-        record={record}
         setting={:standard_semesters}
         label="Standard semesters"
         hint="Regelstudienzeit"
         inputmode="numeric"
       />
       <SavedField
-        record={record}
         setting={:max_semesters}
         label="Most semesters allowed"
         hint="Höchststudiendauer"
@@ -121,7 +116,7 @@ view TimeSettings(record: Record) {
         placeholder="No limit"
       />
     </div>
-    <Checkpoints checkpoints={record.program.checkpoints}/>
+    <Checkpoints checkpoints={program.checkpoints}/>
   </section>
 }
 
@@ -163,9 +158,7 @@ view Checkpoints(checkpoints: [Checkpoint]) {
   </form>
 }
 
-view LeaveSettings(record: Record) {
-  rules = record.program.leave
-
+view LeaveSettings(rules: LeaveRules) {
   <section class="card stack">
     <h2>"Approved leave"</h2>
     <Switch
@@ -181,7 +174,6 @@ view LeaveSettings(record: Record) {
       "Moves deadlines for repeats"
     </Switch>
     <SavedField
-      record={record}
       setting={:leave_limit}
       label="Most semesters of leave that count"
       inputmode="numeric"

@@ -32,13 +32,7 @@ pub view Plan(progress: Progress) {
     <PlanVerdict progress={progress} judged={@judged}/>
     <div class="row tools">
       <div class="load">
-        <SavedField
-          record={progress.record}
-          setting={:load}
-          label="Your load, in CP"
-          required
-          inputmode="decimal"
-        />
+        <SavedField setting={:load} label="Your load, in CP" required inputmode="decimal"/>
       </div>
       <button on.click={fill_in()}><Icon name={icons.wand_sparkles}/>"Fill in the rest"</button>
     </div>

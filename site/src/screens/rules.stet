@@ -19,7 +19,7 @@ pub view Rules(progress: Progress) {
     </hgroup>
   </header>
   <div class="fields">
-    <SavedField record={record} setting={:name} label="Degree program"/>
+    <SavedField setting={:name} label="Degree program"/>
     <label>
       "First semester"
       <select value={record.start} on.change={move_start(value)}>
@@ -29,7 +29,7 @@ pub view Rules(progress: Progress) {
   </div>
   <AreaList program={record.program}/>
   <ModuleTable record={record}/>
-  <Settings record={record}/>
+  <Settings program={record.program}/>
   <Backup record={record}/>
 }
 
