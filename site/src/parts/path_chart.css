@@ -1,4 +1,4 @@
-.pace { max-width: none; color: var(--muted-foreground) }
+.pace { max-width: none; color: var(--muted-foreground); overflow-wrap: anywhere }
 .chart { display: flex; padding: 0; overflow-x: auto; list-style: none; print-color-adjust: exact }
 .chart li { display: grid; flex: 1 0 1.9rem; grid-template-columns: minmax(0, 1fr); align-content: start; justify-items: center; min-width: 0; margin: 0; font-size: 0.85rem }
 .plot { position: relative; width: 100%; height: 12rem; margin: 1.6rem 0 0.3rem; border-bottom: 1px solid var(--input) }

@@ -65,3 +65,13 @@ test "such an exam is named even before she has a pace" with test_tabs {
   record.program.standard_semesters = 1
   expect open_record(record, "Overview").has_text(css(".pace"), "Module 3 has no sitting left")
 }
+
+test "such an exam's long name fits a phone" with test_tabs {
+  set_time_limit(120s)
+  var record = waiting_for_summer()
+  record.program.standard_semesters = 2
+  record.program.modules[2].name = "Wahrscheinlichkeitstheorieundstatistikvertiefungspraktikum"
+  tab = open_record(record, "Overview")
+  tab.resize(360, 740)
+  expect not tab.overflows_horizontally(css(".pace"))
+}
