@@ -76,9 +76,10 @@ The rules are in site/src/rules, which has no vars or views, and progress.stet t
 - A record's semesters lie between Summer 1900 and Summer 2200. Any other is refused.
 - A form is refused if another tab has changed what it was opened on, and so is adding leave to a
   semester that has some. Adding a checkpoint replaces that semester's.
-- A form is also refused, and says why, if another tab has deleted a module or an area that it names,
-  whatever has been added since, or has replaced the record. It shows a "Deleted module" or a
-  "Deleted area" in that place. Undoing the deletion makes the form good again.
+- A form is also refused, and says why, if another tab has deleted a module or an area that it
+  names, whatever has been added since. It shows "Deleted module" or "Deleted area" in that place,
+  and can be saved once she takes that out or the deletion is undone. Replacing the record, as with a
+  backup, counts as deleting them all.
 - A checkpoint counts every credit earned in time, even one that no area has room for.
 - **A semester's credits are those that would count if no later pass had been logged,** under
   today's rules and her own choices of area. The chart, both paces and the projection go by these,
@@ -93,8 +94,8 @@ The rules are in site/src/rules, which has no vars or views, and progress.stet t
   Overview warns of too many placements if it couldn't tell whether what's left is settled.
 - **The chart first reaches the degree's credits in the column marked "finish".** A projected bar is
   the lesser of what her pace brings, and the degree's credits without the exams that she needs
-  whose next sitting is later. If any has no sitting left in the standard period, the chart names them all, and gives no
-  needed pace. Once that period is over, it does neither.
+  whose next sitting is later. If any has no sitting left in the standard period, the chart names
+  each of those and gives no needed pace. Once that period is over, it gives neither.
 - **If what's left is settled, a grade within reach is the one that she'd get** by logging those
   passes, unless Grades says that there are too many placements. It's settled if passing every open
   module that still has an attempt would complete the degree with no credit left out. The note under
@@ -172,7 +173,7 @@ Her record:
   new module or area is never taken for a deleted one is only tested, and rests on ids that are drawn
   from 2^50.
 - A form that's refused changes nothing. That a valid one is accepted is only tested, except for
-  changing a leave. So is all that a field on Rules or Plan keeps as she types.
+  changing a leave. What a field on Rules or Plan keeps as she types is only tested too.
 
 Credits and grades:
 
