@@ -26,12 +26,18 @@ The rules are in site/src/rules, which has no vars or views, and progress.stet t
   logged, but neither the warnings nor the plan count on one.
 - **Fill in the rest** never goes back on a choice, so it may miss a shorter plan, or one that works.
 - The search for the best placement is bounded. It follows up to 2,000 placements at once, and
-  Overview, Modules and Grades say so if it had to drop any. It may then miss the best grade. If it
-  leaves credits out, a second search tries the largest modules first. That completes the drawn
-  degrees of up to 24 electives in six areas, but with 30 it can still count fewer credits than it
-  could. Overview also says so if an earlier semester's credits may be too few for that reason.
+  Overview, Modules and Grades say so if it had to drop any. It may then miss the best grade, or
+  count too few credits, in an earlier semester too. A finished degree can show as 1 CP short, with
+  that warning, at only 20 electives that may count anywhere.
 - Grades also says so if there are too many ways to place the modules to come, or will be once
   they're logged. Its figures then still agree with each other, but may not be what she gets.
+- An elective that she can't do without gets no flag while a spare one keeps what's left from being
+  settled.
+- A plan that works can owe its grade to an exam after the time limit.
+- An extra graded pass can push out an ungraded one, and worsen a finished degree's grade.
+- Recognized credits count toward her pace.
+- Modules shows no "Due" where the deadline is the time limit, even for an extended repeat.
+- If another tab erases the record, an open form goes without a message.
 - A saved record that can't be read is reported, and its text is kept in the browser under
   `degree.unread` once she starts another. The page can't repair it or download it.
 - "Sehr gut" reaches to 1.59, "gut" to 2.59 and so on, and an area that's weighted by its credits
