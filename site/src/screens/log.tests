@@ -82,3 +82,20 @@ test "adding a note keeps the grade of a module that's now ungraded" {
   tab.click("Save")
   expect tab.texts(css(".event small")) == ["Passed with 1.3 · attempt 1"]
 }
+
+test "leave says so if it doesn't move repeats" {
+  tab = open_example("Rules")
+  tab.click("Moves deadlines for repeats")
+  go_to(tab, "Log")
+  expect tab.texts(css(".leave small")) == ["Pauses deadlines, except for repeats"]
+}
+
+test "leave that moves only repeats counts as a semester of study" {
+  tab = open_example("Rules")
+  tab.click("Moves deadlines that go by semester of study")
+  go_to(tab, "Log")
+  expect tab.texts(css(".leave small")) == ["Pauses only deadlines for repeats"]
+  go_to(tab, "Overview")
+  expect tab.is_visible("Winter 2026/27 · semester 6")
+  expect tab.is_visible("12 CP missing, due by the end of Winter 2026/27.")
+}

@@ -1,5 +1,6 @@
 import test_tabs { BrowserTab, css, wait }
-import ../rules/fixtures { compulsory, elective, log, pass, take_leave, term, with_areas }
+import ../rules/fixtures { compulsory, elective, log, one_area, pass, take_leave, term, with_areas }
+import ../rules/program { Module }
 import ../rules/record { Record }
 import ../visits { go_to, log_exam, open_example, open_record, plan_for }
 
@@ -252,4 +253,71 @@ test "a finished degree still has the line while an exam is planned" {
   fixtures.plan(edit record, 2, 6)
   tab = open_record(record, "Overview")
   expect tab.texts(css(".by-plan")) == ["By your plan: Winter 2024/25"]
+}
+
+test "the gravest notice comes first, and each says what she can do" {
+  record = one_area(24, [
+    Module { ..compulsory(1, 6, 1), pass_by: 2 },
+    Module { ..compulsory(2, 6, 1), pass_by: 3, offered: :summer },
+    Module { ..compulsory(3, 6, 1), tries: 1 },
+    Module { ..compulsory(4, 6, 1), tries: 1, pass_by: 6 },
+  ])
+  expect open_record(record, "Overview").texts(css(".notice :is(h2, .badge, p)")) == [
+    "Module 1",
+    "Deadline passed",
+    "Pass due by the end of Summer 2026. Log the result if you sat it, and otherwise talk to your examination office.",
+    "Module 2",
+    "No sitting left in time",
+    "Pass due by the end of Winter 2026/27. Its next regular sitting is in Summer 2027, so ask about a resit or more time.",
+    "Module 3",
+    "Last attempt",
+    "It's next offered in Winter 2026/27.",
+    "Module 4",
+    "Last attempt",
+    "Pass due by the end of Summer 2028. It's next offered in Winter 2026/27.",
+  ]
+}
+
+test "an elective that she can't do without has no flag while there's a spare one" {
+  var record = one_area(12, [elective(1, 6, [1]), elective(2, 6, [1]), elective(3, 3, [1])])
+  record.program.max_semesters = 4
+  record.program.modules[1].offered = :winter
+  log(edit record, 1, 4, :passed, grade: 2.0)
+  tab = open_record(record, "Overview")
+  expect tab.texts(css(".notice :is(h2, p)"))
+    == ["Finish by semester 4", "6 CP missing, due by the end of Summer 2027."]
+
+  go_to(tab, "Rules")
+  tab.click("Edit Module 3")
+  tab.click("Delete")
+  go_to(tab, "Overview")
+  expect tab.texts(css(".notice :is(h2, .badge)"))
+    == ["Module 2", "Must take next time", "Finish by semester 4", "Credits due"]
+}
+
+test "an extra graded pass pushes out an ungraded one, even in a finished degree" {
+  modules = [
+    compulsory(1, 6, 1),
+    Module { ..elective(2, 6, [2]), is_graded: false },
+    elective(3, 6, [2]),
+  ]
+  var record = Record { ..with_areas([6, 6], modules), start: term(3) }
+  log(edit record, 1, 3, :passed, grade: 1.0)
+  log(edit record, 2, 4, :passed)
+  tab = open_record(record, "Overview")
+  expect tab.texts(css(".figure")) == ["12 of 12", "1.0 sehr gut", "Summer 2026"]
+  log_exam(tab, "Module 3", "Passed", grade: "4,0")
+  expect tab.texts(css(".figure")) == ["12 of 12", "2.5 gut", "Summer 2026"]
+  go_to(tab, "Modules")
+  expect tab.texts(css("[data-module='Module 2'] small"))
+    == ["0 of 6 CP count, as there's no more room for electives"]
+}
+
+test "an area needs all its compulsory modules, even if it states fewer credits" {
+  record = Record { ..with_areas([12], [compulsory(1, 9, 1), compulsory(2, 9, 1)]), start: term(5) }
+  tab = open_record(record, "Rules")
+  expect tab.is_visible("Its compulsory modules come to 18 CP, so that's what you need.")
+  go_to(tab, "Overview")
+  expect tab.texts(css(".figure")) == ["0 of 18", "None yet", "Summer 2029"]
+  expect tab.texts(css(".pace")) == ["Until you've finished a semester, this assumes 3 CP in each."]
 }

@@ -394,3 +394,38 @@ test "what a module requires shows whole, whether or not it's planned" {
     }
   }
 }
+
+test "a spare elective whose repeat is due has to be planned, but doesn't hold up her graduation" {
+  var record = Record {
+    ..one_area(12, [1, 2, 3].map(id => elective(id, 6, [1]))),
+    start: fixtures.term(4),
+  }
+
+  record.program.standard_semesters = 2
+  record.program.exams.repeats_electives = true
+  record.program.modules[1].offered = :summer
+  log(edit record, 1, 4, :passed, grade: 2.0)
+  log(edit record, 2, 4, :failed)
+  tab = open_record(record, "Overview")
+  expect tab.texts(css(".figure"))[2] == "Winter 2026/27"
+  expect tab.has_text(css(".pace"), "Finishing in the standard period takes 6 CP a semester")
+
+  go_to(tab, "Plan")
+  expect tab.texts(css(".waiting :is(strong, small):not(.areas)"))
+    == ["Module 2", "Needed · 6 CP · Summer only", "Module 3", "6 CP"]
+  tab.click("Fill in the rest")
+  expect planned_in(tab, "Summer 2027") == ["Module 2"] and tab.count(css(".term .exam")) == 1
+  expect works(tab) and finish_in(tab) == ["Summer 2027", "2.0 gut"]
+}
+
+test "a plan that works can owe its grade to an exam after the time limit" {
+  var record = one_area(6, [elective(1, 6, [1]), elective(2, 6, [1])])
+  record.program.max_semesters = 3
+  tab = open_record(record, "Plan")
+  plan_for(tab, "Module 1", "Winter 2026/27")
+  enter(tab, "Expected grade for Module 1", "4.0")
+  plan_for(tab, "Module 2", "Summer 2027")
+  enter(tab, "Expected grade for Module 2", "1.0")
+  expect works(tab) and tab.count(css(".flag")) == 0
+  expect finish_in(tab) == ["Winter 2026/27", "1.0 sehr gut"]
+}

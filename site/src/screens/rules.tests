@@ -2,7 +2,7 @@ import test_tabs { css, open_tab }
 import ../rules/fixtures { with_areas }
 import ../rules/record { Record }
 import ../rules/semester { summer }
-import ../visits { go_to, log_exam, open_example, open_record, require_module }
+import ../visits { go_to, log_exam, open_example, open_record, record_in, require_module }
 
 with test_tabs
 
@@ -81,4 +81,24 @@ test "requirements are saved, a circle is refused, and they can be taken away" {
   tab.click("Save")
   tab.click("Edit Bachelor's Thesis")
   expect tab.texts(css(".chip")) == ["Compilers ×"]
+}
+
+test "a later start, a name that's taken and a compulsory module in three areas are refused" {
+  tab = open_example("Rules")
+  before = record_in(tab) else panic("the example is saved")
+  tab.type("First semester", "Summer 2025")
+  expect tab.is_visible("That would put a result or a leave before your first semester.")
+  expect tab.value("First semester") == "{Int(summer(2024))}"
+
+  tab.click("Edit Robotics")
+  tab.type("Name", "compilers")
+  tab.click("Save")
+  expect tab.is_visible("That name is already in use.")
+  tab.click("Cancel")
+
+  tab.click("Edit Game Theory")
+  tab.click(css("dialog label", text: "Compulsory"))
+  tab.click("Save")
+  expect tab.is_visible("A compulsory module belongs to exactly one area.")
+  expect record_in(tab) == before
 }
