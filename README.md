@@ -93,13 +93,13 @@ The rules are in site/src/rules, which has no vars or views, and progress.stet t
   present semester never changes an earlier one or puts off the graduation, unless Overview warns of
   too many placements.
 - The pace is the counted credits of finished semesters, without leave, up to the degree's end.
-- **Graduation is never before the next sitting of an exam that she needs.** That's each open
+- **Graduation is never before the next sitting of an *indispensable* exam.** That's each open
   compulsory module and, while what's left is known to be settled, each open elective. Such an
   elective is due by the time limit too, and its notice then adds that she can list another. If a
   repeat is due no later, the notice gives that instead, as listing another wouldn't lift it.
   Overview warns of too many placements if it couldn't tell whether what's left is settled.
 - **The chart first reaches the degree's credits in the column marked "finish".** A projected bar is
-  the lesser of what her pace brings, and the degree's credits without the exams that she needs
+  the lesser of what her pace brings, and the degree's credits without the indispensable exams
   whose next sitting is later. If any has no sitting left in the standard period, the chart names
   each of those and gives no needed pace. Once that period is over, it gives neither.
 - **If what's left is settled, a grade within reach is the one that she'd get** by logging those
@@ -142,8 +142,8 @@ The rules are in site/src/rules, which has no vars or views, and progress.stet t
 - A plan that completes the degree shows the finish and the final grade that logging all of it would
   give, so an exam after the finish can still change that grade. Any other shows what each area
   lacks, with the modules placed as they'd be if she logged it.
-- She *needs* the open compulsory modules, electives with a repeat due, and all open electives while
-  what's left is settled. The plan *works* just when no exam is flagged, every needed module is
+- A module is *needed* in the plan if it's indispensable, or is an elective with a repeat due.
+  The plan *works* just when no exam is flagged, every needed module is
   planned, the degree is complete within any time limit, and every checkpoint that isn't past is
   met. Otherwise Plan lists each thing that's wrong.
 - **If the plan works, passing each exam as planned breaks no rule that's still ahead of her, and
@@ -217,7 +217,7 @@ Attempts and deadlines:
 - A projected graduation is never before the next sitting of an open compulsory module, or of an
   open elective while what's left is settled. The rest of that date is only tested.
 - **The projected bars reach the degree's credits at the graduation, and no sooner.** No bar is more
-  than the degree's credits without the needed exams whose next sitting is later, and no needed pace
+  than the degree's credits without the indispensable exams whose next sitting is later, and no needed pace
   is given if one has no sitting left in the standard period. That a bar is no less than it should
   be, which exams are named, and the chart of a finished degree are only tested.
 

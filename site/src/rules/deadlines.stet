@@ -128,7 +128,7 @@ spec fn is_on_leave(record: Record, at: Semester) -> Bool {
   record.leaves.any(it => it.is_approved and it.semester == at)
 }
 
-// While what's left is settled, she can't do without any elective that's open.
+// `is_settled` decides whether an elective is indispensable, and so due by the time limit.
 pub fn outlook(record: Record, module: Module, now: Semester, is_settled: Bool) -> Outlook {
   // The deadline is the first semester by whose end her time is up for any reason.
   claim if result.deadline is some(due) {
@@ -252,7 +252,7 @@ fn deadlines(
     found.push(Deadline { semester: leave.study_semester(record, number), reason: :pass_by })
   }
 
-  if (module.is_compulsory or is_settled) and record.program.max_semesters is some(number) {
+  if module.is_indispensable(is_settled) and record.program.max_semesters is some(number) {
     found.push(Deadline { semester: leave.study_semester(record, number), reason: :end_of_studies })
   }
 

@@ -14,11 +14,11 @@ pub data Forecast {
   standard_end: Semester,
   limit: Semester?,
   needed_pace: Credits?,   // This much in each semester would finish in the standard period.
-  too_late: List<Module>,  // She needs these, and what's left of that period has no sitting.
+  too_late: List<Module>,  // These are indispensable, and have no sitting left in that period.
   is_exhaustive: Bool,     // Otherwise these figures rest on a search that had to drop placements.
 }
 
-// The credits of the exams that she needs, and can't have sat by the end of this semester.
+// The credits of the indispensable exams that she can't have sat by the end of this semester.
 spec fn out_of_reach(progress: Progress, at: Semester) -> Int {
   progress.modules.sum(
     item => if item.outlook is some(outlook)
@@ -44,7 +44,7 @@ pub fn of(progress: Progress) -> Forecast {
   claim history.never_falls(result.past)
   claim result.past.last() == Point { semester: progress.now, credits: progress.counted() }
 
-  // She's never promised a finish before the next sitting of an exam that she still needs.
+  // She's never promised a finish before the next sitting of an indispensable exam.
   claim if not progress.is_complete() and result.graduation is some(end) {
     every item in progress.modules {
       if item.outlook is some(outlook)
@@ -142,12 +142,12 @@ fn held_back(by_pace: [Point], progress: Progress) -> List<Point> {
   }
 }
 
-// The exams that can hold up her graduation, and whose next sitting is after this semester.
+// The indispensable exams whose next sitting is after this semester.
 fn waiting(progress: Progress, at: Semester) -> List<Module> {
   claim result.sum(it => it.credits.units) == out_of_reach(progress, at)
 
   progress.modules
-    .filter(it => it.module.is_compulsory or progress.reach.is_settled)
+    .filter(it => it.module.is_indispensable(progress.reach.is_settled))
     .filter(it => it.outlook is some(outlook) and outlook.next_sitting > at)
     .map(it => it.module)
 }

@@ -145,8 +145,8 @@ test "a bar is the lesser of her pace's credits and those that needn't wait" (se
   for index, bar in forecast.ahead {
     var possible = shown.needed()
     for item in shown.modules {
-      is_needed = item.module.is_compulsory or shown.reach.is_settled
-      if is_needed and item.outlook is some(it) and it.next_sitting > bar.semester {
+      is_indispensable = item.module.is_compulsory or shown.reach.is_settled
+      if is_indispensable and item.outlook is some(it) and it.next_sitting > bar.semester {
         possible -= item.module.credits
       }
     }
@@ -178,7 +178,7 @@ test "an earlier semester's search can narrow where today's doesn't, and that's 
   expect of(progress.of(record, term(2))).past.map(it => it.credits) == [12, 13]
 }
 
-test "graduation waits for an elective that she needs, even with no time limit" {
+test "graduation waits for an indispensable elective, even with no time limit" {
   var record = half_done()
   record.program.modules[1] = program.Module { ..elective(2, 30, [1]), offered: :winter }
   expect of(progress.of(record, term(2))).graduation == term(3)
@@ -186,7 +186,7 @@ test "graduation waits for an elective that she needs, even with no time limit" 
   expect of(progress.of(record, term(2))).graduation == term(2)
 }
 
-test "it's owned up to if the search couldn't tell whether she needs her open electives" {
+test "it's owned up to if the search couldn't tell whether her electives are indispensable" {
   modules = [elective(1, 6, [1, 3]), elective(2, 6, [1, 2]), elective(3, 6, [1, 2])]
   record = with_areas([6, 6, 6], modules)
   shown = progress.of(record, term(1), width: 1)

@@ -94,6 +94,10 @@ pub fn Offered.includes(self, semester: Semester) -> Bool {
   self == :always or (self == :winter) == semester.is_winter()
 }
 
+// An open module is *indispensable* if the degree can't be finished without it, so that it's due by
+// the time limit and graduation waits for it. An elective is so only while what's left is settled.
+pub fn Module.is_indispensable(self, is_settled: Bool) -> Bool { @is_compulsory or is_settled }
+
 pub fn Program.module(self, id: ModuleId) -> Module? { @modules.first_where(it => it.id == id) }
 pub fn Program.area(self, id: AreaId) -> Area? { @areas.first_where(it => it.id == id) }
 

@@ -17,7 +17,7 @@ pub data Shortfall { checkpoint: Checkpoint, due: Semester, missing: Credits }
 
 pub data Verdict {
   exams: List<Exam>,
-  unplanned: List<Module>,  // She needs these.
+  unplanned: List<Module>,  // These are needed in the plan.
   finish: Finish?,          // This is none unless the plan completes the degree.
   lacks: List<Lack>,
   missed_limit: Semester?,
@@ -89,14 +89,19 @@ pub fn of(today: Progress) -> Verdict {
   }
 }
 
-// The only deadline that an elective can have, unless what's left is settled, is for a repeat.
-pub fn is_needed(today: Progress, item: ModuleProgress) -> Bool {
+// A plan has to have each indispensable module, and each elective whose repeat is due. She could
+// graduate without the latter, so the forecast doesn't wait for it.
+pub fn is_needed_in_plan(today: Progress, item: ModuleProgress) -> Bool {
   outlook = item.outlook else return false
-  item.module.is_compulsory or today.reach.is_settled or outlook.deadline is not none
+
+  // Any other module's deadline can only be for a repeat.
+  item.module.is_indispensable(today.reach.is_settled) or outlook.deadline is not none
 }
 
 pub fn unplanned(today: Progress) -> List<ModuleProgress> {
-  today.modules.filter(it => is_needed(today, it) and today.record.planned(it.module.id) is none)
+  today.modules.filter(
+    it => is_needed_in_plan(today, it) and today.record.planned(it.module.id) is none
+  )
 }
 
 fn with_passes(record: Record, exams: [Exam]) -> Record {

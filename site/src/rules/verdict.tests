@@ -32,7 +32,7 @@ test "a checkpoint that's past doesn't stop a plan from working" {
   expect not judged(record).works() and judged(record, today: 6).works()
 }
 
-test "an elective is needed if its repeat is due, or if what's left is settled" {
+test "an elective is needed in the plan if its repeat is due, or if what's left is settled" {
   var record = pressed_for_time()
   expect judged(record).unplanned.is_empty()
   record.program.exams.repeats_electives = true

@@ -50,7 +50,7 @@ pub view Plan(progress: Progress) {
             <UnplannedRow
               progress={progress}
               module={item.module}
-              is_needed={verdict.is_needed(progress, item)}
+              is_needed={verdict.is_needed_in_plan(progress, item)}
             />
           }
         </ul>
