@@ -167,3 +167,30 @@ test "a form shows what has been deleted, and is saved once she has taken that o
   tab.click("Save")
   expect tab.count(css("dialog")) == 0
 }
+
+test "the form for an entry goes with an erased record, and logs nothing in the next one" {
+  other = open_record(with_second("Target"), "Rules")
+  tab = open_tab("/")
+  fill_in(tab, :new_entry)
+  other.click("Erase my record")
+  other.click("Erase")
+  expect tab.is_visible("Start your own record") and tab.count(css("dialog")) == 0
+
+  other.click("Explore an example")
+  before = record_in(other) else panic("the example is saved")
+  tab.type("What happened", "Excused withdrawal")
+  tab.type(css("dialog select[required]"), "Robotics")
+  tab.click("Save")
+  expect tab.has_text(css("dialog [role=alert]"), "replaced") and record_in(tab) == before
+}
+
+test "new leave names nothing in the record, so it's saved even if that has been replaced" {
+  other = open_record(without_target(), "Rules")
+  tab = open_tab("/?screen=log")
+  tab.click("Add leave")
+  other.add_file("backup.json", "application/json", json.encode(with_second("Other")))
+  other.type(css("input[type=file]"), "backup.json")
+  other.click("Replace")
+  tab.click("Save")
+  expect record_in(tab)?.leaves.size == 1 and record_in(tab)?.program.modules.size == 2
+}
