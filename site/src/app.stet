@@ -27,7 +27,7 @@ table Screen | title: Str {
 // The screen is in the query string, so that any host of plain files can serve each address.
 view Page(screen: Screen = :overview) at "/" {
   <title>"Degree Progress Record"</title>
-  if state.current is some(progress) {
+  if state.figures is some(progress) {
     <Frame progress={progress} screen={screen}/>
   } else {
     <Welcome/>

@@ -1,11 +1,16 @@
 // The record as it's saved in the browser. Every change goes through here, and can be undone.
+//
+// A screen draws `figures`. What changes the record depends on where she does it:
+// - a button, a switch or a select calls `change`;
+// - a form calls `change_from`;
+// - a field that's in no form is a `SavedField`.
 import clock { random_id }
 import json { Json }
 import locale
 import storage
 import time
 import extra/undo
-import ./rules/program { Program }
+import widgets/toasts
 import ./rules/progress
 import ./rules/record { NewId, Original, Record, Refusal, most_ids }
 import ./rules/semester { Semester }
@@ -28,18 +33,20 @@ var step_start: Saved? = none
 
 pub var today = present_semester()
 
-live saved = storage.slot("degree", Saved {}, on.outside_change: forget_history())
-live has_open_step = @step_start is some(before) and before != @saved.value
+live slot = storage.slot("degree", Saved {}, on.outside_change: forget_history())
+live has_open_step = @step_start is some(before) and before != @slot.value
+
+// This follows each key that she types.
+pub live saved_record = @slot.value.record
 
 // A large record's figures take too long to work out at each key, so they wait for the step's end.
-live shown = if @step_start is some(before) { before.record } else { @saved.value.record }
+live record_before_typing = if @step_start is some(before) { before.record } else { @saved_record }
+pub live figures = derive(@record_before_typing, @today)
 
-pub live current = derive(@shown, @today)
-pub live latest = @saved.value.record
-pub live edition = @saved.value.edition
+pub live edition = @slot.value.edition
 pub live can_undo = @history.can_undo() or @has_open_step
 pub live can_redo = @history.can_redo() and not @has_open_step
-pub live is_unreadable = @saved.is_unreadable
+pub live is_unreadable = @slot.is_unreadable
 
 task follow_calendar {
   loop {
@@ -63,8 +70,12 @@ fn forget_history() {
   @step_start = none
 }
 
-// Returns the reason if the change is refused.
-pub fn change(make_change: pure fn(edit Record) fails Refusal) -> Refusal? {
+// Makes one step of Undo, or else tells her why it's refused.
+pub fn change(make_change: pure fn(edit Record) fails Refusal) {
+  if make_step(make_change) is some(refusal) { toasts.show(refusal.message, kind: :error) }
+}
+
+pub fn make_step(make_change: pure fn(edit Record) fails Refusal) -> Refusal? {
   end_step()
   refusal = add_to_step(make_change)
   end_step()
@@ -74,7 +85,7 @@ pub fn change(make_change: pure fn(edit Record) fails Refusal) -> Refusal? {
 // The change is saved at once, but all those until `end_step` are undone together.
 pub fn add_to_step(make_change: pure fn(edit Record) fails Refusal) -> Refusal? {
   // This tab may not have heard of the newest value yet, and Undo mustn't go back past that.
-  before = @saved.change(it => {
+  before = @slot.change(it => {
     newest = copy it
     if edit it.record is some(record) { make_change(edit record) }
     newest
@@ -87,7 +98,7 @@ pub fn add_to_step(make_change: pure fn(edit Record) fails Refusal) -> Refusal? 
 }
 
 pub fn end_step() {
-  if @step_start.take() is some(before) and before != @saved.value { @history.record(before) }
+  if @step_start.take() is some(before) and before != @slot.value { @history.record(before) }
 }
 
 // A form may have been open for hours, and mustn't undo what another tab has done since.
@@ -97,16 +108,12 @@ pub fn change_from(
   original: Original,
   make_change: pure fn(edit Record) fails Refusal,
 ) -> Refusal? {
-  @saved.read_again()  // A tab that was frozen may not have heard.
+  @slot.read_again()  // A tab that was frozen may not have heard.
   if @edition != opened_in { return :replaced }
-  change(it => {
+  make_step(it => {
     it.check_unchanged(original)
     make_change(edit it)
   })
-}
-
-pub fn change_rules(make_change: pure fn(edit Program)) {
-  _ = change(it => make_change(edit it.program))
 }
 
 pub fn replace_record(record: Record?) {
@@ -115,18 +122,18 @@ pub fn replace_record(record: Record?) {
   end_step()
 
   // The first screen has only one way back, so Undo mustn't stop there between two records.
-  if @saved.value.record is not none or not @history.can_undo() { @history.record(@saved.value) }
-  @saved.set(Saved { record, edition: draw_id() })
+  if @slot.value.record is not none or not @history.can_undo() { @history.record(@slot.value) }
+  @slot.set(Saved { record, edition: draw_id() })
 }
 
 pub fn undo_change() {
   end_step()
-  var value = copy @saved.value
-  if @history.undo(edit value) { @saved.set(value) }
+  var value = copy @slot.value
+  if @history.undo(edit value) { @slot.set(value) }
 }
 
 pub fn redo_change() {
   end_step()
-  var value = copy @saved.value
-  if @history.redo(edit value) { @saved.set(value) }
+  var value = copy @slot.value
+  if @history.redo(edit value) { @slot.set(value) }
 }

@@ -16,7 +16,7 @@ pub view LeaveForm(progress: Progress, saved: Leave?, on.close) {
     leave = @draft
     @refusal = match saved {
       some(original) => state.change_from(@edition, :leave(original), it => it.save_leave(leave))
-      none => state.change(it => it.add_leave(leave))
+      none => state.make_step(it => it.add_leave(leave))
     }
 
     if @refusal is none { on.close() }

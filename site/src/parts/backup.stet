@@ -43,7 +43,7 @@ action restore(file: File) {
     return
   }
 
-  if state.current is none
+  if state.saved_record is none
       or await dialog.confirm("Replace your record with this backup?", accept: "Replace") {
     state.replace_record(record)
   }

@@ -1,6 +1,5 @@
 // One module in a list, with its attempts and where it stands.
 import icons { Icon }
-import widgets/toasts
 import ../forms/entry_form
 import ../rules/alerts
 import ../rules/placement { Seat }
@@ -62,9 +61,7 @@ fn counting(seat: Seat) -> Text {
 view AreaChoice(progress: Progress, module: Module) {
   fn pin(area: AreaId?) {
     id = module.id
-    if state.change(it => it.pin(id, area)) is some(refusal) {
-      toasts.show(refusal.message, kind: :error)
-    }
+    state.change(it => it.pin(id, area))
 
     // The row is drawn afresh if it moves to another area.
     Window.focus("area-of-{Int(id)}")

@@ -1,6 +1,5 @@
 // One module on Plan, with the fields that plan it and the reasons for its flags.
 import icons { Icon }
-import widgets/toasts
 import ../rules/alerts
 import ../rules/placement
 import ../rules/planning { Exam, Obstacle }
@@ -17,7 +16,7 @@ pub data Flag { key label: Text, reason: Text }
 pub view PlannedRow(progress: Progress, exam: Exam) {
   fn remove() {
     id = exam.module.id
-    _ = state.change(it => it.unplan_exam(id))
+    state.change(it => it.unplan_exam(id))
   }
 
   <li class="exam planned" data-module={exam.module.name}>
@@ -76,9 +75,7 @@ pub view UnplannedRow(progress: Progress, module: Module, is_needed: Bool) {
 view SemesterChoice(module: Module, chosen: Semester?, now: Semester, disabled: Bool = false) {
   fn move(to: Semester?) {
     (id, at, present) = (module.id, to else return, now)
-    if state.change(it => it.plan_exam(id, at, present)) is some(refusal) {
-      toasts.show(refusal.message, kind: :error)
-    }
+    state.change(it => it.plan_exam(id, at, present))
 
     // The row is drawn afresh under its new semester.
     Window.focus("semester-of-{Int(id)}")

@@ -12,7 +12,7 @@ pub view SavedField(setting: Setting, label: Str, hint: Str = "", ...input) {
   var last: Typed? = none
   var before: Text? = none  // While she's typing, this is the setting's text from when she began.
 
-  live saved = state.latest.map(it => setting.text_in(it)) else ""
+  live saved = state.saved_record.map(it => setting.text_in(it)) else ""
 
   // Undo or another tab may have changed the setting since.
   live typed: Typed? = if @last?.saved == @saved { @last } else { none }

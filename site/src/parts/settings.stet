@@ -5,7 +5,7 @@ import ../rules/exact { Method, Places, Rounding }
 import ../rules/program {
   Averaging, Checkpoint, ExamRules, GradeRules, LeaveRules, Program, Repeat, Semesters,
 }
-import ../state { change_rules }
+import ../state
 import ./saved_field { SavedField }
 import ./words
 
@@ -29,7 +29,7 @@ view ExamSettings(rules: ExamRules) {
     />
     <label>
       "A failed exam is repeated"
-      <select value={rules.repeat} on.change={change_rules(it => it.exams.repeat = value)}>
+      <select value={rules.repeat} on.change={state.change(it => it.program.exams.repeat = value)}>
         for choice in Repeat.all { <option value={choice.name}>{choice.label}</option> }
       </select>
     </label>
@@ -43,7 +43,7 @@ view ExamSettings(rules: ExamRules) {
     if rules.repeat != :any_time {
       <Switch
         is_on={rules.repeats_electives}
-        on.change={change_rules(it => it.exams.repeats_electives = value)}
+        on.change={state.change(it => it.program.exams.repeats_electives = value)}
       >
         "A failed elective must be repeated too"
       </Switch>
@@ -52,20 +52,25 @@ view ExamSettings(rules: ExamRules) {
 }
 
 view GradeSettings(rules: GradeRules) {
-  fn round_areas(rounding: Rounding?) { change_rules(it => it.grades.area_rounding = rounding) }
+  fn round_areas(rounding: Rounding?) {
+    state.change(it => it.program.grades.area_rounding = rounding)
+  }
 
   <section class="card stack">
     <h2>"Grades and rounding"</h2>
     <label>
       "The final grade averages"
-      <select value={rules.averaging} on.change={change_rules(it => it.grades.averaging = value)}>
+      <select
+        value={rules.averaging}
+        on.change={state.change(it => it.program.grades.averaging = value)}
+      >
         for choice in Averaging.all { <option value={choice.name}>{choice.label}</option> }
       </select>
     </label>
     <RoundingFields
       subject="Final grade"
       rounding={rules.final_rounding}
-      on.change={change_rules(it => it.grades.final_rounding = value)}
+      on.change={state.change(it => it.program.grades.final_rounding = value)}
     />
     if rules.averaging != :modules {
       <Switch
@@ -130,12 +135,12 @@ view Checkpoints(checkpoints: [Checkpoint]) {
       credits: @credits?.value else return,
     }
 
-    _ = state.change(it => it.save_checkpoint(checkpoint))
+    state.change(it => it.save_checkpoint(checkpoint))
     (@credits, @semester) = (none, none)
   }
 
   fn remove(number: Semesters) {
-    change_rules(it => it.checkpoints.retain(other => other.semester != number))
+    state.change(it => it.program.checkpoints.retain(other => other.semester != number))
   }
 
   for checkpoint in checkpoints {
@@ -163,13 +168,13 @@ view LeaveSettings(rules: LeaveRules) {
     <h2>"Approved leave"</h2>
     <Switch
       is_on={rules.pauses_study}
-      on.change={change_rules(it => it.leave.pauses_study = value)}
+      on.change={state.change(it => it.program.leave.pauses_study = value)}
     >
       "Moves deadlines that go by semester of study"
     </Switch>
     <Switch
       is_on={rules.pauses_repeats}
-      on.change={change_rules(it => it.leave.pauses_repeats = value)}
+      on.change={state.change(it => it.program.leave.pauses_repeats = value)}
     >
       "Moves deadlines for repeats"
     </Switch>

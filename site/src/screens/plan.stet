@@ -61,11 +61,7 @@ pub view Plan(progress: Progress) {
 
 fn fill_in() {
   (before, today) = (plan_size(), state.today)
-  if state.change(it => filling.fill(edit it, today)) is some(refusal) {
-    toasts.show(refusal.message, kind: :error)
-    return
-  }
-
+  state.change(it => filling.fill(edit it, today))
   added = plan_size() - before
   toasts.show(
     if added > 0 {
@@ -76,7 +72,7 @@ fn fill_in() {
   )
 }
 
-fn plan_size() -> Int { state.current?.record.plan.size else 0 }
+fn plan_size() -> Int { state.saved_record?.plan.size else 0 }
 
 // A semester that's over is shown only while an exam is left in it.
 fn semesters(now: Semester, exams: [Exam]) -> List<Semester> {

@@ -1,12 +1,10 @@
 // Where the student enters her program's examination regulations.
-import widgets/toasts
 import ../parts/backup { Backup }
 import ../parts/catalog { AreaList, ModuleTable }
 import ../parts/saved_field { SavedField }
 import ../parts/semester_options { SemesterOptions }
 import ../parts/settings { Settings }
 import ../rules/progress { Progress }
-import ../rules/semester { Semester }
 import ../state
 
 pub view Rules(progress: Progress) {
@@ -22,7 +20,7 @@ pub view Rules(progress: Progress) {
     <SavedField setting={:name} label="Degree program"/>
     <label>
       "First semester"
-      <select value={record.start} on.change={move_start(value)}>
+      <select value={record.start} on.change={state.change(it => it.set_start(value))}>
         <SemesterOptions first={record.start - 20} last={progress.now}/>
       </select>
     </label>
@@ -31,10 +29,4 @@ pub view Rules(progress: Progress) {
   <ModuleTable record={record}/>
   <Settings program={record.program}/>
   <Backup record={record}/>
-}
-
-fn move_start(start: Semester) {
-  if state.change(it => it.set_start(start)) is some(refusal) {
-    toasts.show(refusal.message, kind: :error)
-  }
 }
