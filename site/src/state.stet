@@ -2,7 +2,7 @@
 //
 // A screen draws `figures`. What changes the record depends on where she does it:
 // - a button, a switch or a select calls `change`;
-// - a form calls `change_from`;
+// - a form has a `Form`, and calls its `submit`;
 // - a field that's in no form is a `SavedField`.
 import clock { random_id }
 import json { Json }
@@ -43,7 +43,6 @@ pub live saved_record = @slot.value.record
 live record_before_typing = if @step_start is some(before) { before.record } else { @saved_record }
 pub live figures = derive(@record_before_typing, @today)
 
-pub live edition = @slot.value.edition
 pub live can_undo = @history.can_undo() or @has_open_step
 pub live can_redo = @history.can_redo() and not @has_open_step
 pub live is_unreadable = @slot.is_unreadable
@@ -75,7 +74,7 @@ pub fn change(make_change: pure fn(edit Record) fails Refusal) {
   if make_step(make_change) is some(refusal) { toasts.show(refusal.message, kind: :error) }
 }
 
-pub fn make_step(make_change: pure fn(edit Record) fails Refusal) -> Refusal? {
+fn make_step(make_change: pure fn(edit Record) fails Refusal) -> Refusal? {
   end_step()
   refusal = add_to_step(make_change)
   end_step()
@@ -101,15 +100,31 @@ pub fn end_step() {
   if @step_start.take() is some(before) and before != @slot.value { @history.record(before) }
 }
 
-// A form may have been open for hours, and mustn't undo what another tab has done since.
-// `opened_in` is the edition from when it was opened.
-pub fn change_from(
-  opened_in: NewId?,
+// An open form. It may stay open for hours, and mustn't undo what another tab has done since.
+pub type Form { original: Original?, edition: NewId?, pub readonly refusal: Refusal? = none }
+
+// `original` is none if the form names nothing in the record, and so suits any record.
+pub fn Form.new(original: Original?) -> Form { Form { original, edition: present_edition() } }
+
+// Makes one step of Undo, unless the form that's returned has a refusal to show.
+pub fn Form.submit(take self, make_change: pure fn(edit Record) fails Refusal) -> Form {
+  refusal = match @original {
+    some(original) => make_step_from(original, @edition, make_change)
+    none => make_step(make_change)
+  }
+
+  Form { ..self, refusal }
+}
+
+fn present_edition() -> NewId? { @slot.value.edition }
+
+fn make_step_from(
   original: Original,
+  edition: NewId?,
   make_change: pure fn(edit Record) fails Refusal,
 ) -> Refusal? {
   @slot.read_again()  // A tab that was frozen may not have heard.
-  if @edition != opened_in { return :replaced }
+  if present_edition() != edition { return :replaced }
   make_step(it => {
     it.check_unchanged(original)
     make_change(edit it)

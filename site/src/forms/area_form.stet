@@ -1,6 +1,6 @@
 import ../rules/program { Area }
-import ../rules/record { Refusal, unsaved }
-import ../state
+import ../rules/record { unsaved }
+import ../state { Form }
 import ./form_dialog { FormDialog }
 import ./typed { TypedCredits, TypedWeight }
 
@@ -8,25 +8,24 @@ pub view AreaForm(area: Area, on.close) {
   var draft = area
   var credits = TypedCredits { value: area.credits }
   var weight = TypedWeight { value: area.weight }
-  var refusal: Refusal? = none
-  var edition = state.edition
+  var form = Form(:area(area))
 
   fn save() {
     entered = Area { ..@draft, credits: @credits.value, weight: @weight.value }
     new_id = state.draw_id()
-    @refusal = state.change_from(@edition, :area(area), it => it.save_area(entered, new_id: new_id))
-    if @refusal is none { on.close() }
+    @form = @form.submit(it => it.save_area(entered, new_id: new_id))
+    if @form.refusal is none { on.close() }
   }
 
   fn delete() {
     id = area.id
-    @refusal = state.change_from(@edition, :area(area), it => it.remove_area(id))
-    if @refusal is none { on.close() }
+    @form = @form.submit(it => it.remove_area(id))
+    if @form.refusal is none { on.close() }
   }
 
   <FormDialog
     title="Area"
-    refusal={@refusal}
+    refusal={@form.refusal}
     can_delete={Int(area.id) != unsaved}
     on.save={save()}
     on.delete={delete()}

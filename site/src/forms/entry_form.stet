@@ -5,14 +5,15 @@ import ../parts/words
 import ../rules/attempts { Entry, Grade, Outcome, usual_grades }
 import ../rules/program { ModuleId }
 import ../rules/progress { Progress }
-import ../rules/record { NewId, Refusal, unsaved }
+import ../rules/record { unsaved }
 import ../rules/semester { Semester }
-import ../state
+import ../state { Form }
 import ./form_dialog { FormDialog }
 import ./typed { TypedGrade }
 
-var opened: Entry? = none
-var edition: NewId? = none
+// If another tab erases the record, this dialog goes, and is drawn afresh with the next record. So
+// its Form is made as she opens it and not as it's drawn, or it would take that record for its own.
+var opened: (Entry, Form)? = none
 
 pub fn add(semester: Semester, module: ModuleId = ModuleId(unsaved)) {
   open(Entry { id: unsaved, module, semester, outcome: :passed })
@@ -20,15 +21,15 @@ pub fn add(semester: Semester, module: ModuleId = ModuleId(unsaved)) {
 
 pub fn correct(entry: Entry) { open(entry) }
 
-fn open(entry: Entry) { (@opened, @edition) = (entry, state.edition) }
+fn open(entry: Entry) { @opened = (entry, Form(:entry(entry))) }
 
 pub view EntryDialog(progress: Progress) {
-  if @opened is some(entry) {
-    <EntryForm key={entry.id} progress={progress} entry={entry}/>
+  if @opened is some((entry, form)) {
+    <EntryForm key={entry.id} progress={progress} entry={entry} as_opened={form}/>
   }
 }
 
-view EntryForm(progress: Progress, entry: Entry) {
+view EntryForm(progress: Progress, entry: Entry, as_opened: Form) {
   var module: ModuleId? = progress.record.program.module(entry.module)?.id
   var semester = entry.semester
   var outcome = entry.outcome
@@ -36,7 +37,7 @@ view EntryForm(progress: Progress, entry: Entry) {
   var is_recognized = entry.id != unsaved and entry.outcome == :passed and entry.grade is none
   var extension = entry.extension
   var note = entry.note
-  var refusal: Refusal? = none
+  var form = as_opened
 
   live chosen = progress.modules.first_where(it => it.module.id == @module)
 
@@ -58,21 +59,21 @@ view EntryForm(progress: Progress, entry: Entry) {
       extension: @extension,
     }
 
-    @refusal = state.change_from(@edition, :entry(entry), it => it.save_entry(saved))
-    if @refusal is not none { return }
+    @form = @form.submit(it => it.save_entry(saved))
+    if @form.refusal is not none { return }
     toasts.show("{@chosen?.module.name else ""}: {words.outcome(saved)}")
     @opened = none
   }
 
   fn delete() {
     id = entry.id
-    @refusal = state.change_from(@edition, :entry(entry), it => it.remove_entry(id))
-    if @refusal is none { @opened = none }
+    @form = @form.submit(it => it.remove_entry(id))
+    if @form.refusal is none { @opened = none }
   }
 
   <FormDialog
     title={if entry.id == unsaved { "Log an exam" } else { "Correct an entry" }}
-    refusal={@refusal}
+    refusal={@form.refusal}
     can_delete={entry.id != unsaved}
     on.save={save()}
     on.delete={delete()}

@@ -1,7 +1,7 @@
 import ../parts/semester_options { SemesterOptions }
 import ../rules/progress { Progress }
-import ../rules/record { Leave, Refusal }
-import ../state
+import ../rules/record { Leave }
+import ../state { Form }
 import ./form_dialog { FormDialog }
 
 const semesters_ahead = 8
@@ -9,29 +9,23 @@ const semesters_ahead = 8
 // `saved` is none for a new leave.
 pub view LeaveForm(progress: Progress, saved: Leave?, on.close) {
   var draft = saved else Leave { semester: progress.now + 1, is_approved: false }
-  var refusal: Refusal? = none
-  var edition = state.edition
+  var form = Form(saved.map(it => :leave(it)))
 
   fn save() {
-    leave = @draft
-    @refusal = match saved {
-      some(original) => state.change_from(@edition, :leave(original), it => it.save_leave(leave))
-      none => state.make_step(it => it.add_leave(leave))
-    }
-
-    if @refusal is none { on.close() }
+    (leave, is_new) = (@draft, saved is none)
+    @form = @form.submit(it => if is_new { it.add_leave(leave) } else { it.save_leave(leave) })
+    if @form.refusal is none { on.close() }
   }
 
   fn delete() {
-    original = saved else return
-    @refusal =
-      state.change_from(@edition, :leave(original), it => it.remove_leave(original.semester))
-    if @refusal is none { on.close() }
+    semester = saved?.semester else return
+    @form = @form.submit(it => it.remove_leave(semester))
+    if @form.refusal is none { on.close() }
   }
 
   <FormDialog
     title="Semester of leave"
-    refusal={@refusal}
+    refusal={@form.refusal}
     can_delete={saved is not none}
     on.save={save()}
     on.delete={delete()}

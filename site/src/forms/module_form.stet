@@ -2,8 +2,8 @@ import text_search
 import widgets/combobox { MultiSelect, Option }
 import widgets/dialog
 import ../rules/program { AreaId, Module, ModuleId, Offered }
-import ../rules/record { Record, Refusal, unsaved }
-import ../state
+import ../rules/record { Record, unsaved }
+import ../state { Form }
 import ./form_dialog { FormDialog }
 import ./typed { TypedCredits, TypedWeight }
 
@@ -12,8 +12,7 @@ pub view ModuleForm(record: Record, module: Module, on.close) {
   var credits = TypedCredits { value: module.credits }
   var weight = TypedWeight { value: module.weight }
   var required_credits = module.requires_credits.map(value => TypedCredits { value })
-  var refusal: Refusal? = none
-  var edition = state.edition
+  var form = Form(:module(module))
 
   fn allow(area: AreaId, is_allowed: Bool) {
     @draft.areas.retain(it => it != area)
@@ -29,9 +28,8 @@ pub view ModuleForm(record: Record, module: Module, on.close) {
     }
 
     new_id = state.draw_id()
-    @refusal =
-      state.change_from(@edition, :module(module), it => it.save_module(entered, new_id: new_id))
-    if @refusal is none { on.close() }
+    @form = @form.submit(it => it.save_module(entered, new_id: new_id))
+    if @form.refusal is none { on.close() }
   }
 
   action delete() {
@@ -50,13 +48,13 @@ pub view ModuleForm(record: Record, module: Module, on.close) {
       return
     }
 
-    @refusal = state.change_from(@edition, :module(module), it => it.remove_module(id))
-    if @refusal is none { await on.close() }
+    @form = @form.submit(it => it.remove_module(id))
+    if @form.refusal is none { await on.close() }
   }
 
   <FormDialog
     title="Module"
-    refusal={@refusal}
+    refusal={@form.refusal}
     can_delete={Int(module.id) != unsaved}
     on.save={save()}
     on.delete={delete()}
