@@ -1,6 +1,7 @@
 // The values that she types outside any form, as the text of their fields.
+import json { Json }
 import unicode
-import ../rules/program { ModuleId, Semesters, Tries }
+import ../rules/program { ModuleId, Semesters, StatedCredits, Tries }
 import ../rules/record { Record, Refusal }
 import ../rules/soundness { is_sound }
 import ./typed { TypedCredits, TypedGrade, whole_number }
@@ -15,14 +16,32 @@ pub type Setting =
   | load
   | expected_grade(ModuleId)
 
-pub table advice(setting: Setting) -> Str {
-  :name                                 => "Give it a name."
-  :tries                                => "Enter a number from 1 to 20, or leave it empty."
-  :repeat_within or :standard_semesters => "Enter a number from 1 to 40."
-  :max_semesters or :leave_limit        => "Enter a number from 1 to 40, or leave it empty."
-  :load                                 => "Enter credits above 0, up to 600."
-  :expected_grade(_)                    => "Enter a grade from 1.0 to 4.0."
+const tries_range = message_of<Tries>()
+const semesters_range = message_of<Semesters>()
+const credits_range = message_of<StatedCredits>()
+
+// The message after a type's `where`, which Stet gives out only when it refuses to read a value.
+fn message_of<T: Json + Owned>() -> Text {
+  _ = json.decode<T>("-1") catch error { return "{error.reason}" }
+  panic("no setting can be negative")
 }
+
+// What to tell her about text that was refused.
+pub fn Setting.explain(self, refusal: Refusal) -> Text {
+  if refusal != :invalid { return refusal.message }
+  advice: Text = match self {
+    :name => Refusal.no_name.message
+    :tries => or_empty(tries_range)
+    :repeat_within | :standard_semesters => semesters_range
+    :max_semesters | :leave_limit => or_empty(semesters_range)
+    :load => credits_range
+    :expected_grade(_) => "Enter a grade from 1.0 to 4.0."
+  }
+
+  "{refusal.message} {advice}"
+}
+
+fn or_empty(advice: Str) -> Text { "{advice.strip_suffix(".") else advice}, or leave it empty." }
 
 pub fn Setting.text_in(self, record: Record) -> Text {
   rules = record.program

@@ -91,6 +91,32 @@ test "the message about an invalid value follows her to the next screen" {
   )
 }
 
+test "each field says what it takes" {
+  (field, advice) = each(
+    (Field.program, "Give it a name."),
+    (:tries, "Enter a number from 1 to 20, or leave it empty."),
+    (:repeat, "Enter a number from 1 to 40."),
+    (:standard, "Enter a number from 1 to 40."),
+    (:most, "Enter a number from 1 to 40, or leave it empty."),
+    (:leave, "Enter a number from 1 to 40, or leave it empty."),
+    (:load, "Enter credits above 0, up to 600."),
+    (:grade, "Enter a grade from 1.0 to 4.0."),
+  )
+  tab = open_record(with_every_field(), field.screen)
+  tab.type(field.label, field.invalid)
+  expect tab.texts(css(".field-error"))
+    == ["What you typed isn't valid, and wasn't saved. {advice}"]
+}
+
+test "a field is marked as invalid only until it has its old value back" {
+  tab = open_record(with_every_field(), "Rules")
+  tab.type(tries, "2x")
+  expect tab.value(tries) == "2x" and tab.attribute(tries, "aria-invalid") == "true"
+  tab.press("enter")
+  expect tab.value(tries) == "3" and tab.attribute(tries, "aria-invalid") != "true"
+  expect tab.has_text(css(".field-error"), "wasn't saved")
+}
+
 test "the figures follow a typed value once she has finished it, and not at each key" {
   tab = open_record(with_every_field(), "Plan")
   tab.type("Expected grade for Module 1", "1,3")
