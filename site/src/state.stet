@@ -11,8 +11,10 @@ import storage
 import time
 import extra/undo
 import widgets/toasts
+import ./rules/original { Original }
 import ./rules/progress
-import ./rules/record { NewId, Original, Record, Refusal, most_ids }
+import ./rules/record { NewId, Record, most_ids }
+import ./rules/refusal { Refusal }
 import ./rules/semester { Semester }
 import ./rules/soundness { is_sound }
 
@@ -126,7 +128,7 @@ fn make_step_from(
   @slot.read_again()  // A tab that was frozen may not have heard.
   if present_edition() != edition { return :replaced }
   make_step(it => {
-    it.check_unchanged(original)
+    original.check_unchanged(it)
     make_change(edit it)
   })
 }

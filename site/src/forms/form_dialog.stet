@@ -1,5 +1,5 @@
 import widgets/dialog
-import ../rules/record { Refusal }
+import ../rules/refusal { Refusal }
 
 // A form in a dialog. A stray click outside doesn't close it, since that would lose what's typed.
 pub view FormDialog(

@@ -2,7 +2,8 @@
 import json { Json }
 import unicode
 import ../rules/program { ModuleId, Semesters, StatedCredits, Tries }
-import ../rules/record { Record, Refusal }
+import ../rules/record { Record }
+import ../rules/refusal { Refusal }
 import ../rules/soundness { is_sound }
 import ./typed { TypedCredits, TypedGrade, whole_number }
 

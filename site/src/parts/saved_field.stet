@@ -2,7 +2,7 @@
 // later chance.
 import widgets/toasts
 import ../forms/setting { Setting }
-import ../rules/record { Refusal }
+import ../rules/refusal { Refusal }
 import ../state
 
 // What she last typed in a field, and what came of it.

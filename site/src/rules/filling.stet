@@ -1,7 +1,8 @@
 // Fill in the rest. It never goes back on a choice, so it can miss a better plan.
 import ./planning
 import ./progress { ModuleProgress, Progress }
-import ./record { Planned, Record, Refusal, semesters_ahead }
+import ./record { Planned, Record, semesters_ahead }
+import ./refusal { Refusal }
 import ./semester { Semester }
 import ./soundness { is_sound }
 import ./verdict
