@@ -11,18 +11,23 @@ import storage
 import time
 import extra/undo
 import widgets/toasts
+import ./rules/ids { RandomId, most_random_ids }
 import ./rules/original { Original }
 import ./rules/progress
-import ./rules/record { NewId, Record, most_ids }
+import ./rules/record { Record }
 import ./rules/refusal { Refusal }
 import ./rules/semester { Semester }
 import ./rules/soundness { is_sound }
+
+// Two records can have the same ids, so each gets a random edition that tells them apart.
+const most_editions = 1 << 50
+type Edition = Int where 1 <= it <= most_editions
 
 // Whatever is saved or can be undone to is sound, so the next load won't refuse it. Every change
 // has to prove this, even one that's added later, and saved text is tested for it as it's read.
 type Saved {
   record: Record? = none,
-  edition: NewId? = none,  // This tells records apart, as two of them can have the same ids.
+  edition: Edition? = none,
 }
   claim if @record is some(record) { is_sound(record) }
 
@@ -61,7 +66,8 @@ fn present_semester() -> Semester {
   semester.containing(locale.local_date(now) else time.date(now))
 }
 
-pub fn draw_id() -> NewId { 1 + random_id(most_ids) }
+pub fn draw_id() -> RandomId { 1 + random_id(most_random_ids) }
+fn draw_edition() -> Edition { 1 + random_id(most_editions) }
 
 fn derive(record: Record?, now: Semester) -> progress.Progress? { progress.of(try record, now) }
 
@@ -103,7 +109,7 @@ pub fn end_step() {
 }
 
 // An open form. It may stay open for hours, and mustn't undo what another tab has done since.
-pub type Form { original: Original?, edition: NewId?, pub readonly refusal: Refusal? = none }
+pub type Form { original: Original?, edition: Edition?, pub readonly refusal: Refusal? = none }
 
 // `original` is none if the form names nothing in the record, and so suits any record.
 pub fn Form.new(original: Original?) -> Form { Form { original, edition: present_edition() } }
@@ -118,11 +124,11 @@ pub fn Form.submit(take self, make_change: pure fn(edit Record) fails Refusal) -
   Form { ..self, refusal }
 }
 
-fn present_edition() -> NewId? { @slot.value.edition }
+fn present_edition() -> Edition? { @slot.value.edition }
 
 fn make_step_from(
   original: Original,
-  edition: NewId?,
+  edition: Edition?,
   make_change: pure fn(edit Record) fails Refusal,
 ) -> Refusal? {
   @slot.read_again()  // A tab that was frozen may not have heard.
@@ -140,7 +146,7 @@ pub fn replace_record(record: Record?) {
 
   // The first screen has only one way back, so Undo mustn't stop there between two records.
   if @slot.value.record is not none or not @history.can_undo() { @history.record(@slot.value) }
-  @slot.set(Saved { record, edition: draw_id() })
+  @slot.set(Saved { record, edition: draw_edition() })
 }
 
 pub fn undo_change() {

@@ -1,5 +1,5 @@
+import ../rules/ids { unsaved }
 import ../rules/program { Area }
-import ../rules/record { unsaved }
 import ../state { Form }
 import ./form_dialog { FormDialog }
 import ./typed { TypedCredits, TypedWeight }
@@ -10,10 +10,17 @@ pub view AreaForm(area: Area, on.close) {
   var weight = TypedWeight { value: area.weight }
   var form = Form(:area(area))
 
+  live is_new = Int(area.id) == unsaved
+
   fn save() {
     entered = Area { ..@draft, credits: @credits.value, weight: @weight.value }
-    new_id = state.draw_id()
-    @form = @form.submit(it => it.save_area(entered, new_id: new_id))
+    @form = if @is_new {
+      drawn = state.draw_id()
+      @form.submit(it => it.add_area(entered, drawn))
+    } else {
+      @form.submit(it => it.save_area(entered))
+    }
+
     if @form.refusal is none { on.close() }
   }
 
@@ -26,7 +33,7 @@ pub view AreaForm(area: Area, on.close) {
   <FormDialog
     title="Area"
     refusal={@form.refusal}
-    can_delete={Int(area.id) != unsaved}
+    can_delete={not @is_new}
     on.save={save()}
     on.delete={delete()}
     on.close={on.close()}

@@ -3,9 +3,9 @@ import widgets/toasts
 import ../parts/semester_options { SemesterOptions }
 import ../parts/words
 import ../rules/attempts { Entry, Grade, Outcome, usual_grades }
+import ../rules/ids { unsaved }
 import ../rules/program { ModuleId }
 import ../rules/progress { Progress }
-import ../rules/record { unsaved }
 import ../rules/semester { Semester }
 import ../state { Form }
 import ./form_dialog { FormDialog }

@@ -1,8 +1,9 @@
 import text_search
 import widgets/combobox { MultiSelect, Option }
 import widgets/dialog
+import ../rules/ids { unsaved }
 import ../rules/program { AreaId, Module, ModuleId, Offered }
-import ../rules/record { Record, unsaved }
+import ../rules/record { Record }
 import ../state { Form }
 import ./form_dialog { FormDialog }
 import ./typed { TypedCredits, TypedWeight }
@@ -13,6 +14,8 @@ pub view ModuleForm(record: Record, module: Module, on.close) {
   var weight = TypedWeight { value: module.weight }
   var required_credits = module.requires_credits.map(value => TypedCredits { value })
   var form = Form(:module(module))
+
+  live is_new = Int(module.id) == unsaved
 
   fn allow(area: AreaId, is_allowed: Bool) {
     @draft.areas.retain(it => it != area)
@@ -27,8 +30,13 @@ pub view ModuleForm(record: Record, module: Module, on.close) {
       requires_credits: @required_credits?.value,
     }
 
-    new_id = state.draw_id()
-    @form = @form.submit(it => it.save_module(entered, new_id: new_id))
+    @form = if @is_new {
+      drawn = state.draw_id()
+      @form.submit(it => it.add_module(entered, drawn))
+    } else {
+      @form.submit(it => it.save_module(entered))
+    }
+
     if @form.refusal is none { on.close() }
   }
 
@@ -55,7 +63,7 @@ pub view ModuleForm(record: Record, module: Module, on.close) {
   <FormDialog
     title="Module"
     refusal={@form.refusal}
-    can_delete={Int(module.id) != unsaved}
+    can_delete={not @is_new}
     on.save={save()}
     on.delete={delete()}
     on.close={on.close()}

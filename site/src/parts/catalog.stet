@@ -4,8 +4,9 @@ import icons { Icon }
 import extra/data_table { DataTable }
 import ../forms/area_form { AreaForm }
 import ../forms/module_form { ModuleForm }
+import ../rules/ids { unsaved }
 import ../rules/program { Area, AreaId, Credits, Module, ModuleId, Program, show_credits }
-import ../rules/record { Record, unsaved }
+import ../rules/record { Record }
 import ./words
 
 pub view AreaList(program: Program) {

@@ -1,8 +1,9 @@
 // Small records for tests, whose studies all begin in the winter of 2024.
 import ./attempts { Entry, Extension, Grade, Outcome, usual_grades }
+import ./ids { unsaved }
 import ./placement { Earned }
 import ./program { Area, AreaId, Checkpoint, Module, ModuleId, Program, StatedCredits }
-import ./record { Leave, Record, unsaved }
+import ./record { Leave, Record }
 import ./semester { Semester, winter }
 
 // The calendar's semesters from the start, of which the odd ones are winters.

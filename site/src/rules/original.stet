@@ -1,7 +1,8 @@
 // What a form was opened on, and whether another tab has changed that since.
 import ./attempts { Entry }
+import ./ids { unsaved }
 import ./program { Area, Module }
-import ./record { Leave, Record, unsaved }
+import ./record { Leave, Record }
 import ./refusal { Refusal }
 
 pub type Original = entry(Entry) | leave(Leave) | area(Area) | module(Module)

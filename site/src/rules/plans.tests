@@ -6,10 +6,11 @@ import ./drawn { Kind }
 import ./filling
 import ./fixtures { term }
 import ./forecast
+import ./ids { unsaved }
 import ./leave
 import ./program { Credits, Module, ModuleId }
 import ./progress { ModuleProgress, Progress }
-import ./record { Planned, Record, unsaved }
+import ./record { Planned, Record }
 import ./semester { Semester }
 import ./verdict
 

@@ -4,9 +4,10 @@
 import ./attempts { Entry, Grade, Tenths }
 import ./exact { Exact }
 import ./grading { Tally }
+import ./ids { unsaved }
 import ./placement { Earned }
 import ./program { Area, Credits, Module, ModuleId, Program, StatedCredits, Weight }
-import ./record { Record, unsaved }
+import ./record { Record }
 import ./search { Found, Layout }
 
 // Getting `needed` in all that's open gives the final grade `final`, which is in hundredths.

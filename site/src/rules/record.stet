@@ -3,20 +3,13 @@ import json { Json }
 import unicode
 import ./attempts { Entry, Grade }
 import ./circles
+import ./ids { RandomId, unsaved }
 import ./program { Area, AreaId, Checkpoint, Module, ModuleId, Program, StatedCredits }
 import ./refusal { Refusal }
 import ./semester { Semester }
 import ./soundness { is_sound }
 
 part changes/to_log, changes/to_plan, changes/to_program
-
-// A form gives this id to something new, and saving gives it one of its own.
-pub const unsaved = 0
-
-// A new area's or module's id is drawn at random, so that it's never that of one which has been
-// deleted or undone. A form in another tab may still name that one.
-pub const most_ids = 1 << 50
-pub type NewId = Int where 1 <= it <= most_ids
 
 pub data Leave { key semester: Semester, is_approved: Bool }
 
@@ -52,23 +45,4 @@ pub fn Record.planned(self, module: ModuleId) -> Planned? {
 
 fn put<T: Copy + Owned>(edit items: List<T>, item: T, is_replaced: fn(T) -> Bool) {
   if items.find_where(is_replaced) is some(at) { items[at] = item } else { items.push(item) }
-}
-
-fn id_for(id: Int, taken: [Int], new_id: NewId?) -> Int fails Refusal {
-  if id == unsaved {
-    return free_id(taken, new_id else panic("something new is given an id"))
-  }
-
-  if not taken.has(id) { fail Refusal.gone }
-  id
-}
-
-// A backup can have any ids, even the one that's wanted.
-fn free_id(taken: [Int], wanted: NewId) -> Int {
-  claim result > unsaved and not taken.has(result)
-
-  var id: Int = wanted
-  while taken.has(id) { id += 1 }
-
-  id
 }

@@ -90,13 +90,13 @@ test "a semester that the next load would refuse isn't saved" {
 test "a module needs a name of its own, and an area" {
   var record = small()
   new = elective(unsaved, 6, [2])
-  expect record.save_module(Module { ..new, name: " " }) fails Refusal.no_name
-  expect record.save_module(Module { ..new, name: "MODULE 1 " }) fails Refusal.name_taken
-  expect record.save_module(elective(unsaved, 6, [])) fails Refusal.no_area
-  expect record.save_module(elective(unsaved, 6, [1, 9])) fails Refusal.area_gone
-  expect record.save_module(Module { ..new, requires: [ModuleId(9)] }) fails Refusal.module_gone
+  expect record.add_module(Module { ..new, name: " " }, 2) fails Refusal.no_name
+  expect record.add_module(Module { ..new, name: "MODULE 1 " }, 2) fails Refusal.name_taken
+  expect record.add_module(elective(unsaved, 6, []), 2) fails Refusal.no_area
+  expect record.add_module(elective(unsaved, 6, [1, 9]), 2) fails Refusal.area_gone
+  expect record.add_module(Module { ..new, requires: [ModuleId(9)] }, 2) fails Refusal.module_gone
   expect record.save_module(elective(9, 6, [1])) fails Refusal.gone
-  record.save_module(new, new_id: 2)
+  record.add_module(new, 2)
   expect record.program.modules.map(it => Int(it.id)) == [1, 2, 3]
 }
 
@@ -178,11 +178,6 @@ test "a backup with the largest id can still be added to" {
   expect record.entries.size == 2
 }
 
-test "something new gets an id of its own, whichever are taken" (taken: List<Int>, wanted: NewId) {
-  id = id_for(unsaved, taken, wanted)
-  expect id > unsaved and not taken.has(id) and (id == wanted or taken.has(wanted))
-}
-
 type Change =
   | save_entry
   | remove_entry
@@ -204,7 +199,7 @@ fn make(edit record: Record, change: Change, text: Str, edit rng: random.Rng) fa
   (area, module, semester) = (AreaId(rng.below(7)), ModuleId(rng.below(25)), term(rng.below(9) - 1))
   credits = program.Credits.units(1 + rng.below(300))
   is_new = rng.chance(0.5)
-  new_id = NewId.of(1 + rng.below(25))
+  new_id: RandomId = 1 + rng.below(25)
   match change {
     :save_entry => record.save_entry(Entry {
       id: if is_new { unsaved } else { rng.below(25) },
@@ -219,11 +214,17 @@ fn make(edit record: Record, change: Change, text: Str, edit rng: random.Rng) fa
     :save_leave => record.save_leave(Leave { semester, is_approved: rng.chance(0.5) })
     :remove_leave => record.remove_leave(semester)
     :set_start => record.set_start(semester)
-    :save_area =>
-      record.save_area(Area { id: area, name: "{text}{rng.below(9)}", credits }, new_id: new_id)
+    :save_area => {
+      entered = Area { id: area, name: "{text}{rng.below(9)}", credits }
+      if Int(area) == unsaved {
+        record.add_area(entered, new_id)
+      } else {
+        record.save_area(entered)
+      }
+    }
     :remove_area => record.remove_area(area)
-    :save_module => record.save_module(
-      Module {
+    :save_module => {
+      entered = Module {
         id: if is_new { ModuleId(unsaved) } else { module },
         name: "{text}{rng.below(9)}",
         credits,
@@ -231,9 +232,10 @@ fn make(edit record: Record, change: Change, text: Str, edit rng: random.Rng) fa
         is_compulsory: rng.chance(0.3),
         pinned: AreaId(rng.below(7)),
         requires: List.filled_by(rng.below(3), _ => ModuleId(rng.below(25))),
-      },
-      new_id: new_id,
-    )
+      }
+
+      if is_new { record.add_module(entered, new_id) } else { record.save_module(entered) }
+    }
     :remove_module => record.remove_module(module)
     :pin => record.pin(module, area)
     :save_checkpoint => record.save_checkpoint(Checkpoint { semester: 1 + rng.below(8), credits })

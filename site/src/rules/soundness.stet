@@ -2,8 +2,9 @@
 // this true, but a file or the browser's storage could hold anything.
 import ./attempts { Entry }
 import ./circles
+import ./ids { unsaved }
 import ./program { Area, Checkpoint, Module, Program }
-import ./record { Leave, Planned, Record, unsaved }
+import ./record { Leave, Planned, Record }
 import ./semester { Semester }
 
 pub fn is_sound(record: Record) -> Bool {

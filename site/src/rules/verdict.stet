@@ -3,11 +3,12 @@
 import ./alerts
 import ./attempts { Entry }
 import ./forecast
+import ./ids { unsaved }
 import ./leave
 import ./planning { Exam }
 import ./program { Area, Checkpoint, Credits, Module }
 import ./progress { ModuleProgress, Progress }
-import ./record { Record, unsaved }
+import ./record { Record }
 import ./semester { Semester }
 
 // `grade` is in hundredths, and is none if nothing is graded.

@@ -38,7 +38,9 @@ pub fn Record.save_entry(edit self, entry: Entry) fails Refusal {
 
   module = @program.module(entry.module) else fail Refusal.module_gone
   @check_semester(entry.semester)
-  id = id_for(entry.id, @entries.map(it => it.id), NewId.of(@entries.size + 1))
+  taken = @entries.map(it => it.id)
+  if entry.id != unsaved and not taken.has(entry.id) { fail Refusal.gone }
+  id = if entry.id == unsaved { ids.first_free(taken, taken.size + 1) } else { entry.id }
   saved = Entry {
     ..entry,
     id,

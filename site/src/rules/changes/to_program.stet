@@ -1,15 +1,28 @@
 // Changes to the areas, the modules and the checkpoints.
 part of record
 
-pub fn Record.save_area(edit self, area: Area, new_id: NewId? = none) fails Refusal {
+pub fn Record.add_area(edit self, area: Area, drawn: RandomId) fails Refusal {
   claim if is_sound(old self) { is_sound(self) }
   claim identical(self, Record { ..old self, program: @program })
   claim if fails { identical(self, old self) }
 
+  id = AreaId(ids.first_free(@program.areas.map(it => Int(it.id)), drawn))
+  @put_area(Area { ..area, id })
+}
+
+pub fn Record.save_area(edit self, area: Area) fails Refusal {
+  claim if is_sound(old self) { is_sound(self) }
+  claim identical(self, Record { ..old self, program: @program })
+  claim if fails { identical(self, old self) }
+
+  if @program.area(area.id) is none { fail Refusal.gone }
+  @put_area(area)
+}
+
+fn Record.put_area(edit self, area: Area) fails Refusal {
   others = @program.areas.filter(it => it.id != area.id)
   name = checked_name(area.name, others.map(it => it.name))
-  id = AreaId(id_for(Int(area.id), @program.areas.map(it => Int(it.id)), new_id))
-  put(edit @program.areas, Area { ..area, id, name }, it => it.id == id)
+  put(edit @program.areas, Area { ..area, name }, it => it.id == area.id)
 }
 
 pub fn Record.remove_area(edit self, id: AreaId) fails Refusal {
@@ -31,21 +44,38 @@ pub fn Record.remove_area(edit self, id: AreaId) fails Refusal {
   }
 }
 
-pub fn Record.save_module(edit self, module: Module, new_id: NewId? = none) fails Refusal {
+pub fn Record.add_module(edit self, module: Module, drawn: RandomId) fails Refusal {
+  claim if is_sound(old self) { is_sound(self) }
+  claim identical(self, Record { ..old self, program: @program })
+  claim every other in old @program.modules { @program.modules.has(other) }
+  claim if fails { identical(self, old self) }
+  claim if succeeds { is_saved_as_chosen(module, @program.modules) }
+
+  id = ModuleId(ids.first_free(@program.modules.map(it => Int(it.id)), drawn))
+  @put_module(Module { ..module, id })
+}
+
+pub fn Record.save_module(edit self, module: Module) fails Refusal {
   claim if is_sound(old self) { is_sound(self) }
   claim identical(self, Record { ..old self, program: @program })
   claim every other in old @program.modules { other.id == module.id or @program.modules.has(other) }
   claim if fails { identical(self, old self) }
+  claim if succeeds { is_saved_as_chosen(module, @program.modules) }
 
-  // It's saved with just the areas and the requirements that she chose, or not at all.
-  claim if succeeds {
-    any kept in @program.modules {
-      kept.name == unicode.trim(module.name)
-        and kept.requires == module.requires
-        and every area: AreaId { kept.areas.has(area) == module.areas.has(area) }
-    }
+  if @program.module(module.id) is none { fail Refusal.gone }
+  @put_module(module)
+}
+
+// It's saved with just the areas and the requirements that she chose.
+spec fn is_saved_as_chosen(module: Module, modules: [Module]) -> Bool {
+  any kept in modules {
+    kept.name == unicode.trim(module.name)
+      and kept.requires == module.requires
+      and every area: AreaId { kept.areas.has(area) == module.areas.has(area) }
   }
+}
 
+fn Record.put_module(edit self, module: Module) fails Refusal {
   @check_present(module.requires, module.areas)
   others = @program.modules.filter(it => it.id != module.id)
   name = checked_name(module.name, others.map(it => it.name))
@@ -53,11 +83,10 @@ pub fn Record.save_module(edit self, module: Module, new_id: NewId? = none) fail
   if areas.is_empty() { fail Refusal.no_area }
   if module.is_compulsory and areas.size > 1 { fail Refusal.several_areas }
 
-  id = ModuleId(id_for(Int(module.id), @program.modules.map(it => Int(it.id)), new_id))
   pinned = areas.first_where(area => areas.size > 1 and module.pinned == area)
   pass_by = if module.is_compulsory { module.pass_by } else { none }
   var modules = copy @program.modules
-  put(edit modules, Module { ..module, id, name, areas, pinned, pass_by }, it => it.id == id)
+  put(edit modules, Module { ..module, name, areas, pinned, pass_by }, it => it.id == module.id)
   if circles.has_circle(modules) { fail Refusal.circle }
   @program.modules = modules
 }
