@@ -51,8 +51,7 @@ fn count_by(progress: Progress, end: Semester) -> Count {
 
   record = progress.record
   then = Record { ..record, entries: record.entries.filter(it => it.semester <= end) }
-  rooms = record.program.areas.map(it => record.program.elective_credits(it))
-  search.most_credits(placement.earned(then), rooms, progress.width)
+  search.most_credits(placement.earned(then), record.program.elective_rooms(), progress.width)
 }
 
 // What each semester added.

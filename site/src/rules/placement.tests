@@ -4,7 +4,7 @@ import ./program { AreaId }
 // Each module takes the first of its areas. The result has each one's id and counted credits.
 fn counted(record: Record) -> List<Text> {
   modules = earned(record)
-  rooms = record.program.areas.map(it => record.program.elective_credits(it))
+  rooms = record.program.elective_rooms()
   place(modules, List.filled(modules.size, 0), rooms).map(it => "{it.earned.module}: {it.counted}")
 }
 

@@ -114,6 +114,9 @@ pub fn Program.elective_credits(self, area: Area) -> Credits {
   max(area.credits - @compulsory_credits(area), 0)
 }
 
+// Each area's room for electives, by its position.
+pub fn Program.elective_rooms(self) -> List<Credits> { @areas.map(it => @elective_credits(it)) }
+
 // This is more than the area states if its compulsory modules alone come to more.
 pub fn Program.needed_in(self, area: Area) -> Credits {
   max(area.credits, @compulsory_credits(area))

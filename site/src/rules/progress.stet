@@ -171,7 +171,7 @@ pub fn of(record: Record, today: Semester, width: Int = search.usual_width) -> P
   now = max(today, record.entries.map(it => it.semester).max() else record.start)
 
   earned = placement.earned(record)
-  rooms = rules.areas.map(it => rules.elective_credits(it))
+  rooms = rules.elective_rooms()
   found = search.fullest(earned, rooms, width: width)
   layout = found.best_by(it => grading.overall(it.tallies, rules))
   seats = placement.place(earned, layout.choices, rooms)

@@ -93,7 +93,7 @@ pub fn Reach.ladder(self) -> List<Rung> {
 pub fn Reach.is_exhaustive(self) -> Bool {
   if not @has_every_ending { return false }
   if not @is_settled or @open_electives.is_empty() { return true }
-  rooms = @record.program.areas.map(it => @record.program.elective_credits(it))
+  rooms = @record.program.elective_rooms()
   for tenths in 10..=40 {
     earned = earned_after(@record, @open_electives, Tenths.units(tenths))
     if not search.fullest(earned, rooms, width: @width).is_exhaustive { return false }

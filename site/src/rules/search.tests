@@ -2,15 +2,11 @@ import random
 import ./attempts { Grade }
 import ./drawn
 import ./fixtures { elective, every_way, pass, with_areas }
-import ./program { GradeRules, Program }
+import ./program { GradeRules }
 import ./record { Record }
 
-fn rooms_of(program: Program) -> List<Credits> {
-  program.areas.map(it => program.elective_credits(it))
-}
-
 fn best_choices(record: Record) -> List<Int> {
-  found = fullest(placement.earned(record), rooms_of(record.program))
+  found = fullest(placement.earned(record), record.program.elective_rooms())
   found.best_by(it => grading.overall(it.tallies, record.program)).choices
 }
 
@@ -34,7 +30,7 @@ test "a search that has to narrow says so, and still fills the areas" {
   var record = with_areas([12, 12, 12], List.filled_by(6, at => elective(at + 1, 6, [1, 2, 3])))
   for id in 1..=6 { pass(edit record, id, attempts.Tenths.units(10 + id * 3)) }
 
-  found = fullest(placement.earned(record), rooms_of(record.program), width: 10)
+  found = fullest(placement.earned(record), record.program.elective_rooms(), width: 10)
   expect not found.is_exhaustive and found.layouts[0].credits() == 36
 }
 
@@ -42,7 +38,7 @@ type Few = Int where 1 <= it <= 7
 data Drawn { credits: Few, area_bits: Few, weight: Few, grade: Grade? }
 
 fn outcome_of(record: Record, choices: [Int]) -> (Credits, Exact?) {
-  seats = placement.place(placement.earned(record), choices, rooms_of(record.program))
+  seats = placement.place(placement.earned(record), choices, record.program.elective_rooms())
   var tallies = List.filled(3, Tally {})
   for it in seats {
     tallies[it.area].add(it.counted, it.earned.grade, it.earned.weight)
@@ -85,7 +81,7 @@ test "no placement at all beats the one that's found" (
 test "a narrow search's layouts have the figures that their choices really give" (seed: u32) {
   var rng = random.new(seed)
   record = drawn.finished(4, 10, edit rng)
-  (modules, rooms) = (placement.earned(record), rooms_of(record.program))
+  (modules, rooms) = (placement.earned(record), record.program.elective_rooms())
   found = fullest(modules, rooms, width: 3)
   expect found.layouts[0].credits() >= in_order(modules, rooms, 3).layouts[0].credits()
   for layout in found.layouts {
