@@ -32,6 +32,6 @@ pub fn reach(progress: Progress) -> Text {
     return if progress.reach.is_settled { range } else { "An estimated {range}" }
   }
 
-  is_certain = progress.reach.is_settled and progress.reach.is_exhaustive()
+  is_certain = progress.reach.is_settled and progress.reach.verify_exhaustive()
   "Your final grade {if is_certain { "will be" } else { "is estimated at" }} {best}"
 }

@@ -40,7 +40,7 @@ test "a range is called an estimate unless it's settled, and otherwise she ends 
     }
 
     // Otherwise Grades warns that its figures may be off.
-    if shown.reach.is_exhaustive() {
+    if shown.reach.verify_exhaustive() {
       for item in shown.modules {
         if item.standing.status != :open { continue }
         log(edit record, Int(item.module.id), 6, :passed, grade: drawn.grade(edit rng))

@@ -5,7 +5,6 @@ import ./fixtures {
   bound_to_move, compulsory, elective, every_way, log, many_electives, pass, settled_out_of_sight,
   term, with_areas,
 }
-import ./grading { Tally }
 import ./placement
 import ./program { AreaId, Credits }
 import ./progress
@@ -349,7 +348,7 @@ test "the list, the trial and the range never disagree" (seed: u32) {
 test "14 passed electives that each have two areas get exact figures" {
   var record = many_electives(0)
   record.program.areas[1].credits = 60
-  expect reach_of(record).is_exhaustive() and not reach_of(record).is_settled
+  expect reach_of(record).verify_exhaustive() and not reach_of(record).is_settled
   expect reach_of(record).final_grade(2.5, Map()) == best_with_room_filled(record, 2.5, Map())
 }
 
@@ -357,7 +356,7 @@ test "it's not exhaustive if the search after logging couldn't try every placeme
   record = many_electives(2)
   expect progress.of(record, term(6)).is_exhaustive and reach_of(record).has_every_ending
   expect not after_logging(record, 2.1, Map()).is_exhaustive
-  expect reach_of(record).is_settled and not reach_of(record).is_exhaustive()
+  expect reach_of(record).is_settled and not reach_of(record).verify_exhaustive()
 }
 
 test "with too many endings to keep, it says so and the figures still agree" {
@@ -369,7 +368,7 @@ test "with too many endings to keep, it says so and the figures still agree" {
 
   reach = reach_of(record)
   expect reach.is_settled and reach.endings.size <= search.usual_width
-  expect not reach.has_every_ending and not reach.is_exhaustive()
+  expect not reach.has_every_ending and not reach.verify_exhaustive()
   expect_agreement(reach, Map())
 }
 
@@ -396,7 +395,7 @@ test "a narrow search either warns or gives the full search's figures" (seed: u3
     expect shown.counted() <= full.counted()
     if shown.is_exhaustive { expect shown.modules == full.modules }
     if not shown.reach.is_undecided { expect shown.reach.is_settled == settles(record) }
-    if not shown.reach.is_exhaustive() { continue }
+    if not shown.reach.verify_exhaustive() { continue }
     expect not shown.reach.is_undecided
     figure = shown.reach.final_grade(rest, guesses)
     expect figure == full.reach.final_grade(rest, guesses)
@@ -427,7 +426,7 @@ test "a degree of real size gets the grade that it promises, or a warning" {
     reach = reach_of(record)
     if not reach.is_settled { continue }
     (rest, guesses) = (drawn.grade(edit rng), drawn_guesses(record, edit rng))
-    if reach.is_exhaustive() {
+    if reach.verify_exhaustive() {
       expect reach.final_grade(rest, guesses)
         == after_logging(record, rest, guesses).rounded_grade()
       promised += 1

@@ -9,7 +9,7 @@ import ../rules/reach { Rung }
 
 pub view Grades(progress: Progress) {
   live ladder = progress.reach.ladder()
-  live is_exhaustive = progress.reach.is_exhaustive()
+  live is_exhaustive = progress.reach.verify_exhaustive()
 
   <header><hgroup><h1>"Grades"</h1><p>{words.reach(progress)}</p></hgroup></header>
   if not @is_exhaustive {
