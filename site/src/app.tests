@@ -4,7 +4,7 @@ import ./rules/example
 import ./rules/fixtures { log, plan, term }
 import ./rules/program { ModuleId }
 import ./rules/record { Record }
-import ./visits { open_example }
+import ./visits { go_to, log_exam, open_example, open_record, read_row, saved_text }
 
 with test_tabs
 
@@ -25,7 +25,7 @@ test "a clock that's centuries ahead starts no record, as it couldn't be read ba
   tab = open_tab("/")
   tab.click(each("Explore an example", "Enter my program's rules"))
   expect tab.is_visible("This device's date seems to be wrong, so no record was started.")
-  expect tab.stored(:local, "degree") is none
+  expect saved_text(tab) is none
 }
 
 test "every screen fits a phone" {
@@ -57,7 +57,7 @@ fn with_long_rows() -> Record {
 
 test "no row of a list cuts off any of its text, at any width" {
   set_time_limit(120s)
-  tab = visits.open_record(with_long_rows(), "Overview")
+  tab = open_record(with_long_rows(), "Overview")
   for screen in Screen.all {
     tab.visit("/?screen={screen.name}")
     if tab.count(css(".list")) == 0 { continue }
@@ -83,24 +83,24 @@ test "two tabs can't both log a pass, and Undo can't erase the other tab's work"
   first = open_example("Modules")
   first.click("Log Compilers")
   first.type("Grade", "1.0")
-  visits.log_exam(open_tab("/"), "Compilers", "Passed", grade: "2.0")
+  log_exam(open_tab("/"), "Compilers", "Passed", grade: "2.0")
   first.click("Save")
   expect first.is_visible("This module has already been passed.")
   first.click("Cancel")
   expect first.is_disabled("Undo")
-  expect first.texts(css("[data-module=Compilers] .grade")) == ["2.0"]
+  expect read_row(first, "Compilers", ".grade") == ["2.0"]
 }
 
 test "a form that was left open doesn't replace a pass that another tab has logged" {
   first = open_example("Log")
-  visits.log_exam(first, "Compilers", "Passed", grade: "2.0")
+  log_exam(first, "Compilers", "Passed", grade: "2.0")
   first.click(css(".present .event"))
 
   // The new entry gets the id of the one that's deleted.
   second = open_tab("/?screen=log")
   second.click(css(".present .event"))
   second.click("Delete")
-  visits.log_exam(second, "Robotics", "Passed", grade: "1.0")
+  log_exam(second, "Robotics", "Passed", grade: "1.0")
 
   first.click("Save")
   expect second.texts(css(".present .event")) == ["Robotics Passed with 1.0 · attempt 1"]
@@ -123,7 +123,7 @@ test "a form for a module that another tab deletes doesn't log the one that it a
   second.click("Save")
 
   first.click("Save")
-  visits.go_to(second, "Log")
+  go_to(second, "Log")
   if is_deleted {
     expect second.count(css(".present .event")) == 0
     expect first.has_text(css("dialog [role=alert]"), "has been deleted in another tab")

@@ -25,10 +25,7 @@ type Edition = Int where 1 <= it <= most_editions
 
 // Whatever is saved or can be undone to is sound, so the next load won't refuse it. Every change
 // has to prove this, even one that's added later, and saved text is tested for it as it's read.
-type Saved {
-  record: Record? = none,
-  edition: Edition? = none,
-}
+type Saved { record: Record? = none, edition: Edition? = none }
   claim if @record is some(record) { is_sound(record) }
 
 Saved is Json

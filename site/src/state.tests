@@ -1,6 +1,6 @@
 import test_tabs { BrowserTab }
 import ./rules/fixtures { with_areas }
-import ./visits { go_to, open_record }
+import ./visits { erase_record, go_to, open_record, saved_text }
 
 type Step = replace | edit_rules | back | forward
 type Steps = List<Step> where it.size <= 10
@@ -20,8 +20,7 @@ fn take_step(tab: BrowserTab, step: Step) {
     (:back, _) => go_back(tab)
     (:replace, true) => {
       go_to(tab, "Rules")
-      tab.click("Erase my record")
-      tab.click("Erase")
+      erase_record(tab)
     }
     (:edit_rules, true) => {
       go_to(tab, "Rules")
@@ -36,10 +35,10 @@ fn take_step(tab: BrowserTab, step: Step) {
 test "going back always leads to the record that she began with" (steps: Steps) with test_tabs {
   set_time_limit(120s)
   tab = open_record(with_areas([6], []), "Rules")
-  first = tab.stored(:local, "degree")
+  first = saved_text(tab)
   for step in steps { take_step(tab, step) }
 
   for _ in steps { go_back(tab) }
 
-  expect tab.stored(:local, "degree") == first
+  expect saved_text(tab) == first
 }

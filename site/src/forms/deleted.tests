@@ -4,7 +4,9 @@ import test_tabs { BrowserTab, css, open_tab }
 import ../rules/fixtures { elective, log, with_areas }
 import ../rules/program { Area, AreaId, Module }
 import ../rules/record { Record }
-import ../visits { go_to, open_record, record_in, require_module, store }
+import ../visits {
+  erase_record, go_to, open_backup, open_record, record_in, require_module, saved_text, store,
+}
 
 with test_tabs
 
@@ -100,16 +102,15 @@ test "a form is refused if what it names has gone, whatever has been added since
     }
     :undo => other.click("Undo")
     :open_backup => {
-      other.add_file("backup.json", "application/json", json.encode(with_second("Other")))
-      other.type(css("input[type=file]"), "backup.json")
+      open_backup(other, json.encode(with_second("Other")))
       other.click("Replace")
     }
   }
 
   if added is some(name) { add(other, use, name) }
-  before = other.stored(:local, "degree")
+  before = saved_text(other)
   tab.click("Save")
-  expect other.stored(:local, "degree") == before
+  expect saved_text(other) == before
   expect tab.has_text(
     css("dialog [role=alert]"),
     if removal == :open_backup { "replaced" } else { "deleted" },
@@ -132,9 +133,9 @@ test "a form is saved if what it names is still there, or is back" {
   }
 
   add(other, use, "Other")
-  before = other.stored(:local, "degree")
+  before = saved_text(other)
   tab.click("Save")
-  expect tab.count(css("dialog")) == 0 and other.stored(:local, "degree") != before
+  expect tab.count(css("dialog")) == 0 and saved_text(other) != before
 }
 
 test "a form is refused even if its tab hasn't heard of the deletion or the other record" {
@@ -143,8 +144,7 @@ test "a form is refused even if its tab hasn't heard of the deletion or the othe
   if each(false, true) {
     store(tab, without_target(), is_heard: false)
   } else {
-    text = json.fill(`{"record": ?, "edition": 7}`, with_second("Other"))
-    tab.store(:local, "degree", text, is_heard: false)
+    store(tab, with_second("Other"), is_heard: false, edition: 7)
   }
 
   tab.click("Save")
@@ -172,8 +172,7 @@ test "the form for an entry goes with an erased record, and logs nothing in the 
   other = open_record(with_second("Target"), "Rules")
   tab = open_tab("/")
   fill_in(tab, :new_entry)
-  other.click("Erase my record")
-  other.click("Erase")
+  erase_record(other)
   expect tab.is_visible("Start your own record") and tab.count(css("dialog")) == 0
 
   other.click("Explore an example")
@@ -188,8 +187,7 @@ test "new leave names nothing in the record, so it's saved even if that has been
   other = open_record(without_target(), "Rules")
   tab = open_tab("/?screen=log")
   tab.click("Add leave")
-  other.add_file("backup.json", "application/json", json.encode(with_second("Other")))
-  other.type(css("input[type=file]"), "backup.json")
+  open_backup(other, json.encode(with_second("Other")))
   other.click("Replace")
   tab.click("Save")
   expect record_in(tab)?.leaves.size == 1 and record_in(tab)?.program.modules.size == 2

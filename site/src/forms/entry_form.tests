@@ -2,7 +2,7 @@
 import test_tabs { BrowserTab, css }
 import ../rules/fixtures { compulsory, log, one_area }
 import ../rules/record { Record }
-import ../visits { go_to, open_example, open_record, plan_for }
+import ../visits { erase_and_restore, go_to, open_example, open_record, plan_for, standing_of }
 
 with test_tabs
 
@@ -31,12 +31,6 @@ fn logged(tab: BrowserTab) -> List<Text> {
   tab.texts(css(".event small"))
 }
 
-// A module's small print, and then its flags.
-fn row(tab: BrowserTab, module: Str) -> List<Text> {
-  go_to(tab, "Modules")
-  tab.texts(css("[data-module='{module}'] :is(small, .badge)"))
-}
-
 fn notices(tab: BrowserTab) -> List<Text> {
   go_to(tab, "Overview")
   tab.texts(css(".notice"))
@@ -48,13 +42,13 @@ test "two extra semesters take Probability's notice away, until they're undone" 
   extend(tab, "Probability", "2")
   expect tab.texts(css(".event")).filter(it => it.contains("extended"))
     == ["Probability Failed · attempt 1 Repeat extended by 2 semesters"]
-  expect row(tab, "Probability") == ["6 CP · 2 attempts left · Due Winter 2027/28"]
+  expect standing_of(tab, "Probability") == ["6 CP · 2 attempts left · Due Winter 2027/28"]
   expect before.size == 3 and notices(tab) == [before[0], before[2]]
   expect tab.texts(css(".figure"))[..2] == ["108 of 180", "1.8 gut"]
 
   tab.click("Undo")
   expect notices(tab) == before
-  expect row(tab, "Probability")
+  expect standing_of(tab, "Probability")
     == ["6 CP · 2 attempts left · Due Winter 2026/27", "Must take next time"]
 }
 
@@ -72,7 +66,7 @@ test "an extra semester with no sitting in it leaves the exam urgent" {
   tab = open_example("Log")
   extend(tab, "Probability", "1")
   expect tab.is_visible("Repeat extended by 1 semester")
-  expect row(tab, "Probability")
+  expect standing_of(tab, "Probability")
     == ["6 CP · 2 attempts left · Due Summer 2027", "Must take next time"]
   go_to(tab, "Overview")
   expect tab.texts(css(".notice p"))[1]
@@ -95,14 +89,14 @@ test "an extension takes the flag off a planned exam, and moves nothing" {
 test "an extension revives a deadline that has passed, and an empty field takes it back" {
   tab = open_record(failed_once(), "Log")
   overdue: List<Text> = ["6 CP · 2 attempts left · Due Summer 2026", "Deadline passed"]
-  expect row(tab, "Module 1") == overdue
+  expect standing_of(tab, "Module 1") == overdue
   extend(tab, "Module 1", "1")
-  expect row(tab, "Module 1")
+  expect standing_of(tab, "Module 1")
     == ["6 CP · 2 attempts left · Due Winter 2026/27", "Must take next time"]
   extend(tab, "Module 1", "3")
-  expect row(tab, "Module 1") == ["6 CP · 2 attempts left · Due Winter 2027/28"]
+  expect standing_of(tab, "Module 1") == ["6 CP · 2 attempts left · Due Winter 2027/28"]
   extend(tab, "Module 1", "")
-  expect row(tab, "Module 1") == overdue and logged(tab) == ["Failed · attempt 1"]
+  expect standing_of(tab, "Module 1") == overdue and logged(tab) == ["Failed · attempt 1"]
 }
 
 test "an extension stops at the module's own semester, and follows a period for repeats" {
@@ -116,7 +110,7 @@ test "an extension stops at the module's own semester, and follows a period for 
 
   tab = open_record(record, "Log")
   extend(tab, "Module 1", extra)
-  expect row(tab, "Module 1") == ["6 CP · 2 attempts left · Due Summer 2027"]
+  expect standing_of(tab, "Module 1") == ["6 CP · 2 attempts left · Due Summer 2027"]
 }
 
 fn log_another(tab: BrowserTab, semester: Str, outcome: Str, extra: Str) {
@@ -131,7 +125,7 @@ test "a later attempt ends an extension" {
   tab = open_record(failed_once(), "Log")
   extend(tab, "Module 1", "3")
   log_another(tab, "Summer 2026", "Unexcused absence", "")
-  expect row(tab, "Module 1")
+  expect standing_of(tab, "Module 1")
     == ["6 CP · Due Winter 2026/27", "Last attempt", "Must take next time"]
 }
 
@@ -145,7 +139,7 @@ test "a second attempt in the same semester leaves the larger extension" {
     "Failed · attempt 2",
     "Repeat extended by 1 semester",
   ]
-  expect row(tab, "Module 1") == ["6 CP · Due Winter 2027/28", "Last attempt"]
+  expect standing_of(tab, "Module 1") == ["6 CP · Due Winter 2027/28", "Last attempt"]
 }
 
 test "anything but a whole number from 1 to 10 is refused, in any language" {
@@ -169,16 +163,10 @@ test "an extension that does nothing is kept, through a reload and a backup" {
   extend(tab, "Module 1", "2")
   go_to(tab, "Rules")
   tab.type("A failed exam is repeated", "At any time")
-  if each(false, true) {
-    tab.click("Save a backup")
-    tab.click("Erase my record")
-    tab.click("Erase")
-    tab.add_file("backup.json", "application/json", tab.downloads()[0].body)
-    tab.type(css("input[type=file]"), "backup.json")
-  }
+  if each(false, true) { erase_and_restore(tab) }
 
   tab.reload()
-  expect row(tab, "Module 1") == ["6 CP · 2 attempts left"]
+  expect standing_of(tab, "Module 1") == ["6 CP · 2 attempts left"]
   expect logged(tab) == ["Failed · attempt 1", "Repeat extended by 2 semesters"]
 }
 

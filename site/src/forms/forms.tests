@@ -1,11 +1,10 @@
 // What has to hold for every form. A new form gets a row in `Form`.
-import json
 import random
 import test_tabs { BrowserTab, css }
 import ../rules/drawn
 import ../rules/fixtures { elective, log, take_leave, with_areas }
 import ../rules/record { Record }
-import ../visits { go_to, log_exam, open_example, open_record }
+import ../visits { go_to, log_exam, open_example, open_record, read_row, saved_text, store }
 
 with test_tabs
 
@@ -36,17 +35,15 @@ fn changed_in(form: Form) -> Record {
   record
 }
 
-fn saved_in(tab: BrowserTab) -> Text? { tab.stored(:local, "degree") }
-
 test "a form is refused just if another tab has changed what it shows" {
   (form, changed) = (Form.all[each(0..Form.all.size)], Form.all[each(0..Form.all.size)])
   tab = open_record(with_one_of_each(), form.screen)
   tab.click(css(form.opener))
-  tab.store(:local, "degree", json.fill(`{"record": ?}`, changed_in(changed)))
-  before = saved_in(tab)
+  store(tab, changed_in(changed))
+  before = saved_text(tab)
   tab.click(each("Save", "Delete"))
   if changed == form {
-    expect saved_in(tab) == before
+    expect saved_text(tab) == before
     expect tab.has_text(css("dialog"), "That has been changed in another tab.")
   } else {
     expect tab.count(css("dialog")) == 0
@@ -88,7 +85,7 @@ test "a grade and credits can be typed as a German transcript prints them" {
   tab.type("Credit points", credits)
   tab.click("Save")
   go_to(tab, "Modules")
-  expect tab.texts(css("[data-module=Logic] small")) == ["7.5 CP · 3 attempts left"]
+  expect read_row(tab, "Logic", "small") == ["7.5 CP · 3 attempts left"]
 }
 
 // Every field that takes a fraction, with how it's reached and how it's saved.
@@ -112,7 +109,7 @@ fn saves_keys(field: Fraction, language: Str, keys: Str) -> Bool {
   for key in keys.chars { tab.press_in(field.label, "{key}") }
 
   tab.click(field.saver)
-  is_saved = saved_in(tab)?.contains("\"{field.key}\":2.5") == true
+  is_saved = saved_text(tab)?.contains("\"{field.key}\":2.5") == true
   expect is_saved != tab.is_disabled("Undo")
   is_saved
 }

@@ -1,5 +1,5 @@
 import test_tabs { css }
-import ../visits { go_to, open_example }
+import ../visits { go_to, open_example, read_row }
 
 with test_tabs
 
@@ -9,7 +9,7 @@ test "changed rules about attempts and repeats apply at once" {
   tab.type("A failed exam is repeated", "Within a number of semesters")
   tab.type("Semesters allowed for a repeat", "3")
   go_to(tab, "Modules")
-  expect tab.texts(css("[data-module='Theory of Computation'] small"))
+  expect read_row(tab, "Theory of Computation", "small")
     == ["9 CP · No limit on attempts · Due Winter 2027/28"]
 }
 

@@ -16,7 +16,12 @@ pub data Settlement {
 }
 
 // `passed` has the placements of the passed modules.
-pub fn of(record: Record, open_electives: [Module], exhausted: [Module], passed: Found) -> Settlement {
+pub fn of(
+  record: Record,
+  open_electives: [Module],
+  exhausted: [Module],
+  passed: Found,
+) -> Settlement {
   rules = record.program
   usable = rules.modules.sum(it => it.credits) - exhausted.sum(it => it.credits)
 

@@ -1,13 +1,10 @@
-import test_tabs { BrowserTab, css }
+import test_tabs { css }
 import ../rules/fixtures { compulsory, pass, with_areas }
-import ../visits { go_to, log_exam, open_example, open_record }
+import ../visits { go_to, log_exam, open_example, open_record, standing_of }
 
 with test_tabs
 
-fn theory(tab: BrowserTab) -> List<Text> {
-  go_to(tab, "Modules")
-  tab.texts(css("[data-module='Theory of Computation'] :is(small, .badge.danger)"))
-}
+const theory = "Theory of Computation"
 
 test "leave isn't numbered as a semester of study, and attempts are numbered" {
   tab = open_example("Log")
@@ -20,8 +17,9 @@ test "leave isn't numbered as a semester of study, and attempts are numbered" {
 
 test "withdrawing from a last attempt keeps it, and carries the repeat forward" {
   tab = open_example("Log")
-  log_exam(tab, "Theory of Computation", "Excused withdrawal")
-  expect theory(tab) == ["9 CP · Due Summer 2027", "Last attempt"]
+  log_exam(tab, theory, "Excused withdrawal")
+  expect standing_of(tab, theory)
+    == ["9 CP · Due Summer 2027", "Last attempt", "Must take next time"]
 }
 
 test "leave moves the repeat once it's approved" {
@@ -30,12 +28,14 @@ test "leave moves the repeat once it's approved" {
   tab.type("Semester", "Winter 2026/27")
   tab.click("Save")
   expect tab.texts(css(".leave small")) == ["Moves no deadline", "Pauses all deadlines"]
-  expect theory(tab) == ["9 CP · Due Winter 2026/27", "Last attempt"]
+  expect standing_of(tab, theory)
+    == ["9 CP · Due Winter 2026/27", "Last attempt", "Must take next time"]
   go_to(tab, "Log")
   tab.click("Edit the leave in Winter 2026/27")
   tab.click("The university has approved it")
   tab.click("Save")
-  expect theory(tab) == ["9 CP · Due Summer 2027", "Last attempt"]
+  expect standing_of(tab, theory)
+    == ["9 CP · Due Summer 2027", "Last attempt", "Must take next time"]
 }
 
 test "a pass needs a passing grade" {

@@ -2,7 +2,7 @@ import random
 import test_tabs { BrowserTab, css }
 import ../rules/drawn
 import ../rules/fixtures { compulsory, log, with_areas }
-import ../visits { open_example, open_record }
+import ../visits { open_example, open_record, read_row, saved_text }
 
 with test_tabs
 
@@ -21,7 +21,7 @@ test "each module is listed once, in the area where it counts" {
 
 test "an excused withdrawal leaves every try" {
   tab = open_example("Modules")
-  expect tab.texts(css("[data-module='Computer Networks'] small")) == ["6 CP · 3 attempts left"]
+  expect read_row(tab, "Computer Networks", "small") == ["6 CP · 3 attempts left"]
   expect tab.count(css("[data-module='Computer Networks'] .unused")) == 3
   expect tab.count(css("[data-module='Theory of Computation'] .unused")) == 1
 }
@@ -50,7 +50,7 @@ test "every choice of area that's saved is shown, and can be taken back" {
     tab.type("Area for {module.name}", "Placed automatically")
   }
 
-  expect tab.stored(:local, "degree")?.contains("pinned") == false
+  expect saved_text(tab)?.contains("pinned") == false
 }
 
 test "a last attempt is mentioned once in its row" {

@@ -2,7 +2,9 @@ import test_tabs { BrowserTab, css, wait }
 import ../rules/fixtures { compulsory, elective, log, one_area, pass, take_leave, term, with_areas }
 import ../rules/program { Module }
 import ../rules/record { Record }
-import ../visits { go_to, log_exam, open_example, open_record, plan_for }
+import ../visits {
+  flags_of, go_to, log_exam, open_example, open_record, plan_for, read_row, standing_of,
+}
 
 with test_tabs
 
@@ -75,7 +77,7 @@ test "a finished degree isn't asked for another elective" {
   tab.click("Save")
   expect tab.is_visible("All done. Herzlichen Glückwunsch!") and tab.count(css(".notice")) == 0
   go_to(tab, "Modules")
-  expect tab.texts(css("[data-module='Module 1'] .badge")) == ["No attempts left"]
+  expect flags_of(tab, "Module 1") == ["No attempts left"]
   go_to(tab, "Overview")
   tab.click("Undo")
   expect tab.texts(css(".notice p")) == notices
@@ -155,20 +157,14 @@ fn counting_on_winter() -> Record {
   record
 }
 
-fn flags_in_row(tab: BrowserTab, module: Str) -> List<Text> {
-  go_to(tab, "Modules")
-  flags = tab.texts(css("[data-module='{module}'] .badge"))
-  go_to(tab, "Overview")
-  flags
-}
-
 test "an elective that she can't do without is due by the time limit" {
   tab = open_record(counting_on_winter(), "Overview")
   expect tab.texts(css(".notice .badge")) == ["Must take next time", "Credits due"]
   expect tab.texts(css(".notice p"))[0]
     == "Your time limit is the end of Summer 2027. Your only sitting before then is in Winter 2026/27. Or list another elective in Rules."
-  expect flags_in_row(tab, "Module 3") == ["Must take next time"]
   expect graduation_in(tab)[0] == "Winter 2026/27"
+  go_to(tab, "Modules")
+  expect flags_of(tab, "Module 3") == ["Must take next time"]
 }
 
 test "graduation waits for an elective that she can't do without, until she lists another" {
@@ -176,14 +172,17 @@ test "graduation waits for an elective that she can't do without, until she list
   log_exam(tab, "Module 3", "Failed")
   expect graduation_in(tab) == ["Winter 2027/28", "Semester 5, past your time limit"]
   expect tab.texts(css(".notice .badge")) == ["No sitting left in time", "Credits due"]
-  expect flags_in_row(tab, "Module 3") == ["No sitting left in time"]
+  go_to(tab, "Modules")
+  expect flags_of(tab, "Module 3") == ["No sitting left in time"]
 
   go_to(tab, "Rules")
   tab.click("Add module")
   tab.type("Name", "Module 4")
   tab.type("Credit points", "6")
   tab.click("Save")
-  expect flags_in_row(tab, "Module 3").is_empty()
+  go_to(tab, "Modules")
+  expect flags_of(tab, "Module 3").is_empty()
+  go_to(tab, "Overview")
   expect tab.texts(css(".notice .badge")) == ["Credits due"]
   expect graduation_in(tab)[0] == "Winter 2026/27"
 }
@@ -206,15 +205,15 @@ test "the last sitting before leave is flagged" {
   expect tab.texts(css(".notice p")) == [
     "Repeat due by the end of Summer 2027. Your last sitting before your leave is in Winter 2026/27.",
   ]
-  expect flags_in_row(tab, "Module 1") == ["Last sitting before leave"]
+  go_to(tab, "Modules")
+  expect flags_of(tab, "Module 1") == ["Last sitting before leave"]
 }
 
 test "leave that's only requested, or that moves the repeat, brings no flag" {
   (is_approved, due) = each((false, "Summer 2027"), (true, "Winter 2027/28"))
   tab = open_record(repeating_into_leave(is_approved, is_approved), "Overview")
-  expect tab.count(css(".notice")) == 0 and flags_in_row(tab, "Module 1").is_empty()
-  go_to(tab, "Modules")
-  expect tab.texts(css(".module small")) == ["6 CP · 2 attempts left · Due {due}"]
+  expect tab.count(css(".notice")) == 0
+  expect standing_of(tab, "Module 1") == ["6 CP · 2 attempts left · Due {due}"]
 }
 
 test "a plan adds one line under her graduation, which links to it" {
@@ -309,7 +308,7 @@ test "an extra graded pass pushes out an ungraded one, even in a finished degree
   log_exam(tab, "Module 3", "Passed", grade: "4,0")
   expect tab.texts(css(".figure")) == ["12 of 12", "2.5 gut", "Summer 2026"]
   go_to(tab, "Modules")
-  expect tab.texts(css("[data-module='Module 2'] small"))
+  expect read_row(tab, "Module 2", "small")
     == ["0 of 6 CP count, as there's no more room for electives"]
 }
 

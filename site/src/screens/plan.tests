@@ -3,7 +3,10 @@ import ../rules/fixtures {
   chain, compulsory, elective, log, one_area, plan, pressed_for_time, take_leave,
 }
 import ../rules/record { Record }
-import ../visits { enter, go_to, log_exam, open_example, open_record, plan_for, require_module }
+import ../visits {
+  enter, erase_and_restore, flags_of, go_to, log_exam, open_example, open_record, plan_for,
+  read_row, require_module,
+}
 
 with test_tabs
 
@@ -11,14 +14,7 @@ fn planned_in(tab: BrowserTab, semester: Str) -> List<Text> {
   tab.texts(css(".term[aria-label='{semester}'] .exam strong"))
 }
 
-fn flags_of(tab: BrowserTab, module: Str) -> List<Text> {
-  tab.texts(css("[data-module=\"{module}\"] .badge"))
-}
-
-fn reasons_of(tab: BrowserTab, module: Str) -> List<Text> {
-  tab.texts(css("[data-module=\"{module}\"] .reason"))
-}
-
+fn reasons_of(tab: BrowserTab, module: Str) -> List<Text> { read_row(tab, module, ".reason") }
 fn finish_in(tab: BrowserTab) -> List<Text> { tab.texts(css(".finish dd")) }
 fn works(tab: BrowserTab) -> Bool { tab.is_visible("Your plan works") }
 
@@ -257,8 +253,7 @@ test "a failure moves nothing, and requirements never refuse an entry" {
 
   log_exam(tab, "Module 3", "Passed", grade: "2.0")
   expect tab.texts(css(".exam strong")) == ["Module 1", "Module 2"]
-  expect tab.texts(css("[data-module='Module 2'] small"))
-    == ["6 CP · Winter only · Requires Module 1"]
+  expect read_row(tab, "Module 2", "small") == ["6 CP · Winter only · Requires Module 1"]
   go_to(tab, "Rules")
   tab.click("Edit Module 1")
   tab.click("Delete")
@@ -313,11 +308,7 @@ test "the plan, its grades, the load and the requirements outlast a reload and a
   enter(tab, "Your load, in CP", "22,5")
   if each(false, true) {
     go_to(tab, "Rules")
-    tab.click("Save a backup")
-    tab.click("Erase my record")
-    tab.click("Erase")
-    tab.add_file("backup.json", "application/json", tab.downloads()[0].body)
-    tab.type(css("input[type=file]"), "backup.json")
+    erase_and_restore(tab)
     go_to(tab, "Plan")
   }
 
@@ -326,7 +317,7 @@ test "the plan, its grades, the load and the requirements outlast a reload and a
     == [["Module 1"], ["Module 2"], ["Module 3"]]
   expect tab.value("Expected grade for Module 2") == "3.3"
     and tab.value("Your load, in CP") == "22.5"
-  expect tab.texts(css("[data-module='Module 3'] small")) == ["6 CP · Requires Module 2, 7.5 CP"]
+  expect read_row(tab, "Module 3", "small") == ["6 CP · Requires Module 2, 7.5 CP"]
 }
 
 test "exams that she didn't log stay in the semester that's over, until she moves them" {
