@@ -1,21 +1,17 @@
 import random
 import ../rules/drawn { Kind }
-import ../rules/fixtures { log, term }
+import ../rules/fixtures { pass_open_modules, term }
 import ../rules/progress
 
 test "a final grade that's promised is the one that she gets, whatever her results" {
   var rng = random.new(1), promised = 0
   for _ in 0..1000 {
     var record = drawn.record(if rng.chance(0.5) { Kind.plain } else { :mixed }, edit rng)
-    width = if rng.chance(0.5) { 2 } else { 2000 }
+    width = drawn.width(edit rng)
     shown = progress.of(record, term(6), width: width)
     said = reach(shown)
     grade = said.strip_prefix("Your final grade will be ") else continue
-    for item in shown.modules {
-      if item.standing.status != :open { continue }
-      log(edit record, Int(item.module.id), 6, :passed, grade: drawn.grade(edit rng))
-    }
-
+    pass_open_modules(edit record, 6, _ => drawn.grade(edit rng))
     end = progress.of(record, term(6), width: width)
     expect end.rounded_grade().map(it => end.show_grade(it)) == grade
     expect end.is_complete()
@@ -29,7 +25,7 @@ test "a range is called an estimate unless it's settled, and otherwise she ends 
   var rng = random.new(2), stated = 0, estimated = 0
   for _ in 0..500 {
     var record = drawn.record(if rng.chance(0.5) { Kind.plain } else { :mixed }, edit rng)
-    width = if rng.chance(0.5) { 2 } else { 2000 }
+    width = drawn.width(edit rng)
     shown = progress.of(record, term(6), width: width)
     said = reach(shown)
     range = said.strip_suffix(" is still within reach") else continue
@@ -41,11 +37,7 @@ test "a range is called an estimate unless it's settled, and otherwise she ends 
 
     // Otherwise Grades warns that its figures may be off.
     if shown.reach.verify_exhaustive() {
-      for item in shown.modules {
-        if item.standing.status != :open { continue }
-        log(edit record, Int(item.module.id), 6, :passed, grade: drawn.grade(edit rng))
-      }
-
+      pass_open_modules(edit record, 6, _ => drawn.grade(edit rng))
       end = progress.of(record, term(6), width: width)
       final = end.show_grade(end.rounded_grade() else panic("a range ends in a grade"))
       (best, worst) = range.cut_text(" to ")

@@ -57,7 +57,7 @@ test "an elective has a compulsory module's time limit just while what's left is
 ) {
   var rng = random.new(seed)
   var record = drawn.over_time(if rng.chance(0.5) { Kind.plain } else { :mixed }, edit rng)
-  shown = progress.of(record, term(5), width: if rng.chance(0.5) { 2 } else { 2000 })
+  shown = progress.of(record, term(5), width: drawn.width(edit rng))
   if not shown.reach.is_settled { record.program.max_semesters = none }
   if not record.program.exams.repeats_electives { record.program.exams.repeat = :any_time }
   for item in shown.modules {

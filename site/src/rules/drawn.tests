@@ -8,8 +8,17 @@ import ./program {
   StatedCredits,
 }
 import ./record { Record }
+import ./search
 
 pub fn grade(edit rng: random.Rng) -> Grade { Tenths.units(10 + rng.below(31)) }
+
+// A search that's this wide tries every placement of a small drawn record, which has at most 5^10.
+pub const full_width = 10_000_000
+
+// The page's own width, or one at which even a small record's search has to drop placements.
+pub fn width(edit rng: random.Rng) -> Int {
+  if rng.chance(0.5) { 2 } else { search.usual_width }
+}
 
 // Plain records have three areas, 3 or 6 CP a module and whole weights, so placements often tie.
 // The others have any number of areas, half credits, and weights such as 0.25. A large one is

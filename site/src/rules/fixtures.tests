@@ -42,6 +42,15 @@ pub fn pass(edit record: Record, module: Int, grade: Grade?) {
   log(edit record, module, 1, :passed, grade: grade)
 }
 
+// Passes every module that has an attempt left, in that semester.
+pub fn pass_open_modules(edit record: Record, number: Int, grade_for: fn(ModuleId) -> Grade) {
+  for module in copy record.program.modules {
+    standing = attempts.standing(record.entries_for(module.id), record.program.tries_for(module))
+    if standing.status != :open { continue }
+    log(edit record, Int(module.id), number, :passed, grade: grade_for(module.id))
+  }
+}
+
 // Corrects the entry that was logged last.
 pub fn extend(edit record: Record, extension: Extension?) {
   last = copy record.entries.last() else panic("there's an entry")

@@ -1,5 +1,5 @@
 import random
-import ./drawn { Kind }
+import ./drawn { Kind, full_width }
 import ./fixtures { compulsory, elective, log, pass, take_leave, term, with_areas }
 import ./program { Credits }
 import ./record { Record }
@@ -81,13 +81,10 @@ test "the pace of a finished degree is that of the semesters that it took" (term
     == Pace { credits: Credits(studied.sum(it => it.credits)), semesters: studied.size }
 }
 
-// A search that's this wide tries every placement of a small drawn record.
-const wide = 10_000_000
-
 // The record as it stood at the end of a semester, under today's rules.
 fn as_of(record: Record, end: Semester) -> Progress {
   entries = record.entries.filter(it => it.semester <= end)
-  progress.of(Record { ..record, entries }, end, width: wide)
+  progress.of(Record { ..record, entries }, end, width: full_width)
 }
 
 test "each semester has the credits that would count if nothing later had been logged" (seed: u32) {
@@ -105,7 +102,12 @@ test "each semester has the credits that would count if nothing later had been l
 
 test "a pass now never changes an earlier semester, or puts off the graduation" (seed: u32) {
   var rng = random.new(seed)
-  for (kind, width) in [(Kind.plain, wide), (Kind.mixed, wide), (Kind.plain, 2), (Kind.mixed, 3)] {
+  for (kind, width) in [
+    (Kind.plain, full_width),
+    (Kind.mixed, full_width),
+    (Kind.plain, 2),
+    (Kind.mixed, 3),
+  ] {
     var record = drawn.over_time(kind, edit rng)
     for item in progress.of(record, term(5)).modules {
       if item.standing.status != :open { continue }
@@ -113,7 +115,7 @@ test "a pass now never changes an earlier semester, or puts off the graduation" 
       log(edit record, Int(item.module.id), 5, :passed, grade: drawn.grade(edit rng))
       later = of(progress.of(record, term(5), width: width))
       if not (before.is_exhaustive and later.is_exhaustive) {
-        expect width != wide
+        expect width != full_width
         continue
       }
 
@@ -128,7 +130,8 @@ test "a pass now never changes an earlier semester, or puts off the graduation" 
 test "the chart never falls, and first has the degree's credits at the finish" (seed: u32) {
   var rng = random.new(seed)
   for kind in [Kind.plain, Kind.mixed] {
-    shown = progress.of(drawn.over_time(kind, edit rng), term(5), width: [2, wide][rng.below(2)])
+    shown =
+      progress.of(drawn.over_time(kind, edit rng), term(5), width: [2, full_width][rng.below(2)])
     forecast = of(shown)
     bars = forecast.past + forecast.ahead
     expect bars == bars.sorted_by(it => it.credits)

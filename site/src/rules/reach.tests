@@ -1,9 +1,9 @@
 import random
-import ./drawn { Kind }
+import ./drawn { Kind, full_width }
 import ./example
 import ./fixtures {
-  bound_to_move, compulsory, elective, every_way, log, many_electives, pass, settled_out_of_sight,
-  term, with_areas,
+  bound_to_move, compulsory, elective, every_way, log, many_electives, pass, pass_open_modules,
+  settled_out_of_sight, term, with_areas,
 }
 import ./placement
 import ./program { AreaId, Credits }
@@ -147,17 +147,12 @@ fn after_logging(
   width: Int = search.usual_width,
 ) -> progress.Progress {
   var later = copy record
-  for item in progress.of(record, term(6)).modules {
-    if item.standing.status != :open { continue }
-    log(edit later, Int(item.module.id), 6, :passed, grade: guesses.get(item.module.id) else rest)
-  }
-
+  pass_open_modules(edit later, 6, module => guesses.get(module) else rest)
   progress.of(later, term(6), width: width)
 }
 
 fn settles(record: Record) -> Bool {
-  // A small drawn record has at most 5^10 placements.
-  end = after_logging(record, 2.0, Map(), width: 10_000_000)
+  end = after_logging(record, 2.0, Map(), width: full_width)
   expect end.is_exhaustive
   end.is_complete()
     and end.modules.all(it => it.seat is none or it.seat?.counted == it.module.credits)
@@ -407,7 +402,7 @@ test "a narrow search either warns or gives the full search's figures" (seed: u3
 
 test "it's undecided if the search dropped the one placement that settles it" {
   record = settled_out_of_sight()
-  expect settles(record) and progress.of(record, term(6), width: 5000).reach.is_settled
+  expect settles(record) and progress.of(record, term(6), width: full_width).reach.is_settled
   expect reach_of(record).is_undecided and not reach_of(record).is_settled
 }
 
