@@ -2,7 +2,7 @@
 import icons { Icon }
 import ../rules/alerts
 import ../rules/placement
-import ../rules/planning { Exam, Obstacle }
+import ../rules/planned_exams { Exam, Obstacle }
 import ../rules/program { Module, ModuleId, Program, show_credits }
 import ../rules/progress { Progress }
 import ../rules/record { Record, semesters_ahead }

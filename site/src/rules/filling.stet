@@ -1,5 +1,5 @@
 // Fill in the rest. It never goes back on a choice, so it can miss a better plan.
-import ./planning
+import ./planned_exams
 import ./progress { ModuleProgress, Progress }
 import ./record { Planned, Record, semesters_ahead }
 import ./refusal { Refusal }
@@ -21,11 +21,12 @@ pub fn fill(edit record: Record, today: Semester) fails Refusal {
     if not at.is_in_range() { break }
 
     // What was added to earlier semesters may have admitted her to exams that she planned herself.
-    exams = planning.exams(before, record.plan)
-    var credits = planning.credits_in(before, exams, at)
+    exams = planned_exams.of(before, record.plan)
+    var credits = planned_exams.credits_in(before, exams, at)
     for item in waiting {
       if record.planned(item.module.id) is not none { continue }
-      exam = planning.check(before, item, Planned { module: item.module.id, semester: at }, exams)
+      exam =
+        planned_exams.check(before, item, Planned { module: item.module.id, semester: at }, exams)
       fits = credits == 0 or credits + item.module.credits <= record.load
       if exam.is_taken_as_passed() and (fits or is_last_in_time(before, item, at)) {
         record.plan_exam(item.module.id, at, before.now)
@@ -38,7 +39,7 @@ pub fn fill(edit record: Record, today: Semester) fails Refusal {
 fn is_last_in_time(progress: Progress, item: ModuleProgress, at: Semester) -> Bool {
   due = item.outlook?.deadline?.semester else return false
   for later in at + 1..=due {
-    if planning.obstacles(progress, item, later).is_empty() { return false }
+    if planned_exams.obstacles(progress, item, later).is_empty() { return false }
   }
 
   at <= due

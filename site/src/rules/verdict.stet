@@ -5,7 +5,7 @@ import ./attempts { Entry }
 import ./forecast
 import ./ids { unsaved }
 import ./leave
-import ./planning { Exam }
+import ./planned_exams { Exam }
 import ./program { Area, Checkpoint, Credits, Module }
 import ./progress { ModuleProgress, Progress }
 import ./record { Record }
@@ -51,8 +51,8 @@ pub fn of(today: Progress) -> Verdict {
     every planned in today.record.plan {
       any item in today.modules {
         item.module.id == planned.module
-          and planning.can_sit(today, item, planned.semester)
-          and planning.meets(today, result.exams, item.module, planned.semester)
+          and planned_exams.can_sit(today, item, planned.semester)
+          and planned_exams.meets(today, result.exams, item.module, planned.semester)
           and not (item.outlook?.deadline is some(due) and planned.semester > due.semester)
       }
     }
@@ -63,7 +63,7 @@ pub fn of(today: Progress) -> Verdict {
   }
 
   record = today.record
-  exams = planning.exams(today, record.plan)
+  exams = planned_exams.of(today, record.plan)
   after = if exams.any(it => it.is_taken_as_passed()) {
     progress.of(with_passes(record, exams), today.now, width: today.width)
   } else {

@@ -7,7 +7,7 @@ import ../parts/saved_field { SavedField }
 import ../parts/words
 import ../rules/filling
 import ../rules/leave
-import ../rules/planning { Exam }
+import ../rules/planned_exams { Exam }
 import ../rules/progress { Progress }
 import ../rules/semester { Semester }
 import ../rules/verdict
@@ -86,7 +86,7 @@ fn semesters(now: Semester, exams: [Exam]) -> List<Semester> {
 }
 
 view Term(progress: Progress, exams: [Exam], semester: Semester) {
-  live credits = planning.credits_in(progress, exams, semester)
+  live credits = planned_exams.credits_in(progress, exams, semester)
 
   <section class="card term" aria-label={semester.label()}>
     <header>

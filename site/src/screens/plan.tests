@@ -1,3 +1,4 @@
+// The Plan screen. Its rules have their own tests, in rules/.
 import test_tabs { BrowserTab, css, wait }
 import ../rules/fixtures {
   chain, compulsory, elective, log, one_area, plan, pressed_for_time, take_leave,

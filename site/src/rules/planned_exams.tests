@@ -2,7 +2,7 @@ import ./fixtures { chain, compulsory, elective, log, one_area, plan, take_leave
 import ./record { Record }
 
 fn checked(record: Record, today: Int = 5) -> List<Exam> {
-  exams(progress.of(record, term(today)), record.plan)
+  of(progress.of(record, term(today)), record.plan)
 }
 
 test "each reason for having no sitting is given" {

@@ -78,7 +78,7 @@ pub spec fn is_exam_of(exam: Exam, item: ModuleProgress, progress: Progress) -> 
 }
 
 // The plan's exams, with the earliest first.
-pub fn exams(progress: Progress, plan: [Planned]) -> List<Exam> {
+pub fn of(progress: Progress, plan: [Planned]) -> List<Exam> {
   claim is_permutation(result.map(it => it.planned), plan)
   claim every exam in result {
     progress.modules.any(item => is_exam_of(exam, item, progress))
