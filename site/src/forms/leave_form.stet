@@ -4,7 +4,8 @@ import ../rules/record { Leave }
 import ../state { Form }
 import ./form_dialog { FormDialog }
 
-const semesters_ahead = 8
+// The form offers leave for this many semesters after the present one.
+const leave_semesters_ahead = 8
 
 // `saved` is none for a new leave.
 pub view LeaveForm(progress: Progress, saved: Leave?, on.close) {
@@ -34,7 +35,7 @@ pub view LeaveForm(progress: Progress, saved: Leave?, on.close) {
     <label>
       "Semester"
       <select disabled={saved is not none} value={edit @draft.semester}>
-        <SemesterOptions first={progress.record.start} last={progress.now + semesters_ahead}/>
+        <SemesterOptions first={progress.record.start} last={progress.now + leave_semesters_ahead}/>
       </select>
     </label>
     <label>

@@ -1,4 +1,5 @@
-// A column for each semester: the credits so far, and then those that her pace would bring.
+// A column for each semester: the credits so far, and then the projected ones. Those follow her
+// pace, but are held back for any indispensable exam until its next sitting.
 import ../rules/forecast { Forecast }
 import ../rules/leave
 import ../rules/program { Credits, show_credits }

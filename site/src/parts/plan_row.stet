@@ -5,13 +5,13 @@ import ../rules/placement
 import ../rules/planned_exams { Exam, Obstacle }
 import ../rules/program { Module, ModuleId, Program, show_credits }
 import ../rules/progress { Progress }
-import ../rules/record { Record, semesters_ahead }
+import ../rules/record { Record, plan_semesters_ahead }
 import ../rules/semester { Semester }
 import ../state
 import ./saved_field { SavedField }
 import ./words
 
-pub data Flag { key label: Text, reason: Text }
+pub data ExamFlag { key label: Text, reason: Text }
 
 pub view PlannedRow(progress: Progress, exam: Exam) {
   fn remove() {
@@ -90,11 +90,11 @@ view SemesterChoice(module: Module, chosen: Semester?, now: Semester, disabled: 
   >
     match chosen {
       none => <option value="">"Plan for…"</option>
-      some(at) => if not (now <= at <= now + semesters_ahead) {
+      some(at) => if not (now <= at <= now + plan_semesters_ahead) {
         <option value="{Int(at)}">{at.label()}</option>
       }
     }
-    for number in Int(now)..=Int(now) + semesters_ahead {
+    for number in Int(now)..=Int(now) + plan_semesters_ahead {
       <option value="{number}">{Semester(number).label()}</option>
     }
   </select>
@@ -119,19 +119,19 @@ fn names(ids: [ModuleId], program: Program) -> List<Text> {
   ids.filter_map(id => program.module(id)?.name)
 }
 
-pub fn flags(exam: Exam, program: Program) -> List<Flag> {
-  var found = List<Flag>()
+pub fn flags(exam: Exam, program: Program) -> List<ExamFlag> {
+  var found = List<ExamFlag>()
   if not exam.has_sitting() {
     reasons = exam.obstacles.map(it => obstacle_reason(it, exam.planned.semester))
-    found.push(Flag { label: "No sitting then", reason: reasons.join(" ") })
+    found.push(ExamFlag { label: "No sitting then", reason: reasons.join(" ") })
   }
 
   if not exam.is_admitted() {
-    found.push(Flag { label: "Not admitted yet", reason: admission_reason(exam, program) })
+    found.push(ExamFlag { label: "Not admitted yet", reason: admission_reason(exam, program) })
   }
 
   if exam.missed_deadline is some(due) {
-    found.push(Flag { label: "After its deadline", reason: alerts.demand_for(due) })
+    found.push(ExamFlag { label: "After its deadline", reason: alerts.demand_for(due) })
   }
 
   found

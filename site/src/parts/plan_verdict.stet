@@ -20,7 +20,7 @@ pub view PlanVerdict(progress: Progress, judged: Verdict) {
           <dt>"Final grade"</dt>
           <dd>
             if finish.grade is some(grade) {
-              "{progress.show_grade(grade)} "<small lang="de">{grading.verdict(grade)}</small>
+              "{progress.show_grade(grade)} "<small lang="de">{grading.in_words(grade)}</small>
             } else {
               "None"
             }

@@ -1,7 +1,7 @@
 // Fill in the rest. It never goes back on a choice, so it can miss a better plan.
 import ./planned_exams
 import ./progress { ModuleProgress, Progress }
-import ./record { Planned, Record, semesters_ahead }
+import ./record { Planned, Record, plan_semesters_ahead }
 import ./refusal { Refusal }
 import ./semester { Semester }
 import ./soundness { is_sound }
@@ -17,7 +17,7 @@ pub fn fill(edit record: Record, today: Semester) fails Refusal {
   before = progress.of(record, today)
   waiting = verdict.unplanned(before)
     .sorted_by(it => (it.outlook?.deadline is none, it.outlook?.deadline?.semester else today))
-  for at in before.now..=before.now + semesters_ahead {
+  for at in before.now..=before.now + plan_semesters_ahead {
     if not at.is_in_range() { break }
 
     // What was added to earlier semesters may have admitted her to exams that she planned herself.

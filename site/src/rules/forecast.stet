@@ -19,7 +19,7 @@ pub data Forecast {
 }
 
 // The credits of the indispensable exams that she can't have sat by the end of this semester.
-spec fn out_of_reach(progress: Progress, at: Semester) -> Int {
+spec fn credits_waiting(progress: Progress, at: Semester) -> Int {
   progress.modules.sum(
     item => if item.outlook is some(outlook)
         and (item.module.is_compulsory or progress.reach.is_settled)
@@ -62,10 +62,10 @@ pub fn of(progress: Progress) -> Forecast {
 
   // Neither a bar nor the needed pace counts on an exam before its next sitting.
   claim every point in result.ahead {
-    point.credits.units + out_of_reach(progress, point.semester) <= progress.needed().units
+    point.credits.units + credits_waiting(progress, point.semester) <= progress.needed().units
   }
 
-  claim if result.needed_pace is not none { out_of_reach(progress, result.standard_end) == 0 }
+  claim if result.needed_pace is not none { credits_waiting(progress, result.standard_end) == 0 }
 
   record = progress.record
   away = leave.approved(record)
@@ -120,7 +120,7 @@ fn finished_in(gains: [Point]) -> Semester? { gains.last_where(it => it.credits 
 // No pace can bring an exam's credits, or the end, before that exam is next offered.
 fn held_back(by_pace: [Point], progress: Progress) -> List<Point> {
   claim every point in result {
-    point.credits.units + out_of_reach(progress, point.semester) <= progress.needed().units
+    point.credits.units + credits_waiting(progress, point.semester) <= progress.needed().units
       and (point.credits == progress.needed()) == (result.last()?.semester == point.semester)
   }
 
@@ -131,7 +131,7 @@ fn held_back(by_pace: [Point], progress: Progress) -> List<Point> {
     invariant every point in points {
       point.semester < at
         and point.credits != goal
-        and point.credits.units + out_of_reach(progress, point.semester) <= goal.units
+        and point.credits.units + credits_waiting(progress, point.semester) <= goal.units
     }
 
     possible = goal - waiting(progress, at).sum(it => it.credits)
@@ -144,7 +144,7 @@ fn held_back(by_pace: [Point], progress: Progress) -> List<Point> {
 
 // The indispensable exams whose next sitting is after this semester.
 fn waiting(progress: Progress, at: Semester) -> List<Module> {
-  claim result.sum(it => it.credits.units) == out_of_reach(progress, at)
+  claim result.sum(it => it.credits.units) == credits_waiting(progress, at)
 
   progress.modules
     .filter(it => it.module.is_indispensable(progress.reach.is_settled))

@@ -174,7 +174,7 @@ pub proof fn is_one_mean(grade: Exact, tallies: [Tally], program: Program) {
 }
 
 // The words that a certificate usually has for a final grade, which is given in hundredths.
-pub table verdict(grade: Int) -> Str {
+pub table in_words(grade: Int) -> Str {
   0..=159   => "sehr gut"
   160..=259 => "gut"
   260..=359 => "befriedigend"

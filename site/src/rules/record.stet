@@ -14,7 +14,7 @@ part changes/to_log, changes/to_plan, changes/to_program
 pub data Leave { key semester: Semester, is_approved: Bool }
 
 // She can plan an exam for the present semester, or for one of this many after it.
-pub const semesters_ahead = 20
+pub const plan_semesters_ahead = 20
 
 // `grade` is the one that she expects, and is unused while the module is ungraded.
 pub data Planned { key module: ModuleId, semester: Semester, grade: Grade = 2.0 }

@@ -129,7 +129,7 @@ test "an open module is planned once, up to 20 semesters ahead, and keeps its gr
   record.expect_grade(ModuleId(1), 1.3)
   plan(edit record, 1, 25)
   expect record.plan == [Planned { module: ModuleId(1), semester: term(25), grade: 1.3 }]
-  expect plan(edit record, 1, each(4, 26)) fails Refusal.out_of_reach
+  expect plan(edit record, 1, each(4, 26)) fails Refusal.unplannable
   expect record.plan_exam(ModuleId(1), winter(2200), summer(2200)) fails Refusal.out_of_range
   record.unplan_exam(ModuleId(1))
   expect record == small()

@@ -52,7 +52,7 @@ pub fn count_running(first: Semester, last: Semester, paused: [Semester]) -> Int
 }
 
 // The last semester of a period that begins with `first` and lasts for `length` running semesters.
-// Every deadline is worked out by this.
+// A repeat that's due at the next offering isn't such a period, and deadlines.stet finds its end.
 pub fn end_of_period(first: Semester, length: Int, paused: [Semester]) -> Semester {
   require length >= 1
 

@@ -74,7 +74,7 @@ view WithinReach(progress: Progress, ladder: [Rung]) {
         <p class="outcome" role="status">
           "You'd finish with "
           <b>{progress.show_grade(grade)}</b>
-          <span lang="de">{grading.verdict(grade)}</span>
+          <span lang="de">{grading.in_words(grade)}</span>
         </p>
       }
       for item in progress.modules

@@ -65,7 +65,7 @@ view Figures(progress: Progress, expected: Forecast) {
       </dt>
       <dd class="figure">
         if progress.rounded_grade() is some(grade) {
-          "{progress.show_grade(grade)} "<small lang="de">{grading.verdict(grade)}</small>
+          "{progress.show_grade(grade)} "<small lang="de">{grading.in_words(grade)}</small>
         } else {
           "None yet"
         }

@@ -22,7 +22,7 @@ pub fn Record.plan_exam(edit self, id: ModuleId, semester: Semester, now: Semest
   }
 
   if not semester.is_in_range() { fail Refusal.out_of_range }
-  if not (now <= semester <= now + semesters_ahead) { fail Refusal.out_of_reach }
+  if not (now <= semester <= now + plan_semesters_ahead) { fail Refusal.unplannable }
   before = @planned(id) else Planned { module: id, semester }
   put(edit @plan, Planned { ..before, semester }, it => it.module == id)
 }
