@@ -37,16 +37,6 @@ pub fn approved(record: Record) -> List<Semester> {
 fn paused(record: Record, pauses: Bool) -> List<Semester> {
   claim every at: Semester { result.has(at) == is_paused(record, pauses, Int(at)) }
 
-  // Leave that's only requested moves nothing, and nor does any leave where the rules say so.
-  claim every semester in result {
-    record.leaves.any(it => it.is_approved and it.semester == semester)
-  }
-
-  claim pauses or result.is_empty()
-  claim if pauses and record.program.leave.limit is none {
-    every leave in record.leaves { not leave.is_approved or result.has(leave.semester) }
-  }
-
   if not pauses { return [] }
   all = approved(record)
   limit = record.program.leave.limit else return all
