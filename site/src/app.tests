@@ -8,6 +8,28 @@ import ./visits { go_to, log_exam, open_example, open_record, read_row, saved_te
 
 with test_tabs
 
+test "the example in README.md gives its figures in any year and either season" {
+  months = each(0, 3, 6, 9, 120, 606)
+  with Clock = FakeClock { ms: (24h * 365 * 57 + 730h * months).ms() } {
+    tab = open_tab("/")
+    tab.click("Explore an example")
+    expect tab.texts(css(".figures dd"))[..4]
+      == ["108 of 180", "72 CP to go", "1.8 gut", "1.4 to 2.8 is still within reach"]
+    expect tab.texts(css(".notice :is(h2, .badge)"))[..2]
+      == ["Theory of Computation", "Last attempt"]
+
+    tab.click("Log Theory of Computation")
+    tab.type("Grade", "1,3")
+    tab.click("Save")
+    expect tab.texts(css(".figures dd"))[..4]
+      == ["117 of 180", "63 CP to go", "1.8 gut", "1.4 to 2.7 is still within reach"]
+    expect not tab.texts(css(".notice h2")).has("Theory of Computation")
+    tab.click("Undo")
+    tab.click("Start my own record")
+    expect tab.is_visible("Start your own record")
+  }
+}
+
 test "a record is still there after a reload" {
   tab = open_example("Modules")
   tab.reload()

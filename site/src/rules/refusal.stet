@@ -19,6 +19,6 @@ pub table Refusal | message: Str {
   passed_twice    | "This module has already been passed."
   after_pass      | "That would put an entry for this module after the semester in which it was passed."
   no_tries_left   | "This module has no attempt left. If you were granted another, raise its limit under Rules."
-  unplannable    | "An exam can be planned only from the present semester to 20 ahead."
+  unplannable     | "An exam can be planned only from the present semester to 20 ahead."
   not_planned     | "That exam is no longer in your plan."
 }
