@@ -12,15 +12,16 @@ To start it, run `stet run --watch` in this folder, and open the address that it
 
 This gives the same figures on any date.
 
-1. Click **Explore an example**. Overview shows **108 of 180** credits and a grade so far of **1.8**,
-   and says "1.4 to 2.8 is still within reach". Theory of Computation is marked "Last attempt".
+1. Click **Explore an example**. Overview shows **108 of 180** credits and a grade so far of
+   **1.8**, and says "1.4 to 2.8 is still within reach". Theory of Computation is marked "Last
+   attempt".
 2. Click **Log** in that notice, type `1,3` under **Grade**, and click **Save**.
-3. The notice has gone, and Overview shows **117 of 180** credits. The grade so far is still **1.8**,
-   but it now says "1.4 to 2.7 is still within reach".
+3. The notice has gone, and Overview shows **117 of 180** credits. The grade so far is still
+   **1.8**, but it now says "1.4 to 2.7 is still within reach".
 
 For your own degree, click **Undo** and then **Start my own record**. Enter your program in
-**Rules**, add your results with **Log exam**, and lay out the semesters to come in **Plan**. You can
-save or open a backup at the end of **Rules**.
+**Rules**, add your results with **Log exam**, and lay out the semesters to come in **Plan**. You
+can save or open a backup at the end of **Rules**.
 
 ## How far to trust it
 
@@ -83,15 +84,16 @@ Three words have a fixed meaning here and in the code.
 - **If what's left is settled, a grade within reach is the one that she'd get** by logging those
   passes, unless Grades warns of too many placements. The note under its list says whether it's
   settled, or that it couldn't tell.
-- **Otherwise the range is called an estimate, and even its worse end is no guarantee,** since a real
-  elective can push a passed module out or into another area. Each area's free room is taken to be
-  filled with the one grade. The figure is the best that this gives in any placement of her passed
-  modules that counts the most credits and keeps her own choices.
+- **Otherwise the range is called an estimate, and even its worse end is no guarantee,** since a
+  real elective can push a passed module out or into another area. Each area's free room is taken to
+  be filled with the one grade. The figure is the best that this gives in any placement of her
+  passed modules that counts the most credits and keeps her own choices.
 - The free room has weight 1. But if the open electives that stand in an area all weigh the same, or
   are all ungraded, it's like them as far as their credits go.
-- An open elective stands in one area at most, which is her own choice if she made one, and never one
-  without room for electives. Those with only one area open to them go first, and then the others in
-  the order she added them. Each takes the area with the most room left, or the first in a tie.
+- An open elective stands in one area at most, which is her own choice if she made one, and never
+  one without room for electives. Those with only one area open to them go first, and then the
+  others in the order she added them. Each takes the area with the most room left, or the first in a
+  tie.
 
 ### Attempts, deadlines and leave
 
@@ -117,19 +119,20 @@ Three words have a fixed meaning here and in the code.
   does nothing. Correcting the entry to a pass or an excused withdrawal drops it.
 - The extra semesters are part of the repeat's own time. So leave that pauses repeats doesn't use
   them up, and a withdrawal carries the repeat only from the last sitting before the extended
-  deadline. If a withdrawal had carried it by one semester, it takes two extra ones to move it further.
+  deadline. If a withdrawal had carried it by one semester, it takes two extra ones to move it
+  further.
 
 ### Pace and graduation
 
 - **A semester's credits are those that would count if no later pass had been logged,** under
   today's rules and her own choices of area. The chart, both paces and the projection go by these,
   and a degree is finished in the first semester whose credits complete it. So a pass in the present
-  semester never changes an earlier one or puts off the graduation, unless Overview warns of too many
-  placements.
+  semester never changes an earlier one or puts off the graduation, unless Overview warns of too
+  many placements.
 - Her pace is the counted credits of finished semesters, without leave, up to the degree's end.
 - **Graduation is never before the next sitting of an indispensable exam.** A projected bar is the
-  lesser of what her pace brings, and the degree's credits without the indispensable exams whose next
-  sitting is later. The chart first reaches the degree's credits in the column marked "finish".
+  lesser of what her pace brings, and the degree's credits without the indispensable exams whose
+  next sitting is later. The chart first reaches the degree's credits in the column marked "finish".
 - If any indispensable exam has no sitting left in the standard period, the chart names each of them
   and gives no needed pace. Once that period is over, it gives neither.
 
@@ -178,10 +181,10 @@ Three words have a fixed meaning here and in the code.
   she types before pressing Enter or leaving is one step of Undo, and the figures follow it then.
 - The last 100 changes can be undone, until the page is reloaded or another tab changes the record.
 - Grades, credits and weights take a comma or a point in any browser language.
-- A semester before Summer 1900 or after Summer 2200 is refused, and so is adding leave to a semester
-  that has some. Adding a checkpoint replaces that semester's.
-- A form is refused, and says why, if another tab has changed what it was opened on, or has deleted a
-  module or an area that it names, whatever has been added since. It shows "Deleted module" or
+- A semester before Summer 1900 or after Summer 2200 is refused, and so is adding leave to a
+  semester that has some. Adding a checkpoint replaces that semester's.
+- A form is refused, and says why, if another tab has changed what it was opened on, or has deleted
+  a module or an area that it names, whatever has been added since. It shows "Deleted module" or
   "Deleted area" in that place, and can be saved once she takes that out or the deletion is undone.
   Replacing the record, as with a backup, counts as deleting them all.
 
@@ -199,13 +202,13 @@ on: which semester it is today, whether what's left is settled, and whether the 
 
 - **The record stays sound** through every form, setting and Undo, by Stet's experimental model of a
   page: ids are distinct, nothing points at what has gone, nothing follows a pass, semesters are in
-  range, requirements have no circle, and no module is planned twice or once it's passed. Saved text,
-  a backup and a first record are checked for this as the page runs.
-- **Saving or deleting an entry or a leave loses no other,** and a correction adds no entry. Changing
-  an area or a module alters no result or leave, except that a deleted module takes its entries. A
-  module is saved with just the areas and requirements that she chose, and a refused form changes
-  nothing. That valid input is accepted and reads back is only tested, as is that a new id, drawn
-  from 2^50, is never a deleted one's.
+  range, requirements have no circle, and no module is planned twice or once it's passed. Saved
+  text, a backup and a first record are checked for this as the page runs.
+- **Saving or deleting an entry or a leave loses no other,** and a correction adds no entry.
+  Changing an area or a module alters no result or leave, except that a deleted module takes its
+  entries. A module is saved with just the areas and requirements that she chose, and a refused form
+  changes nothing. That valid input is accepted and reads back is only tested, as is that a new id,
+  drawn from 2^50, is never a deleted one's.
 - **A passed module counts in exactly one area that's open to it,** and no area counts more than it
   needs. Only an elective loses credits, and only in an area with no more room. Which one loses them
   is only tested.
@@ -218,14 +221,15 @@ on: which semester it is today, whether what's left is settled, and whether the 
   as above. Giving an entry an extension never makes a deadline earlier, makes a new one or moves
   another module's.
 - **No urgent module is left off the notices,** but for the finished degree's elective above, and a
-  module gets each flag only if it applies. A checkpoint counts exactly the credits that came in time.
-  That its notice appears, and the wording and dates of any notice, are only tested.
-- **A projected graduation is never before the next sitting of an indispensable exam,** and neither a
-  bar nor the needed pace counts on one sooner. The projected bars reach the degree's credits just at
-  the graduation, and the earned ones never fall and end at today's count. The rest of that date and
-  of the bars is only tested.
-- **Planning changes only the plan,** and moves no other exam. Passing or deleting a module takes just
-  that one off. That no figure depends on the plan, and which exams are filled in, are only tested.
+  module gets each flag only if it applies. A checkpoint counts exactly the credits that came in
+  time. That its notice appears, and the wording and dates of any notice, are only tested.
+- **A projected graduation is never before the next sitting of an indispensable exam,** and neither
+  a bar nor the needed pace counts on one sooner. The projected bars reach the degree's credits just
+  at the graduation, and the earned ones never fall and end at today's count. The rest of that date
+  and of the bars is only tested.
+- **Planning changes only the plan,** and moves no other exam. Passing or deleting a module takes
+  just that one off. That no figure depends on the plan, and which exams are filled in, are only
+  tested.
 - **A planned exam gets each flag exactly when its rule says so.** A plan that's said to work has
   every needed module, no flagged exam, and a finish within the time limit. That it completes the
   degree, meets the checkpoints and has the right finish and grade is only tested, and so is that a
@@ -244,5 +248,6 @@ progress.stet there joins them up. The top of site/src/state.stet says how to ch
 
 Of Stet's parts it uses the look, data_table, undo, dialog, toasts, tooltips, uploads, icons, and
 combobox's MultiSelect for required modules. It leaves out tabs, as screens are links so that Back
-works, and sortable, as modules have no order within an area or a semester. A module may also go only
-to certain areas, and on Plan a select reaches any of 21 semesters without a long drag on a phone.
+works, and sortable, as modules have no order within an area or a semester. A module may also go
+only to certain areas, and on Plan a select reaches any of 21 semesters without a long drag on a
+phone.
